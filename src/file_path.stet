@@ -1,0 +1,46 @@
+// The paths of a shoot's files. They're only text: the program never opens one.
+import unicode
+
+// Paths with the same key may be the same file on some disk. Disks ignore case by folding or by
+// capitals, and some also ignore whether an accent is a character of its own.
+pub fn key_of(text: Str) -> Text {
+  if text.is_ascii() { return text.lower_ascii() }
+  unicode.nfd(unicode.fold_full(unicode.upper(unicode.nfd(text))))
+}
+
+// A path below the shoot's top folder, with no `.`, `..` or empty part to give it a second
+// spelling.
+pub type FilePath { pub readonly text: Text, pub readonly key: Text }
+  claim @key == key_of(@text)
+
+pub fn FilePath.read(text: Str) -> FilePath? {
+  claim if result is some(path) { path.text == text }
+
+  if text.has(0) or text.split('/').any(part => part is "" | "." | "..") { return none }
+  FilePath { text, key: key_of(text) }
+}
+
+// The top folder is "".
+pub fn join(folder: Str, name: Str) -> Text {
+  if folder.is_empty() { name } else { "{folder}/{name}" }
+}
+
+pub fn FilePath.folder(self) -> Str {
+  (before, after) = @text.cut_last('/')
+  if after is none { "" } else { before }
+}
+
+pub fn FilePath.name(self) -> Str {
+  (before, after) = @text.cut_last('/')
+  after else before
+}
+
+// Returns the key of each folder that the file is inside, from the outermost.
+pub fn FilePath.folder_keys(self) -> List<Text> {
+  var keys = List<Text>()
+  for at, byte in @key.bytes {
+    if byte == '/' { keys.push(@key[..at]) }
+  }
+
+  keys
+}
