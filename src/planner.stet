@@ -1,0 +1,136 @@
+// Orders the moves that take every file from its old path to its new one.
+import ./file_path { FilePath }
+import ./moves { Move, are_distinct, lead_safely, reverse_of, reverse_restores }
+
+pub data Plan { moves: List<Move>, undo: List<Move> }
+
+// `targets` has the new path of each file in `sources`, which is its old one if it stays. Neither
+// list may have two paths with the same key.
+pub fn plan(sources: [FilePath], targets: [FilePath]) -> Plan {
+  require sources.size == targets.size
+  claim lead_safely(sources, result.moves, targets)
+  claim lead_safely(targets, result.undo, sources)
+
+  moves = order_moves(sources, targets)
+  undo = reverse_of(moves)
+  proof reverse_restores(sources, moves, undo)
+  Plan { moves, undo }
+}
+
+spec fn is_index(index: Map<Text, Size>, paths: [FilePath]) -> Bool {
+  (every file, path in paths { index.get(path.key) == file })
+    and every key, file in index { file < paths.size and paths[file].key == key }
+}
+
+fn index_by_key(paths: [FilePath]) -> Map<Text, Size> {
+  claim is_index(result, paths)
+
+  var index = Map<Text, Size>()
+  for file, path in paths {
+    invariant is_index(index, paths[..file])
+
+    if index.has(path.key) {
+      panic("colliding paths are refused before moves are planned")
+    }
+
+    index[path.key] = file
+  }
+
+  index
+}
+
+// The disk as it will be after the moves that have been planned so far.
+type Rehearsal {
+  sources: [FilePath],
+  moves: List<Move>,
+  disk: List<FilePath>,
+  holders: Map<Text, Size>,
+}
+  claim lead_safely(@sources, @moves, @disk)
+  claim is_index(@holders, @disk)
+
+fn Rehearsal.move(edit self, file: Size, to: FilePath) {
+  proved require file < @disk.size and not @holders.has(to.key)
+  claim @sources == old @sources and @disk.size == old @disk.size
+  claim every i, path in @disk {
+    path == if i == file { to } else { (old @disk)[i] }
+  }
+
+  claim not @holders.has((old @disk)[file].key)
+
+  from = replace(edit @disk[file], to)
+  @holders.swap_remove(from.key)
+  @holders[to.key] = file
+  @moves.push(Move { from, to })
+}
+
+// Moves `first` to its target, then the file that was waiting for the name that it left, and so on.
+fn Rehearsal.move_chain(edit self, first: Size, targets: [FilePath], wanted_by: Map<Text, Size>) {
+  proved require targets.size == @disk.size and is_index(wanted_by, targets)
+  proved require first < targets.size and not @holders.has(targets[first].key)
+  claim @sources == old @sources and @disk.size == targets.size
+  claim every i, target in targets {
+    if i == first or (old @disk)[i] == target { @disk[i] == target }
+  }
+
+  var file = first
+  loop {
+    invariant @sources == old @sources and @disk.size == targets.size
+    invariant file < targets.size and not @holders.has(targets[file].key)
+    invariant file == first or @disk[first] == targets[first]
+    invariant every i, target in targets {
+      if (old @disk)[i] == target { @disk[i] == target }
+    }
+
+    vacated = @disk[file].key
+    @move(file, targets[file])
+    file = wanted_by.get(vacated) else return
+  }
+}
+
+fn order_moves(sources: [FilePath], targets: [FilePath]) -> List<Move> {
+  proved require sources.size == targets.size
+  claim lead_safely(sources, result, targets) and are_distinct(sources)
+
+  wanted_by = index_by_key(targets)
+  var rehearsal = Rehearsal { sources, moves: [], disk: sources, holders: index_by_key(sources) }
+  for file, target in targets {
+    invariant rehearsal.sources == sources and rehearsal.disk.size == targets.size
+
+    if not rehearsal.holders.has(target.key) { rehearsal.move_chain(file, targets, wanted_by) }
+  }
+
+  // The files that are left wait for each other in cycles, so one of each steps aside. A file whose
+  // name changes only in case is a cycle by itself.
+  var temporary_names = TemporaryNames.avoiding(sources + targets)
+  for file, target in targets {
+    invariant rehearsal.sources == sources and rehearsal.disk.size == targets.size
+    invariant every i in 0..file { rehearsal.disk[i] == targets[i] }
+
+    if rehearsal.disk[file] == target { continue }
+    if rehearsal.holders.get(target.key) is some(holder) {
+      rehearsal.move(holder, temporary_names.next(sources[holder].folder(), rehearsal.holders))
+    }
+
+    rehearsal.move_chain(file, targets, wanted_by)
+  }
+
+  rehearsal.moves
+}
+
+type TemporaryNames { reserved_keys: Set<Text>, count: Int = 0 }
+
+fn TemporaryNames.avoiding(paths: [FilePath]) -> TemporaryNames {
+  TemporaryNames { reserved_keys: Set.of(paths.flat_map(path => path.folder_keys() + [path.key])) }
+}
+
+fn TemporaryNames.next(edit self, folder: Str, holders: Map<Text, Size>) -> FilePath {
+  claim not holders.has(result.key)
+
+  loop {
+    @count += 1
+    path = FilePath.read(file_path.join(folder, "shootname-{@count}.tmp"))
+      else panic("the folder is a listed file's")
+    if not holders.has(path.key) and not @reserved_keys.has(path.key) { return path }
+  }
+}
