@@ -1,0 +1,112 @@
+// Reads the listing: a CSV file with a row for each file of the shoot.
+import csv
+import unicode
+import ./camera_time { read_time }
+import ./file_path { FilePath, key_of }
+
+// A file's name is its stem and then its suffix, which a rename leaves alone.
+pub data File { path: FilePath, stem: Text, suffix: Text, time: Moment?, cells: List<Text> }
+
+// The files are in order of their paths, so nothing depends on the order of the rows.
+pub data Listing { columns: List<Text>, files: List<File> }
+
+pub data ListingError { line: Int, message: Text }
+
+type Row { line: Int, path: FilePath, time: Moment?, cells: List<Text> }
+
+// The first that the listing has is used. The longer ones are ExifTool's.
+const path_headings = ["path", "sourcefile"]
+const time_headings = ["time", "subsecdatetimeoriginal", "datetimeoriginal"]
+
+// Exif has this in place of a time if the clock was never set.
+const unset_time = "0000:00:00 00:00:00"
+
+pub fn read_listing(text: Str) -> Listing {
+  (columns, rows) = read_rows(text) catch csv.ParseError(e) {
+    fail ListingError { line: e.line, message: "{e.kind.message()}" }
+  }
+
+  refuse_colliding_rows(rows)
+  names = Set.of(rows.map(row => key_of(row.path.name())))
+  var files = rows.map(row => (natural_order(row.path), row.file(names)))
+  files.sort_with((a, b) => a.0 < b.0)
+  Listing { columns, files: files.map(((_, file)) => file) }
+}
+
+pub fn column_key(heading: Str) -> Text { unicode.name_key(heading) }
+
+fn read_rows(text: Str) -> (List<Text>, List<Row>) {
+  var reader = csv.named_reader(text, ',')
+  reader.rename_columns(column_key)
+  path_column = path_headings.filter_map(heading => reader.names.find(heading)).first()
+    else fail ListingError { line: 1, message: "no column is called path" }
+  time_columns = time_headings.filter_map(heading => reader.names.find(heading))
+
+  var rows = List<Row>()
+  while reader.next() {
+    line = reader.line
+    path = path_in(reader.row[path_column], line)
+    time = first_time_in(time_columns.map(column => reader.row[column].trim()), line)
+    rows.push(Row { line, path, time, cells: reader.row })
+  }
+
+  (reader.names, rows)
+}
+
+fn path_in(cell: Str, line: Int) -> FilePath {
+  FilePath.read(cell.trim_prefix("./")) else {
+    message = "\"{cell}\" isn't a plain path below the shoot's folder, such as card1/IMG_1.CR3"
+    fail ListingError { line, message }
+  }
+}
+
+fn first_time_in(cells: [Str], line: Int) -> Moment? {
+  cell = try cells.first_where(cell => not cell.is_empty() and cell != unset_time)
+  read_time(cell)
+    else fail ListingError { line, message: "\"{cell}\" isn't a time such as 2026-06-20 14:03:22" }
+}
+
+fn refuse_colliding_rows(rows: [Row]) {
+  folders = Set.of(rows.flat_map(row => row.path.folder_keys()))
+  var lines = Map<Text, Int>()
+  for row in rows {
+    if lines.put(row.path.key, row.line) is some(earlier) {
+      message = "\"{row.path.text}\" is also on line {earlier}, if case is ignored"
+      fail ListingError { line: row.line, message }
+    }
+
+    if folders.has(row.path.key) {
+      message = "\"{row.path.text}\" is a folder, and only files can be listed"
+      fail ListingError { line: row.line, message }
+    }
+  }
+}
+
+// A sidecar may be named after the whole of another file, as IMG_1.CR3.xmp is, and then it has that
+// file's stem.
+fn Row.file(self, listed_names: Set<Text>) -> File {
+  name = @path.name()
+  var stem = without_extension(name) else name
+  while listed_names.has(key_of(stem)) { stem = without_extension(stem) else break }
+  File { path: @path, stem, suffix: name[stem.size..], time: @time, cells: @cells }
+}
+
+fn without_extension(name: Str) -> Str? {
+  dot = try name.find_last('.')
+  if dot == 0 { none } else { name[..dot] }
+}
+
+// Compares runs of digits by their value, so that IMG_9 comes before IMG_10.
+fn natural_order(path: FilePath) -> (List<(Text, Int, Text)>, Text) {
+  digits = ascii_set("0123456789")
+  var runs = List<(Text, Int, Text)>(), rest = path.key[..]
+  while not rest.is_empty() {
+    start = rest.find_in(digits) else rest.size
+    end = rest.skip(start, digits)
+    number = rest[rest.skip(start, "0")..end]
+    runs.push((rest[..start], number.size, number))
+    rest = rest[end..]
+  }
+
+  (runs, path.key)
+}
