@@ -1,6 +1,9 @@
 // The paths of a shoot's files. They're only text: the program never opens one.
 import unicode
 
+// The longest name of a file or a folder that all common disks accept.
+pub const max_name_bytes = 255
+
 // Paths with the same key may be the same file on some disk. Disks ignore case by folding or by
 // capitals, and some also ignore whether an accent is a character of its own.
 pub fn key_of(text: Str) -> Text {
