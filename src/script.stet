@@ -1,0 +1,103 @@
+// Parses a script's statements. Line breaks mean nothing, since each starts with its own word.
+import scan { Scanner }
+import ./expression_parser {
+  expect_keyword, next_token_offset, parse_expression, parse_kind, word_bytes,
+}
+import ./expressions { Expression, Scope }
+import ./shots { is_built_in, starting_scope }
+import ./values { Kind }
+
+pub data Script { steps: List<Step> }
+
+pub data Step { line: Int, action: Action }
+
+pub type Action =
+  | define(Expression)
+  | shift(amount: Expression, condition: Expression)
+  | keep(condition: Expression)
+
+// A script goes through the stages in order, so that nothing changes what was already counted.
+table Statement | stage: Int? {
+  let           | none
+  shift         | 1
+  keep          | 2
+}
+
+type Parser { input: Scanner, scope: Scope, script: Script, seen: List<Statement> = [] }
+
+pub fn parse_script(text: Str, columns: [Text]) -> Script {
+  source = text.trim_prefix("\u{feff}")
+  lines = scan.LineIndex.new(source)
+  var parser = Parser {
+    input: scan.new(source, scan.Comments { line: "#" }),
+    scope: starting_scope(columns),
+    script: Script { steps: [] },
+  }
+
+  while parser.input.skip_to_token() is not none {
+    parser.parse_statement(lines.line_at(parser.input.offset()))
+  }
+
+  parser.script
+}
+
+fn Parser.parse_statement(edit self, line: Int) {
+  action: Action = match @parse_first_word() {
+    :let => @parse_definition()
+    :shift => {
+      amount = @parse(:duration)
+      :shift(amount, if @eat("if") { @parse(:condition) } else { :constant(:condition(true)) })
+    }
+    :keep => {
+      expect_keyword(edit @input, "if")
+      :keep(@parse(:condition))
+    }
+  }
+
+  @script.steps.push(Step { line, action })
+}
+
+fn Parser.parse_first_word(edit self) -> Statement {
+  start = next_token_offset(edit @input)
+  statement = Statement.from_name(@input.eat_word(word_bytes)) else {
+    words = Statement.all.map(each => each.name).join(", ")
+    fail @input.error_at(start, "expected a statement, which starts with one of: {words}")
+  }
+
+  if statement.stage is some(stage)
+      and @seen.first_where(earlier => earlier.stage is some(reached) and reached > stage)
+        is some(earlier) {
+    fail @input.error_at(start, "`{statement.name}` has to come before `{earlier.name}`")
+  }
+
+  @seen.push_unique(statement)
+  statement
+}
+
+fn Parser.eat(edit self, keyword: Str) -> Bool { @input.eat_keyword(keyword, word_bytes) }
+
+fn Parser.parse(edit self, kind: Kind) -> Expression { parse_kind(edit @input, @scope, kind) }
+
+fn Parser.parse_definition(edit self) -> Action {
+  name = @parse_new_name()
+  @input.expect_token("=")
+  value = parse_expression(edit @input, @scope)
+  @scope.declare(name, value.kind)
+  :define(value.expression)
+}
+
+const keywords = ["if", "then", "else", "and", "or", "not"]
+
+fn Parser.parse_new_name(edit self) -> Text {
+  start = next_token_offset(edit @input)
+  name = @input.eat_word(word_bytes).lower_ascii()
+  if name.is_empty() or name[0].is_digit() or name.has('.') {
+    fail @input.error_at(start, "expected a name, of letters, digits and _")
+  }
+
+  if is_built_in(name) or keywords.has(name) or Statement.from_name(name) is not none {
+    fail @input.error_at(start, "{name} already has a meaning, so choose another name")
+  }
+
+  name
+}

@@ -1,0 +1,19 @@
+fn mistake(text: Str) -> Text {
+  _ = parse_script(text, ["path", "time", "camera"]) catch e {
+    return "{e.line}:{e.column}: {e.message}"
+  }
+
+  "none"
+}
+
+test "a mistake is reported where it is" {
+  expect mistake("# Clocks\nshift 5") == "2:7: expected a duration, but this is a number"
+  expect mistake("keep camera") == "1:6: expected `if`"
+  expect mistake("let Time = 1") == "1:5: time already has a meaning, so choose another name"
+  expect mistake("let a = a").starts_with("1:9: a is unknown here")
+  expect mistake("let a = 1 2").starts_with("1:11: expected a statement")
+}
+
+test "statements come in stages" {
+  expect mistake("keep if missing(time)\nshift 1h") == "2:1: `shift` has to come before `keep`"
+}

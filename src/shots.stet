@@ -1,0 +1,69 @@
+// A shot is a file and its companions. It's what a script counts and names.
+import unicode
+import ./expressions { Expression, Scope }
+import ./listing { File }
+import ./values { EvaluationError, Value }
+
+pub data Shot { files: List<File>, slots: List<Value> }
+
+// The slots start with these, then the time, then the listing's columns. The script's own follow.
+table FileVariable {
+  path
+  folder
+  stem
+  ext
+}
+
+pub const time_slot = FileVariable.all.size
+
+pub fn is_built_in(name: Str) -> Bool { name == "time" or FileVariable.from_name(name) is not none }
+
+pub fn starting_scope(columns: [Text]) -> Scope {
+  var scope = Scope.new()
+  for variable in FileVariable.all { scope.declare(variable.name, :text) }
+  scope.declare("time", :time)
+  for heading in columns { scope.declare_column(heading) }
+  scope
+}
+
+pub fn Shot.of_file(file: File, columns: [Text]) -> Shot {
+  var slots = FileVariable.all.map(variable => variable.value_for(file))
+  slots.push(if file.time is some(moment) { :time(moment) } else { :missing("time") })
+  for column, cell in file.cells {
+    slots.push(if cell.is_blank() { :missing(columns[column]) } else { :text(cell.trim()) })
+  }
+
+  Shot { files: [file], slots }
+}
+
+fn FileVariable.value_for(self, file: File) -> Value {
+  match self {
+    :path => :text(file.path.text)
+    :folder => :text(file.path.folder())
+    :stem => :text(file.stem)
+    :ext => :text(unicode.lower(file.suffix.cut_last('.').1 else ""))
+  }
+}
+
+pub fn Shot.time(self) -> Moment? {
+  if @slots[time_slot] is :time(moment) { moment } else { none }
+}
+
+pub fn Shot.evaluate(self, expression: Expression) -> Value {
+  expression.evaluate(@slots) catch e { fail @error(e.message) }
+}
+
+// Uses this file's path, folder, stem and ext, in place of those of the shot's first file.
+pub fn Shot.evaluate_for(self, file: File, expression: Expression) -> Value {
+  var slots = copy @slots
+  for variable in FileVariable.all { slots[Int(variable)] = variable.value_for(file) }
+  expression.evaluate(slots) catch e { fail @error(e.message) }
+}
+
+pub fn Shot.error(self, message: Str) -> EvaluationError {
+  EvaluationError { message: "for \"{@files[0].path.text}\", {message}" }
+}
+
+pub fn Shot.missing_error(self, name: Str) -> EvaluationError {
+  @error("there's no {name}; give a default with ??, or leave the file alone with `keep if`")
+}
