@@ -4,7 +4,8 @@ import ./expression_parser {
   expect_keyword, next_token_offset, parse_expression, parse_kind, word_bytes,
 }
 import ./expressions { Expression, Scope }
-import ./shots { is_built_in, starting_scope }
+import ./partition { Division }
+import ./shots { folder_and_stem, is_built_in, starting_scope }
 import ./values { Kind }
 
 pub data Script { steps: List<Step> }
@@ -14,12 +15,14 @@ pub data Step { line: Int, action: Action }
 pub type Action =
   | define(Expression)
   | shift(amount: Expression, condition: Expression)
+  | join_companions(Division)
   | keep(condition: Expression)
 
 // A script goes through the stages in order, so that nothing changes what was already counted.
 table Statement | stage: Int? {
   let           | none
   shift         | 1
+  companions    | 1
   keep          | 2
 }
 
@@ -38,6 +41,11 @@ pub fn parse_script(text: Str, columns: [Text]) -> Script {
     parser.parse_statement(lines.line_at(parser.input.offset()))
   }
 
+  if not parser.seen.has(:companions) {
+    division = Division { keys: folder_and_stem(), longest_pause: none }
+    parser.script.steps.insert(0, Step { line: 1, action: :join_companions(division) })
+  }
+
   parser.script
 }
 
@@ -47,6 +55,14 @@ fn Parser.parse_statement(edit self, line: Int) {
     :shift => {
       amount = @parse(:duration)
       :shift(amount, if @eat("if") { @parse(:condition) } else { :constant(:condition(true)) })
+    }
+    :companions => {
+      division = @parse_division()
+      if division.keys.is_empty() {
+        fail @input.error("expected `by`, and what companions share")
+      }
+
+      :join_companions(division)
     }
     :keep => {
       expect_keyword(edit @input, "if")
@@ -84,6 +100,21 @@ fn Parser.parse_definition(edit self) -> Action {
   value = parse_expression(edit @input, @scope)
   @scope.declare(name, value.kind)
   :define(value.expression)
+}
+
+fn Parser.parse_division(edit self) -> Division {
+  var keys = List<Expression>(), has_more = @eat("by")
+  while has_more {
+    keys.push(parse_expression(edit @input, @scope).expression)
+    has_more = @input.eat_token(",")
+  }
+
+  if not @eat("split") { return Division { keys, longest_pause: none } }
+  expect_keyword(edit @input, "after")
+  start = next_token_offset(edit @input)
+  :constant(:duration(longest_pause)) =
+    @parse(:duration) else fail @input.error_at(start, "expected a plain duration, such as 20m")
+  Division { keys, longest_pause }
 }
 
 const keywords = ["if", "then", "else", "and", "or", "not"]

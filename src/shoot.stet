@@ -1,4 +1,5 @@
 // Runs a script's steps. Each one finishes with the whole collection before the next starts.
+import ./companions { join_companions }
 import ./expressions { Expression }
 import ./listing { File, Listing }
 import ./operators { Operator }
@@ -26,6 +27,7 @@ fn Shoot.perform(edit self, action: Action) {
     :shift(amount, condition) => for edit shot in @shots {
       if shot.evaluate(condition) is :condition(true) { shift(edit shot, amount) }
     }
+    :join_companions(division) => @shots = join_companions(@shots, division)
     :keep(condition) => for shot in replace(edit @shots, []) {
       is_kept = shot.files.any(file => shot.evaluate_for(file, condition) is :condition(true))
       if is_kept { @kept.extend(shot.files) } else { @shots.push(shot) }

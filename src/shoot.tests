@@ -1,6 +1,5 @@
 import zone
-import ./listing { read_listing }
-import ./script { parse_script }
+import ./helpers { shoot_after }
 
 const cameras = """
   path,time,camera
@@ -9,10 +8,7 @@ const cameras = """
   notes.txt,,
   """
 
-fn run(source: Str, rows: Str = cameras) -> Shoot {
-  listing = read_listing(rows)
-  run_steps(parse_script(source, listing.columns).steps, listing)
-}
+fn run(source: Str) -> Shoot { shoot_after(source, cameras) }
 
 fn times(source: Str) -> List<Text> {
   run(source).shots.filter_map(shot => shot.time()).map(moment => zone.format("%d %R", moment))

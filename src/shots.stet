@@ -18,6 +18,10 @@ pub const time_slot = FileVariable.all.size
 
 pub fn is_built_in(name: Str) -> Bool { name == "time" or FileVariable.from_name(name) is not none }
 
+pub fn folder_and_stem() -> List<Expression> {
+  [:variable(Int(FileVariable.folder)), :variable(Int(FileVariable.stem))]
+}
+
 pub fn starting_scope(columns: [Text]) -> Scope {
   var scope = Scope.new()
   for variable in FileVariable.all { scope.declare(variable.name, :text) }

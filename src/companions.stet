@@ -1,0 +1,45 @@
+// Joins the files of one exposure, such as a raw file, its JPEG and its sidecar, into one shot.
+import ./partition { Division }
+import ./shots { Shot }
+import ./values { Value }
+
+// Shots are only ever joined, so files that were companions before still are.
+pub fn join_companions(shots: [Shot], division: Division) -> List<Shot> {
+  var families = List<List<Size>>(), families_by_key = Map<List<Value>, List<Size>>()
+  for part in division.parts_of(shots) {
+    // That two files both lack something is no sign that they belong together.
+    if part.key.any(value => value is :missing(_)) {
+      for member in part.members { families.push([member]) }
+      continue
+    }
+
+    edit matching = families_by_key.get_or_insert(part.key, [])
+    first = shots[part.members[0]]
+    if first.time() is not none or matching.is_empty() {
+      matching.push(families.size)
+      families.push(part.members)
+    } else if matching is [only] {
+      families[only].extend(part.members)
+    } else {
+      fail first.error(
+        "there are {matching.size} shots that it could go with; give it a time in the listing"
+      )
+    }
+  }
+
+  // Sorting puts the shots back in order of their paths.
+  families.map(family => family.sorted()).sorted().map(family => joined(shots, family))
+}
+
+// Each value comes from the first member that has one.
+fn joined(shots: [Shot], family: [Size]) -> Shot {
+  var shot = copy shots[family[0]]
+  for member in family[1..] {
+    shot.files.extend(shots[member].files)
+    for slot, value in shots[member].slots {
+      if shot.slots[slot] is :missing(_) { shot.slots[slot] = value }
+    }
+  }
+
+  shot
+}
