@@ -4,6 +4,7 @@ import ./expression_parser {
   expect_keyword, next_token_offset, parse_expression, parse_kind, word_bytes,
 }
 import ./expressions { Expression, Scope }
+import ./groups { GroupField, Grouping }
 import ./partition { Division }
 import ./shots { folder_and_stem, is_built_in, starting_scope }
 import ./values { Kind }
@@ -17,6 +18,7 @@ pub type Action =
   | shift(amount: Expression, condition: Expression)
   | join_companions(Division)
   | keep(condition: Expression)
+  | group(Grouping)
 
 // A script goes through the stages in order, so that nothing changes what was already counted.
 table Statement | stage: Int? {
@@ -24,6 +26,7 @@ table Statement | stage: Int? {
   shift         | 1
   companions    | 1
   keep          | 2
+  group         | 2
 }
 
 type Parser { input: Scanner, scope: Scope, script: Script, seen: List<Statement> = [] }
@@ -68,6 +71,7 @@ fn Parser.parse_statement(edit self, line: Int) {
       expect_keyword(edit @input, "if")
       :keep(@parse(:condition))
     }
+    :group => :group(@parse_grouping())
   }
 
   @script.steps.push(Step { line, action })
@@ -100,6 +104,23 @@ fn Parser.parse_definition(edit self) -> Action {
   value = parse_expression(edit @input, @scope)
   @scope.declare(name, value.kind)
   :define(value.expression)
+}
+
+fn Parser.parse_grouping(edit self) -> Grouping {
+  name = @parse_new_name()
+  outer: Expression? = if @eat("in") { @parse_outer_serial() } else { none }
+  var division = @parse_division()
+  if outer is some(serial) { division.keys.insert(0, serial) }
+  for field in GroupField.all { @scope.declare("{name}.{field.name}", field.kind) }
+  Grouping { division, is_nested: outer is not none }
+}
+
+fn Parser.parse_outer_serial(edit self) -> Expression {
+  start = next_token_offset(edit @input)
+  name = @input.eat_word(word_bytes)
+  serial = @scope.variable("{name}.{GroupField.serial.name}")
+    else fail @input.error_at(start, "expected the name of an earlier group")
+  :variable(serial.slot)
 }
 
 fn Parser.parse_division(edit self) -> Division {

@@ -10,10 +10,14 @@ test "a mistake is reported where it is" {
   expect mistake("# Clocks\nshift 5") == "2:7: expected a duration, but this is a number"
   expect mistake("keep camera") == "1:6: expected `if`"
   expect mistake("let Time = 1") == "1:5: time already has a meaning, so choose another name"
+  expect mistake("group a in b") == "1:12: expected the name of an earlier group"
+  expect mistake("group a split after -1s") == "1:21: expected a plain duration, such as 20m"
+  expect mistake("companions") == "1:11: expected `by`, and what companions share"
   expect mistake("let a = a").starts_with("1:9: a is unknown here")
   expect mistake("let a = 1 2").starts_with("1:11: expected a statement")
 }
 
 test "statements come in stages" {
   expect mistake("keep if missing(time)\nshift 1h") == "2:1: `shift` has to come before `keep`"
+  expect mistake("group a\ncompanions by stem") == "2:1: `companions` has to come before `group`"
 }

@@ -1,6 +1,7 @@
 // Runs a script's steps. Each one finishes with the whole collection before the next starts.
 import ./companions { join_companions }
 import ./expressions { Expression }
+import ./groups { add_group_fields }
 import ./listing { File, Listing }
 import ./operators { Operator }
 import ./script { Action, Step }
@@ -32,6 +33,7 @@ fn Shoot.perform(edit self, action: Action) {
       is_kept = shot.files.any(file => shot.evaluate_for(file, condition) is :condition(true))
       if is_kept { @kept.extend(shot.files) } else { @shots.push(shot) }
     }
+    :group(grouping) => add_group_fields(edit @shots, grouping)
   }
 }
 

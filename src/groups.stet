@@ -1,0 +1,41 @@
+// Numbers groups, such as sessions and bursts, and the shots in them.
+import ./partition { Division }
+import ./shots { Shot, time_slot }
+import ./values { Kind, Value }
+
+// What `group burst` tells each shot, as `burst.number` and so on.
+pub table GroupField | kind: Kind {
+  number             | :number  // which group it is, among those in the same outer group
+  serial             | :number  // which group it is in the whole shoot
+  index              | :number  // which shot of the group this is
+  size               | :number
+  start              | :time
+}
+
+// If the groups are inside others, the division's first key is the outer group's serial.
+pub data Grouping { division: Division, is_nested: Bool }
+
+pub fn add_group_fields(edit shots: List<Shot>, grouping: Grouping) {
+  if grouping.division.longest_pause is not none
+      and shots.first_where(shot => shot.time() is none) is some(untimed) {
+    fail untimed.error("there's no time to measure a pause by; try `keep if missing(time)`")
+  }
+
+  var counts = Map<Value?, Int>()
+  for position, part in grouping.division.parts_of(shots) {
+    outer: Value? = if grouping.is_nested { part.key[0] } else { none }
+    counts.increment(outer)
+    start = shots[part.members[0]].slots[time_slot]
+    for index, member in part.members {
+      for field in GroupField.all {
+        shots[member].slots.push(match field {
+          :number => :number(counts[outer])
+          :serial => :number(position + 1)
+          :index => :number(index + 1)
+          :size => :number(part.members.size)
+          :start => start
+        })
+      }
+    }
+  }
+}
