@@ -1,0 +1,87 @@
+// Builds the new paths of a shot's files, from a folder for each and one base name for all.
+import ./expressions { Expression }
+import ./file_path { FilePath, join, key_of, max_name_bytes }
+import ./listing { File }
+import ./shots { Shot }
+
+pub data Placement { file: File, folder: Text }
+
+// With no `into`, each file stays in its own folder.
+pub fn place(shot: Shot, into: Expression?) -> List<Placement> {
+  claim if succeeds { result.map(placement => placement.file) == shot.files }
+
+  var placements = List<Placement>(), twins = Map<(Text, Text), Text>()
+  for file in shot.files {
+    folder: Text = if into is some(rule) {
+      folder_for(shot, file, rule)
+    } else {
+      file.path.folder()
+    }
+
+    if twins.put((key_of(folder), key_of(file.suffix)), file.path.text) is some(twin) {
+      fail shot.error("the companions \"{twin}\" and \"{file.path.text}\" would get the same path")
+    }
+
+    placements.push(Placement { file, folder })
+  }
+
+  placements
+}
+
+fn folder_for(shot: Shot, file: File, into: Expression) -> Text {
+  text = match shot.evaluate_for(file, into) {
+    :text(text) => text
+    :missing(name) => fail shot.missing_error(name)
+    else => panic("the parser checked the kind")
+  }
+
+  if text.starts_with("/") { fail shot.error("\"{text}\" isn't below the shoot's folder") }
+  names = text.split('/').filter(name => name is not "" | ".")
+  for name in names { refuse_bad_name(shot, name) }
+  names.join("/")
+}
+
+fn refuse_bad_name(shot: Shot, name: Str) {
+  flaw: Text = if name is "" | "." | ".." {
+    "can't be a name"
+  } else if name.has('/') {
+    "has a slash; use `into` for folders, or slug() to remove it"
+  } else if name.chars.any(char => char is '\u{0}'..='\u{1f}' | '\u{7f}') {
+    "has a control character"
+  } else if name.size > max_name_bytes {
+    "is longer than the {max_name_bytes} bytes that disks allow"
+  } else {
+    return
+  }
+
+  fail shot.error("\"{name}\" {flaw}")
+}
+
+pub type NamedShot {
+  pub readonly base: Text,
+  pub readonly placements: List<Placement>,
+  pub readonly targets: List<FilePath>,
+}
+  // Companions have a common base name.
+  claim @targets.size == @placements.size
+    and every i, placement in @placements { is_named(@targets[i], placement, @base) }
+
+spec fn is_named(target: FilePath, placement: Placement, base: Str) -> Bool {
+  name = base.bytes + placement.file.suffix.bytes
+  target.text.bytes
+    == if placement.folder == "" { name } else { placement.folder.bytes + ['/'] + name }
+}
+
+pub fn NamedShot.new(shot: Shot, placements: [Placement], base: Str) -> NamedShot {
+  claim if succeeds { result.base == base and result.placements == placements }
+
+  refuse_bad_name(shot, base)
+  var targets = List<FilePath>()
+  for placement in placements {
+    name = "{base}{placement.file.suffix}"
+    refuse_bad_name(shot, name)
+    targets.push(FilePath.read(join(placement.folder, name)) else panic("each part was checked"))
+  }
+
+  NamedShot { base, placements, targets }
+}
