@@ -36,7 +36,7 @@ pub fn parse_kind(edit input: Scanner, scope: Scope, kind: Kind) -> Expression {
 
 // Parses as far as the first operator that binds no tighter than `precedence`.
 fn parse_above(edit input: Scanner, scope: Scope, precedence: Int) -> Typed {
-  max_depth 1000
+  max_depth 500  // This keeps the parser within its stack.
 
   var left = parse_operand(edit input, scope)
   loop {
