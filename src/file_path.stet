@@ -39,11 +39,11 @@ pub fn FilePath.name(self) -> Str {
 }
 
 // Returns the key of each folder that the file is inside, from the outermost.
-pub fn FilePath.folder_keys(self) -> List<Text> {
-  var keys = List<Text>()
-  for at, byte in @key.bytes {
-    if byte == '/' { keys.push(@key[..at]) }
-  }
+pub fn FilePath.folder_keys(self) -> List<Text> { folder_keys_of(@folder()) }
 
+pub fn folder_keys_of(folder: Str) -> List<Text> {
+  var keys = List<Text>()
+  if folder.is_empty() { return keys }
+  for name in key_of(folder).split('/') { keys.push(join(keys.last() else "", name)) }
   keys
 }

@@ -7,5 +7,5 @@ pub fn path(text: Str) -> FilePath { FilePath.read(text) else panic("the test's 
 
 pub fn shoot_after(steps: Str, rows: Str) -> Shoot {
   listing = read_listing(rows)
-  run_steps(parse_script(steps, listing.columns).steps, listing)
+  run_steps(parse_script("{steps}\nname stem", listing.columns).steps, listing)
 }

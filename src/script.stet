@@ -9,7 +9,9 @@ import ./partition { Division }
 import ./shots { folder_and_stem, is_built_in, starting_scope }
 import ./values { Kind }
 
-pub data Script { steps: List<Step> }
+pub data Script { steps: List<Step>, into: Rule?, name: Rule, fallbacks: List<Rule> }
+
+pub data Rule { line: Int, expression: Expression }
 
 pub data Step { line: Int, action: Action }
 
@@ -20,61 +22,65 @@ pub type Action =
   | keep(condition: Expression)
   | group(Grouping)
 
-// A script goes through the stages in order, so that nothing changes what was already counted.
-table Statement | stage: Int? {
-  let           | none
-  shift         | 1
-  companions    | 1
-  keep          | 2
-  group         | 2
+// A script goes through stages, so that nothing changes what was already counted. A statement takes
+// it to at least the stage that it `reaches`, and is allowed up to its `last_stage`.
+table Statement | reaches: Int | last_stage: Int {
+  let           | 1            | 2
+  shift         | 1            | 1
+  companions    | 1            | 1
+  keep          | 2            | 2
+  group         | 2            | 2
+  into          | 3            | 2
+  name          | 4            | 3
+  fallback      | 5            | 5
 }
 
-type Parser { input: Scanner, scope: Scope, script: Script, seen: List<Statement> = [] }
+type Parser {
+  input: Scanner,
+  scope: Scope,
+  seen: List<Statement> = [],
+  steps: List<Step> = [],
+  into: Rule? = none,
+  name: Rule? = none,
+  fallbacks: List<Rule> = [],
+}
 
 pub fn parse_script(text: Str, columns: [Text]) -> Script {
   source = text.trim_prefix("\u{feff}")
   lines = scan.LineIndex.new(source)
-  var parser = Parser {
-    input: scan.new(source, scan.Comments { line: "#" }),
-    scope: starting_scope(columns),
-    script: Script { steps: [] },
-  }
-
+  input = scan.new(source, scan.Comments { line: "#" })
+  var parser = Parser { input, scope: starting_scope(columns) }
   while parser.input.skip_to_token() is not none {
     parser.parse_statement(lines.line_at(parser.input.offset()))
   }
 
   if not parser.seen.has(:companions) {
     division = Division { keys: folder_and_stem(), longest_pause: none }
-    parser.script.steps.insert(0, Step { line: 1, action: :join_companions(division) })
+    parser.steps.insert(0, Step { line: 1, action: :join_companions(division) })
   }
 
-  parser.script
+  name = parser.name else fail parser.input.error("the script needs a `name` statement")
+  Script { steps: parser.steps, into: parser.into, name, fallbacks: parser.fallbacks }
 }
 
 fn Parser.parse_statement(edit self, line: Int) {
-  action: Action = match @parse_first_word() {
-    :let => @parse_definition()
-    :shift => {
-      amount = @parse(:duration)
-      :shift(amount, if @eat("if") { @parse(:condition) } else { :constant(:condition(true)) })
-    }
-    :companions => {
-      division = @parse_division()
-      if division.keys.is_empty() {
-        fail @input.error("expected `by`, and what companions share")
-      }
-
-      :join_companions(division)
-    }
+  match @parse_first_word() {
+    :let => @steps.push(Step { line, action: @parse_definition() })
+    :shift => @steps.push(Step { line, action: @parse_shift() })
+    :companions => @steps.push(Step { line, action: @parse_companions() })
     :keep => {
       expect_keyword(edit @input, "if")
-      :keep(@parse(:condition))
+      @steps.push(Step { line, action: :keep(@parse(:condition)) })
     }
-    :group => :group(@parse_grouping())
+    :group => @steps.push(Step { line, action: :group(@parse_grouping()) })
+    :into => @into = Rule { line, expression: @parse(:text) }
+    :name => {
+      @name = Rule { line, expression: @parse(:text) }
+      @scope.declare("name", :text)
+      @scope.declare("attempt", :number)
+    }
+    :fallback => @fallbacks.push(Rule { line, expression: @parse(:text) })
   }
-
-  @script.steps.push(Step { line, action })
 }
 
 fn Parser.parse_first_word(edit self) -> Statement {
@@ -84,9 +90,11 @@ fn Parser.parse_first_word(edit self) -> Statement {
     fail @input.error_at(start, "expected a statement, which starts with one of: {words}")
   }
 
-  if statement.stage is some(stage)
-      and @seen.first_where(earlier => earlier.stage is some(reached) and reached > stage)
-        is some(earlier) {
+  if @seen.first_where(earlier => earlier.reaches > statement.last_stage) is some(earlier) {
+    if earlier == statement {
+      fail @input.error_at(start, "a script has only one `{statement.name}`")
+    }
+
     fail @input.error_at(start, "`{statement.name}` has to come before `{earlier.name}`")
   }
 
@@ -104,6 +112,20 @@ fn Parser.parse_definition(edit self) -> Action {
   value = parse_expression(edit @input, @scope)
   @scope.declare(name, value.kind)
   :define(value.expression)
+}
+
+fn Parser.parse_shift(edit self) -> Action {
+  amount = @parse(:duration)
+  :shift(amount, if @eat("if") { @parse(:condition) } else { :constant(:condition(true)) })
+}
+
+fn Parser.parse_companions(edit self) -> Action {
+  division = @parse_division()
+  if division.keys.is_empty() {
+    fail @input.error("expected `by`, and what companions share")
+  }
+
+  :join_companions(division)
 }
 
 fn Parser.parse_grouping(edit self) -> Grouping {

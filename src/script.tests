@@ -18,6 +18,10 @@ test "a mistake is reported where it is" {
 }
 
 test "statements come in stages" {
+  expect mistake("") == "1:1: the script needs a `name` statement"
+  expect mistake("name stem\nname ext") == "2:1: a script has only one `name`"
+  expect mistake("name stem\nlet a = 1") == "2:1: `let` has to come before `name`"
+  expect mistake("fallback stem\nname ext") == "2:1: `name` has to come before `fallback`"
   expect mistake("keep if missing(time)\nshift 1h") == "2:1: `shift` has to come before `keep`"
   expect mistake("group a\ncompanions by stem") == "2:1: `companions` has to come before `group`"
 }

@@ -6,6 +6,7 @@ import ./listing { File, Listing }
 import ./operators { Operator }
 import ./script { Action, Step }
 import ./shots { Shot, time_slot }
+import ./values { EvaluationError }
 
 // A script that's well formed, but doesn't suit the listing.
 pub data RunError { line: Int, message: Text }
@@ -15,11 +16,12 @@ pub data Shoot { shots: List<Shot>, kept: List<File> = [] }
 
 pub fn run_steps(steps: [Step], listing: Listing) -> Shoot {
   var shoot = Shoot { shots: listing.files.map(file => Shot.of_file(file, listing.columns)) }
-  for step in steps {
-    shoot.perform(step.action) catch e { fail RunError { line: step.line, message: e.message } }
-  }
-
+  for step in steps { on_line(step.line, () => shoot.perform(step.action)) }
   shoot
+}
+
+pub fn on_line<T>(line: Int, work: fn() -> T fails EvaluationError) -> T {
+  work() catch e { fail RunError { line, message: e.message } }
 }
 
 fn Shoot.perform(edit self, action: Action) {

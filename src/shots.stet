@@ -43,7 +43,7 @@ pub fn Shot.of_file(file: File, columns: [Text]) -> Shot {
 fn FileVariable.value_for(self, file: File) -> Value {
   match self {
     :path => :text(file.path.text)
-    :folder => :text(file.path.folder())
+    :folder => :text(if file.path.folder().is_empty() { "." } else { file.path.folder() })
     :stem => :text(file.stem)
     :ext => :text(unicode.lower(file.suffix.cut_last('.').1 else ""))
   }

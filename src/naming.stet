@@ -1,0 +1,136 @@
+// Gives each shot a name of its own: the one that it wants, or else the first free fallback.
+import ./file_path { FilePath, folder_keys_of, key_of }
+import ./partition { in_time_order }
+import ./placement { NamedShot, Placement, place }
+import ./registry { Registry }
+import ./script { Rule, Script }
+import ./shoot { RunError, Shoot, on_line }
+import ./shots { Shot }
+
+// `time` is the corrected one, and `line` is that of the rule that gave the name. A file that the
+// script keeps has neither.
+pub data Rename { from: FilePath, to: FilePath, time: Moment? = none, line: Int? = none }
+
+type Applicant { shot: Shot, placements: List<Placement>, status: Status = :waiting }
+type Status = waiting | collided(reason: Text) | named(NamedShot, line: Int)
+
+const first_attempt = 2  // The shot that got the plain name counts as the first.
+const collisions_shown = 10
+
+// Returns a Rename for every file: the shots' in time order, and then those that are kept.
+pub fn name_files(script: Script, shoot: Shoot) -> List<Rename> {
+  var applicants = in_time_order(shoot.shots).map(at => Applicant(shoot.shots[at], script))
+  var registry = Registry(shoot.kept, all_folder_keys(shoot, applicants, script))
+
+  // Every shot tries a rule before any tries the next, so that a fallback never takes a name that
+  // an earlier rule would give to another shot.
+  for rule in [script.name] + script.fallbacks {
+    var next_attempts = Map<List<Text>, Int>()
+    for edit applicant in applicants {
+      if applicant.status is :named(_, _) { continue }
+      on_line(rule.line, () => applicant.try_rule(rule, edit registry, edit next_attempts))
+    }
+  }
+
+  refuse_collisions(applicants, script)
+  applicants.flat_map(applicant => applicant.renames())
+    + shoot.kept.map(file => Rename { from: file.path, to: file.path })
+}
+
+fn Applicant.new(take shot: Shot, script: Script) -> Applicant {
+  placements =
+    on_line(script.into?.line else script.name.line, () => place(shot, script.into?.expression))
+  wanted = on_line(script.name.line, () => {
+    value = shot.evaluate(script.name.expression)
+    if value is :missing(name) { fail shot.missing_error(name) }
+    value
+  })
+
+  // The last two slots are a fallback's `name` and `attempt`.
+  shot.slots.extend([wanted, :number(first_attempt)])
+  Applicant { shot, placements }
+}
+
+// Returns the folders that exist before or after the moves. Neither plan removes a folder, so no
+// file may have the name of one, at either end.
+fn all_folder_keys(shoot: Shoot, applicants: [Applicant], script: Script) -> Set<Text> {
+  files = shoot.shots.flat_map(shot => shot.files) + shoot.kept
+  var keys = Set.of(files.flat_map(file => file.path.folder_keys()))
+  into = script.into else return keys
+  for applicant in applicants {
+    for placement in applicant.placements { keys.extend(folder_keys_of(placement.folder)) }
+  }
+
+  if files.first_where(file => keys.has(file.path.key)) is some(file) {
+    fail RunError {
+      line: into.line,
+      message: "\"{file.path.text}\" is a file, so it can't be a folder",
+    }
+  }
+
+  keys
+}
+
+// Raises `attempt` until the name is free or comes up again, which it does at once if the rule
+// doesn't use it. `next_attempts` lets shots that start from the same name in the same folders go
+// on from where the last one stopped, since thousands may.
+fn Applicant.try_rule(
+  edit self,
+  rule: Rule,
+  edit registry: Registry,
+  edit next_attempts: Map<List<Text>, Int>,
+) {
+  first = @base_name(rule, first_attempt) else return
+  var series = @placements.map(placement => key_of(placement.folder)).sorted()
+  series.dedup()
+  series.push(key_of(first))
+
+  var attempt = next_attempts.get(series) else first_attempt, tried = Set<Text>()
+  while @base_name(rule, attempt) is some(base) and tried.add(base) {
+    attempt += 1
+    named = NamedShot(@shot, @placements, base)
+    if registry.collision(named) is some(reason) {
+      @status = :collided(reason)
+      continue
+    }
+
+    registry.add(named)
+    next_attempts[series] = attempt
+    @status = :named(named, rule.line)
+    return
+  }
+}
+
+// Returns none if the rule needs something that the shot lacks.
+fn Applicant.base_name(edit self, rule: Rule, attempt: Int) -> Text? {
+  @shot.slots[@shot.slots.size - 1] = :number(attempt)
+  if @shot.evaluate(rule.expression) is :text(base) { base } else { none }
+}
+
+fn refuse_collisions(applicants: [Applicant], script: Script) {
+  collisions = applicants.filter_map(applicant => {
+    :collided(reason) = applicant.status else return none
+    applicant.shot.error(reason).message
+  })
+
+  if collisions.is_empty() { return }
+
+  count = collisions.size.with_noun("shot has", "shots have")
+  var message = "{count} no free name; try adding `fallback \"\{name}-\{attempt}\"`"
+  for collision in collisions.first_items(collisions_shown) { message += "\n  {collision}" }
+  if collisions.size > collisions_shown {
+    message += "\n  and {collisions.size - collisions_shown} more"
+  }
+
+  fail RunError { line: script.fallbacks.last()?.line else script.name.line, message }
+}
+
+fn Applicant.renames(self) -> List<Rename> {
+  :named(named, line) = @status else panic("each shot tried a name, and collisions were refused")
+  List.filled_by(named.targets.size, i => Rename {
+    from: named.placements[i].file.path,
+    to: named.targets[i],
+    time: @shot.time(),
+    line,
+  })
+}

@@ -1,0 +1,68 @@
+import ./listing { read_listing }
+import ./script { parse_script }
+import ./shoot { run_steps }
+
+// Returns the new paths in time order, with kept files last. Spaces separate the rows' paths.
+fn names(source: Str, paths: Str) -> Text { names_for(source, "path\n{paths.replace(" ", "\n")}") }
+
+fn names_for(source: Str, rows: Str) -> Text {
+  listing = read_listing(rows)
+  script = parse_script(source, listing.columns)
+  renames = name_files(script, run_steps(script.steps, listing)) catch e {
+    return "{e.line}: {e.message}"
+  }
+
+  renames.map(rename => rename.to.text).join(" ")
+}
+
+test "each file of a shot can go to its own folder" {
+  source = `into "{folder}/{if ext == "jpg" then "jpeg" else "raw"}"  name "x"`
+  expect names(source, "a.JPG a.nef a.xmp") == "jpeg/x.JPG raw/x.nef raw/x.xmp"
+}
+
+test "the earliest shot gets the name, and the others take the fallbacks in order" {
+  rows = """
+    path,time,camera
+    a.jpg,2026-06-20 10:00:04,Z6
+    b.jpg,2026-06-20 10:00:03,
+    c.jpg,2026-06-20 10:00:02,Z6
+    d.cr3,2026-06-20 10:00:01,R5
+    """
+  expect names_for(
+    `name "{time:%H%M}" fallback "{name}-{camera}" fallback "{name}-{attempt}"`,
+    rows,
+  ) == "1000.cr3 1000-Z6.jpg 1000-2.jpg 1000-3.jpg"
+}
+
+test "if one companion collides, they all fall back" {
+  source = `into if ext == "jpg" then "jpeg" else folder  name "x"  fallback "x{letters(attempt)}"`
+  expect names(source, "a/1.jpg b/1.jpg b/1.nef c/1.nef")
+    == "jpeg/x.jpg jpeg/xb.jpg b/xb.nef c/x.nef"
+}
+
+test "a fallback doesn't take a later shot's own name" {
+  source = `name if stem == "c" then "x-2" else "x"  fallback "{name}-{attempt}"`
+  expect names(source, "a b c") == "x x-3 x-2"
+}
+
+test "kept files and folders hold on to their names, in any case" {
+  source = `keep if ext == "txt"  name "x"  fallback "y"`
+  expect names(source, "a.jpg X.txt") == "y.jpg X.txt"
+  expect names(source, "a.jpg X.JPG/b.txt") == "y.jpg X.JPG/b.txt"
+}
+
+test "a folder can't have a name that a file has, or had" {
+  expect names("\ninto \"A/b\" name \"x\"", "a") == `2: "a" is a file, so it can't be a folder`
+}
+
+test "collisions that no fallback settles are listed" {
+  expect names("name \"x\"\nfallback \"x\{attempt % 2}\"", "a b c d") == """
+    2: 1 shot has no free name; try adding `fallback "\{name}-\{attempt}"`
+      for "d", "x1" collides with the name given to "c"
+    """
+  expect names(`name "x"`, "a b c d e f g h i j k l m").ends_with("\n  and 2 more")
+}
+
+test "a name can't use what a shot lacks" {
+  expect names(`name "{time:%Y}"  fallback "x"`, "a").starts_with(`1: for "a", there's no time;`)
+}
