@@ -1,4 +1,4 @@
-import ./helpers { path }
+import ./helpers { path, played }
 
 // Takes names that are separated by spaces.
 fn planned(sources: Str, targets: Str) -> Text {
@@ -23,18 +23,6 @@ test "so does a change of case" {
 test "a temporary name isn't that of any file or folder, old or new" {
   expect planned("a SHOOTNAME-1.tmp shootname-2.tmp/b", "A shootname-3.tmp shootname-2.tmp/b")
     == "SHOOTNAME-1.tmp>shootname-3.tmp a>shootname-4.tmp shootname-4.tmp>A"
-}
-
-// Plays the moves on a disk that ignores case.
-fn played(start: [Text], steps: [Move]) -> List<Text> {
-  var disk = copy start
-  for step in steps {
-    expect not disk.any(name => name.equals_no_case_ascii(step.to.text))
-    file = disk.find(step.from.text) else panic("the file that's moved isn't there")
-    disk[file] = step.to.text
-  }
-
-  disk
 }
 
 test "every renaming of four files works both ways, with one extra move for each cycle" {

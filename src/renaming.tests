@@ -1,0 +1,68 @@
+import ./helpers { path, played }
+import ./listing { read_listing }
+import ./script { parse_script }
+
+fn renaming_for(source: Str, rows: [Text]) -> Renaming {
+  listing = read_listing("path,time\n{rows.join("\n")}")
+  work_out(parse_script(source, listing.columns), listing)
+}
+
+test "files that looked like companions and are parted are reported" {
+  listing = read_listing("path,camera\na.cr3,R5\na.jpg,R5\na.xmp,")
+  script =
+    parse_script(`companions by camera, stem  group all  name "{all.index}"`, listing.columns)
+  expect work_out(script, listing).parted_files(listing) == [(path("a.cr3"), path("a.xmp"))]
+}
+
+// There are few of each, so that names often collide, swap, or differ only by case.
+const folders = ["", "x/", "X/", "y/"]
+const stems = ["1", "2", "3", "a", "A", "a-2"]
+const suffixes = [".jpg", ".JPG", ".nef", ".xmp"]
+const intos = ["", `into "x"`, `into if ext == "jpg" then "Y" else folder`]
+const name_rules = [`"{all.index}"`, `"{all.size + 1 - all.index}"`, `"a"`, "upper(stem)"]
+
+type Sample { folder: u8, stem: u8, suffix: u8, second: u8 }
+
+fn pick(choices: [Str], number: u8) -> Text { choices[number % choices.size] }
+
+fn without_suffix(text: Str) -> Text { text.cut('.').0 }
+
+fn base_of(text: Str) -> Text { without_suffix(text.cut_last('/').1 else text) }
+
+test "any shoot is renamed safely and restored, with companions together and others apart" (
+  samples: List<Sample>,
+  into: u8,
+  name: u8,
+) {
+  var before = List<Text>(), rows = List<Text>()
+  for sample in samples {
+    text = pick(folders, sample.folder) + pick(stems, sample.stem) + pick(suffixes, sample.suffix)
+    if before.any(other => other.equals_no_case_ascii(text)) { continue }
+    before.push(text)
+    rows.push("{text},2026-06-20 10:00:0{sample.second % 4}")
+  }
+
+  source = """
+    keep if path == "x/a.xmp" or path == "2.nef"
+    group all
+    {pick(intos, into)}
+    name {pick(name_rules, name)}
+    fallback "\{name}-\{attempt}"
+    """
+  renaming = renaming_for(source, rows)
+  expect renaming_for(source, rows.reversed()) == renaming
+
+  after = played(before, renaming.plan.moves)
+  expect played(after, renaming.plan.undo) == before
+  for i, was in before {
+    expect after[i].cut('.').1 == was.cut('.').1
+    if was is "x/a.xmp" | "2.nef" { expect after[i] == was }
+    for j in 0..i {
+      if without_suffix(was).equals_no_case_ascii(without_suffix(before[j])) {
+        expect base_of(after[i]) == base_of(after[j]) or (after[i], after[j]) == (was, before[j])
+      } else {
+        expect not without_suffix(after[i]).equals_no_case_ascii(without_suffix(after[j]))
+      }
+    }
+  }
+}
