@@ -7,7 +7,7 @@ import ./shots { Shot }
 pub data Placement { file: File, folder: Text }
 
 // With no `into`, each file stays in its own folder.
-pub fn place(shot: Shot, into: Expression?) -> List<Placement> {
+pub fn place(shot: Shot, into: read Expression?) -> List<Placement> {
   claim if succeeds { result.map(placement => placement.file) == shot.files }
 
   var placements = List<Placement>(), twins = Map<(Text, Text), Text>()
