@@ -1,10 +1,14 @@
-// shootname SCRIPT LISTING
+// shootname SCRIPT LISTING [--names] [--out FOLDER]
 //
 // Only this module reads or writes anything, and it never touches the photos.
 import cli
+import file_trees
 import io
 import scan
+import system
 import ./listing { ListingError, read_listing }
+import ./plan_files
+import ./planner { Plan }
 import ./renaming { work_out }
 import ./report
 import ./script { parse_script }
@@ -15,9 +19,12 @@ data Options {
   script: cli.File,         // the renaming script
   listing: cli.FileOrDash,  // a CSV file with a row for each file, or - for standard input
   names: Bool,              // show each file's corrected time and new name, instead of the moves
+  out: cli.File?,           // save both plans in this new folder, instead of printing them
 }
 
-Options is cli.Cli { script as "SCRIPT", listing as "LISTING" }
+Options is cli.Cli {
+  script as "SCRIPT", listing as "LISTING", out as "--out FOLDER"
+}
 
 const exit_mistake: u8 = 1
 const exit_unreadable: u8 = 2
@@ -30,13 +37,32 @@ fn read_text(path: Path?, name: Str) -> Text {
     else fail Failure { exit_code: exit_unreadable, message: "{name}: this isn't UTF-8 text" }
 }
 
+// The folder appears whole or not at all, so there's never a plan without its reverse. It has to be
+// new, since an old one may hold the only way back from an earlier renaming.
+fn save(plan: Plan, folder: cli.File) {
+  options = system.TreeOptions { max_total_bytes: Size.largest(), mode: 0o666 }
+  file_trees.save_tree_with(folder.path(), options, tree => {
+    for (name, text) in plan_files.files_for(plan) { tree.add_file(name, add => add(text)) }
+  }) catch e {
+    fail Failure { exit_code: exit_unwritable, message: "can't save {folder.text()}: {e}" }
+  }
+}
+
+fn print(text: Str) {
+  io.with_stdout(add => add(text)) catch e {
+    fail Failure { exit_code: exit_unwritable, message: "the output is incomplete: {e}" }
+  }
+}
+
 fn run(options: Options) {
   source = read_text(options.script.path(), options.script.text())
   listing = read_listing(read_text(options.listing.path(), options.listing.text()))
   renaming = work_out(parse_script(source, listing.columns), listing)
-  table = if options.names { report.names_table(renaming) } else { report.moves_table(renaming) }
-  io.with_stdout(add => add(table)) catch e {
-    fail Failure { exit_code: exit_unwritable, message: "the output is incomplete: {e}" }
+  if options.out is some(folder) { save(renaming.plan, folder) }
+  if options.names {
+    print(report.names_table(renaming))
+  } else if options.out is none {
+    print(report.moves_table(renaming))
   }
 
   io.print_error(report.summary(renaming, listing))

@@ -1,5 +1,8 @@
 // These tests run the real main on a simulated machine.
-import server/scenarios { CommandResult, run_command, start_command, write_file }
+import server/scenarios {
+  CommandResult, check_all_or_nothing, check_concurrent, read_file, run_command, start_command,
+  write_file,
+}
 
 const wedding_script: [u8] = embed "../example/wedding.shoot"
 const wedding_listing: [u8] = embed "../example/wedding.csv"
@@ -81,6 +84,29 @@ test "a failure says where it is, and prints no plan" with scenarios {
       == refused(1, "script:2:6: expected text, but this is a number")
     write_file("script", `name ""`)
     expect run_command("script list") == refused(1, `script:1: for "2.jpg", "" can't be a name`)
+  })
+}
+
+test "both plans are saved, and an earlier plan is never replaced" with scenarios {
+  with_swap(() => {
+    expect run_command("script list --out plan")
+      == CommandResult { stderr: "The plan renames 2 of 2 files in 3 moves.\n" }
+    expect run_command("script - --out plan", input: "path\nother").exit_code == 3
+    expect read_file("plan/rename.csv")
+      == "from,to\n2.jpg,shootname-1.tmp\n1.jpg,2.jpg\nshootname-1.tmp,1.jpg\n"
+    expect read_file("plan/undo.csv")
+      == "from,to\n1.jpg,shootname-1.tmp\n2.jpg,1.jpg\nshootname-1.tmp,2.jpg\n"
+  })
+}
+
+test "whatever fails, no plan is saved without its reverse" with scenarios {
+  with_swap(() => check_all_or_nothing("script list --out plan"))
+}
+
+test "two runs that save to one folder don't mix their plans" with scenarios {
+  with_swap(() => {
+    write_file("other", "path\na.jpg")
+    check_concurrent("script list --out plan", "script other --out plan", busy: ["busy"])
   })
 }
 
