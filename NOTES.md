@@ -11,3 +11,21 @@
 4. Companion files keep a common base name, and unrelated files in a folder never come to share one.
 5. My shots are numbered in the order that they were taken, by the corrected clocks, however the listing is ordered.
 6. If my script can't give every file a name of its own, I'm told why, and get no plan at all.
+
+## Other rules
+LANGUAGE.md gives the script's rules. These are in neither it nor README.md.
+- A listed path can't be absolute, have `.`, `..` or an empty part, or be a folder of another. A leading `./` is dropped.
+- A zone after a time is ignored, since names use what the clock showed. Exif's `0000:00:00 00:00:00` is no time.
+- Headings and variables ignore case. So do the keys after `by`, but `==` doesn't. Cells are trimmed, except for the path.
+- A suffix is the last extension. It takes in an earlier one too if the rest is another listed file's name, as `a.CR3.xmp` does when `a.CR3` is listed.
+- Shots with the same time go by path, with numbers compared by value. Shots with no time come last, and are an error for a group with `split after`.
+- A missing key makes no companions, but in a group the shots that lack it go together.
+- Under `companions … split after`, a file with no time joins the only shot that has its keys. If there are several, that's an error.
+- There's a warning if files with the same folder and stem get different base names.
+- Two companions with the same suffix can't go to one folder.
+- A missing value is an error in `name`, `into` or the amount of a `shift`. A fallback that needs one is skipped.
+- A fallback gives up when a name comes up twice. Shots that start from the same fallback name in the same folders share one count of `attempt`.
+- A new name can't be empty, `.` or `..`, have a slash or a control character, or be over the 255 bytes that disks allow.
+- A name that a folder has is a collision. A new folder can't have the path of a listed file, even one that moves away.
+- A change of case goes through a temporary name, as a swap does. That's `shootname-N.tmp`, beside the file.
+- Neither shell script removes a folder, so emptied ones stay.

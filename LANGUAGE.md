@@ -1,0 +1,85 @@
+# The renaming language
+
+A script works on *shots*. A shot is a file together with its companions, such as a raw file, its JPEG and its sidecar. Each statement is applied to the whole collection before the next starts. Line breaks mean nothing, and `#` starts a comment.
+
+## Statements
+
+They come in three stages, in this order. `let NAME = VALUE` can go anywhere in the first two, and works out a value for each shot at that point.
+
+### 1. Correct the clocks and find companions
+
+`shift DURATION [if CONDITION]` adds to `time`. Shifts add up.
+
+    shift -1h if camera == "Nikon Z6"
+    shift 2026-06-20 12:00:00 - 2026-06-20 12:02:13    # The true time, less what the clock showed.
+    shift (2026-06-20 12:00:00 - time) / 3600          # A clock that gains a second an hour.
+
+`companions by KEY, … [split after DURATION]` joins the shots whose keys are equal. With `split after`, a longer pause keeps them apart. A script that has no such statement starts with `companions by folder, stem`. Each further statement joins more:
+
+    companions by folder, stem                  # Each sidecar joins its raw file,
+    companions by camera, stem split after 2s   # and both join the JPEG in another folder.
+
+A shot takes each of its values from the first of the joined shots, by path, that has one.
+
+### 2. Choose and count
+
+`keep if CONDITION` leaves a shot as it is, if the condition holds for any of its files. Later groups don't count it, and no other shot can have its name.
+
+`group NAME [in GROUP] [by KEY, …] [split after DURATION]` divides the shots by their keys, and at each pause that's longer than the duration. With none of those, the whole shoot is one group.
+
+    group all
+    group session split after 20m
+    group burst in session by camera split after 1s
+
+Counters start at 1, and follow the corrected times.
+
+| After `group burst in session` | Is |
+|-|-|
+| `burst.number` | which burst of its session this is |
+| `burst.serial` | which burst of the whole shoot this is |
+| `burst.index` | which shot of the burst this is |
+| `burst.size` | how many shots the burst has |
+| `burst.start` | the time of its first shot |
+
+### 3. Name
+
+`into TEXT` gives each file's folder, from the shoot's top. Without it, files stay in their folders.
+
+`name TEXT` gives the shot's base name, and every script needs one. Each file keeps its own suffix, such as `.JPG` or `.CR3.xmp`.
+
+`fallback TEXT` is for the shots whose names collided, and there may be any number. Two names in one folder collide if they're equal apart from case and suffix. The earliest shot gets the name, and the others try the next fallback. In a fallback, `name` is the name that the shot first wanted, and `attempt` counts up from 2 until the result is free.
+
+    into if ext == "jpg" then "jpeg" else "raw"
+    name "{time:%H%M%S}"
+    fallback "{name}-{slug(camera)}"
+    fallback "{name}-{attempt}"
+
+## Values
+
+| Kind | Written as |
+|-|-|
+| text | `"party"`, with `\"`, `\{` and `\\` for those characters |
+| whole number | `12` |
+| time | `2026-06-20 14:03:22` |
+| duration | `1h30m`, `0.5s`, `200ms`, `1d` |
+| condition | `ext == "jpg"` |
+
+Text can hold any expression in braces. `{session.index:3}` pads a number to three digits, and `{time:%Y-%m-%d_%H%M%S}` formats a time as strftime does.
+
+Every shot has `time`, `path`, `folder` (`.` at the top), `stem` and `ext` (the last extension, in lower case). The last four are those of its first file, except in `keep` and `into`, which look at each file's. Each column of the listing is text, under its heading. If that isn't a plain word, or has another meaning, write `column("Focal Length")`.
+
+The operators, from the loosest, are `or`, `and`, `not`, `== != < <= > >=`, `??`, `+ -` and `* / %`. Division rounds down. To choose, write `if CONDITION then A else B`.
+
+A blank cell is *missing*, and so is anything that's worked out from it. `a ?? b` is `b` if `a` is missing. Of the comparisons, only `!=` holds of a missing value.
+
+| Function | Gives |
+|-|-|
+| `missing(value)` | whether it's missing |
+| `matches(text, "dsc*")` | whether it fits a pattern with `*` and `?`, ignoring case |
+| `lower(text)`, `upper(text)` | the text in that case |
+| `slug(text)` | its words in lower case, joined by hyphens |
+| `replace(text, from, to)` | the text with each `from` replaced |
+| `digits(text)` | its last run of digits, such as a frame number |
+| `number(text)` | the whole number that it spells, or else a missing value |
+| `letters(number)` | a for 1, z for 26, aa for 27 |
+| `pad(number, width)`, `format(time, pattern)` | the same as the formats in braces |
