@@ -19,7 +19,7 @@ They come in three stages, in this order. `let NAME = VALUE` can go anywhere in 
     companions by folder, stem                  # Each sidecar joins its raw file,
     companions by camera, stem split after 2s   # and both join the JPEG in another folder.
 
-A shot takes each of its values from the first of the joined shots, by path, that has one.
+A shot takes each of its values from the first of the joined shots, by path, that has one. Sidecars, such as `.xmp`, `.aae` and `.dop` files, come last.
 
 ### 2. Choose and count
 

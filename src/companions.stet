@@ -1,4 +1,5 @@
 // Joins the files of one exposure, such as a raw file, its JPEG and its sidecar, into one shot.
+import ./listing { File }
 import ./partition { Division }
 import ./shots { Shot }
 import ./values { Value }
@@ -31,10 +32,12 @@ pub fn join_companions(shots: [Shot], division: Division) -> List<Shot> {
   families.map(family => family.sorted()).sorted().map(family => joined(shots, family))
 }
 
-// Each value comes from the first member that has one.
+// Each value comes from the first member that has one. Sidecars go last, since the time of one may
+// be that of an edit, and a `shift` for its camera may have passed it by.
 fn joined(shots: [Shot], family: [Size]) -> Shot {
-  var shot = copy shots[family[0]]
-  for member in family[1..] {
+  members = family.sorted_by(member => is_sidecar(shots[member].files[0]))
+  var shot = copy shots[members[0]]
+  for member in members[1..] {
     shot.files.extend(shots[member].files)
     for slot, value in shots[member].slots {
       if shot.slots[slot] is :missing(_) { shot.slots[slot] = value }
@@ -43,3 +46,9 @@ fn joined(shots: [Shot], family: [Size]) -> Shot {
 
   shot
 }
+
+const sidecar_extensions = [
+  "aae", "acr", "cos", "dop", "json", "on1", "pp3", "txt", "wav", "xml", "xmp",
+]
+
+fn is_sidecar(file: File) -> Bool { sidecar_extensions.has(file.extension()) }

@@ -1,3 +1,4 @@
+import ./camera_time { read_time }
 import ./helpers { shoot_after }
 import ./shoot { RunError }
 
@@ -16,7 +17,7 @@ const two_cameras = """
 
 test "unless the script says otherwise, companions share a folder and a stem" {
   expect families("", "path\na/x.CR3\na/X.jpg\na/x.CR3.xmp\nb/x.jpg\na/y.jpg")
-    == "a/x.CR3+a/x.CR3.xmp+a/X.jpg a/y.jpg b/x.jpg"
+    == "a/x.CR3+a/X.jpg+a/x.CR3.xmp a/y.jpg b/x.jpg"
 }
 
 test "a second statement joins shots further, and a sidecar comes along" {
@@ -35,7 +36,7 @@ test "a pause tells apart two shots with one frame number" {
 
 test "a file with no time joins the only shot that it can, and is never guessed at" {
   expect families("companions by stem split after 1h", two_cameras)
-    == "jpeg/1.jpg+raw/1.cr3+raw/1.xmp+second/1.nef"
+    == "jpeg/1.jpg+raw/1.cr3+second/1.nef+raw/1.xmp"
   expect families("companions by stem split after 1s", two_cameras) fails RunError { line: 1, .. }
 }
 
@@ -45,5 +46,11 @@ test "keeping one file keeps its companions" {
 
 test "a sidecar has the time of its companions" {
   expect families("keep if missing(time)", "path,time\n1.aae,\n1.heic,2026-06-20 10:00:00\n2.aae,")
-    == "1.aae+1.heic"
+    == "1.heic+1.aae"
+}
+
+test "a photo's corrected time wins over its sidecar's own" {
+  rows = "path,time,camera\na.dop,2026-06-20 10:00:00,\na.nef,2026-06-20 10:00:00,Z6"
+  shoot = shoot_after(`shift 1h if camera == "Z6"  companions by stem`, rows)
+  expect shoot.shots.map(shot => shot.time()) == [read_time("2026-06-20 11:00:00")]
 }

@@ -7,6 +7,9 @@ import ./file_path { FilePath, key_of }
 // A file's name is its stem and then its suffix, which a rename leaves alone.
 pub data File { path: FilePath, stem: Text, suffix: Text, time: Moment?, cells: List<Text> }
 
+// The last extension, in lower case and without its dot.
+pub fn File.extension(self) -> Text { unicode.lower(@suffix.cut_last('.').1 else "") }
+
 // The files are in order of their paths, so nothing depends on the order of the rows.
 pub data Listing { columns: List<Text>, files: List<File> }
 
@@ -33,11 +36,9 @@ pub fn read_listing(text: Str) -> Listing {
   Listing { columns, files: files.map(((_, file)) => file) }
 }
 
-pub fn column_key(heading: Str) -> Text { unicode.name_key(heading) }
-
 fn read_rows(text: Str) -> (List<Text>, List<Row>) {
   var reader = csv.named_reader(text, ',')
-  reader.rename_columns(column_key)
+  reader.rename_columns(unicode.name_key)
   path_column = path_headings.filter_map(heading => reader.names.find(heading)).first()
     else fail ListingError { line: 1, message: "no column is called path" }
   time_columns = time_headings.filter_map(heading => reader.names.find(heading))

@@ -1,5 +1,4 @@
 // A shot is a file and its companions. It's what a script counts and names.
-import unicode
 import ./expressions { Expression, Scope }
 import ./listing { File }
 import ./values { EvaluationError, Value }
@@ -45,7 +44,7 @@ fn FileVariable.value_for(self, file: File) -> Value {
     :path => :text(file.path.text)
     :folder => :text(if file.path.folder().is_empty() { "." } else { file.path.folder() })
     :stem => :text(file.stem)
-    :ext => :text(unicode.lower(file.suffix.cut_last('.').1 else ""))
+    :ext => :text(file.extension())
   }
 }
 
