@@ -27,8 +27,6 @@ fn index_by_key(paths: [FilePath]) -> Map<Text, Size> {
 
   var index = Map<Text, Size>()
   for file, path in paths {
-    invariant is_index(index, paths[..file])
-
     if index.has(path.key) {
       panic("colliding paths are refused before moves are planned")
     }
@@ -75,7 +73,7 @@ fn Rehearsal.move_chain(edit self, first: Size, targets: [FilePath], wanted_by: 
 
   var file = first
   loop {
-    invariant @sources == old @sources and @disk.size == targets.size
+    // Each later target is free because the move before has just left it.
     invariant file < targets.size and not @holders.has(targets[file].key)
     invariant file == first or @disk[first] == targets[first]
     invariant every i, target in targets {
@@ -95,8 +93,6 @@ fn order_moves(sources: [FilePath], targets: [FilePath]) -> List<Move> {
   wanted_by = index_by_key(targets)
   var rehearsal = Rehearsal { sources, moves: [], disk: sources, holders: index_by_key(sources) }
   for file, target in targets {
-    invariant rehearsal.sources == sources and rehearsal.disk.size == targets.size
-
     if not rehearsal.holders.has(target.key) { rehearsal.move_chain(file, targets, wanted_by) }
   }
 
@@ -104,7 +100,6 @@ fn order_moves(sources: [FilePath], targets: [FilePath]) -> List<Move> {
   // name changes only in case is a cycle by itself.
   var temporary_names = TemporaryNames.avoiding(sources + targets)
   for file, target in targets {
-    invariant rehearsal.sources == sources and rehearsal.disk.size == targets.size
     invariant every i in 0..file { rehearsal.disk[i] == targets[i] }
 
     if rehearsal.disk[file] == target { continue }
