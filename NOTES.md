@@ -28,4 +28,6 @@ LANGUAGE.md gives the script's rules. These are in neither it nor README.md.
 - A new name can't be empty, `.` or `..`, have a slash or a control character, or be over the 255 bytes that disks allow.
 - A name that a folder has is a collision. A new folder can't have the path of a listed file, even one that moves away.
 - A change of case goes through a temporary name, as a swap does. That's `shootname-N.tmp`, beside the file.
+- `undo.sh` stops with 1 if nothing records that `rename.sh` has run, since names alone can't show whether a swap was made.
+- Each `--out` makes a plan with a journal of its own, even from the same script and listing.
 - Neither shell script removes a folder, so emptied ones stay.

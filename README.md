@@ -12,6 +12,8 @@ Build it with `stet build -o tmp/shootname`. Then:
 
 That folder has `rename.sh` and `undo.sh`, and the same moves as CSV. From the shoot's top folder, run `sh PLAN/rename.sh` to rename the files, and `sh PLAN/undo.sh` to restore them. If one is interrupted, either can carry on from there. They stop if a file is missing, or one that wasn't listed is in the way.
 
+While any of a plan's moves is in effect, the shoot's top folder has a hidden journal, `.shootname-ID`, which every copy of the plan follows. Keep it with the photos for as long as you may want the old names back. `undo.sh` removes it. If it's lost, the scripts stop and say how to restore it.
+
 The exit code is 1 for a mistake in the script or the listing, 2 for a wrong option or unreadable input, and 3 if the output couldn't be written.
 
 ## The listing

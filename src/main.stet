@@ -40,9 +40,10 @@ fn read_text(path: Path?, name: Str) -> Text {
 // The folder appears whole or not at all, so there's never a plan without its reverse. It has to be
 // new, since an old one may hold the only way back from an earlier renaming.
 fn save(plan: Plan, folder: cli.File) {
+  files = plan_files.files_for(plan, id: Random.below(Size.largest()))
   options = system.TreeOptions { max_total_bytes: Size.largest(), mode: 0o666 }
   file_trees.save_tree_with(folder.path(), options, tree => {
-    for (name, text) in plan_files.files_for(plan) { tree.add_file(name, add => add(text)) }
+    for (name, text) in files { tree.add_file(name, add => add(text)) }
   }) catch e {
     fail Failure { exit_code: exit_unwritable, message: "can't save {folder.text()}: {e}" }
   }

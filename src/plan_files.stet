@@ -7,19 +7,20 @@ import ./planner { Plan }
 
 const preamble: Str = embed "preamble.sh"
 
-// Returns each file's name and contents.
-pub fn files_for(plan: Plan) -> List<(Text, Text)> {
+// Returns each file's name and contents. The scripts name their journal by `id`, so it has to be
+// new for each plan, even one with the same moves as an earlier one.
+pub fn files_for(plan: Plan, id: Size) -> List<(Text, Text)> {
   [
-    ("rename.sh", shell_script(plan.moves, start: 0, step: 1)),
-    ("undo.sh", shell_script(plan.undo, start: plan.moves.size, step: -1)),
+    ("rename.sh", shell_script(plan.moves, id, start: 0, step: 1)),
+    ("undo.sh", shell_script(plan.undo, id, start: plan.moves.size, step: -1)),
     ("rename.csv", csv_table(plan.moves)),
     ("undo.csv", csv_table(plan.undo)),
   ]
 }
 
 // The scripts' state is how many of the plan's moves are in effect, so the reverse counts down.
-fn shell_script(moves: [Move], start: Int, step: Int) -> Text {
-  var script: Text = preamble, state = start
+fn shell_script(moves: [Move], id: Size, start: Int, step: Int) -> Text {
+  var script = "{preamble}begin {id.hex(14)} {start}\n", state = start
   for move in moves {
     script += "move {state} {state + step} {shell_word(move.from)} {shell_word(move.to)}\n"
     state += step

@@ -1,24 +1,44 @@
 #!/bin/sh
 # Written by shootname. Run it with sh, from the shoot's top folder.
 #
-# rename.sh and undo.sh share the file "progress" beside them. Its last line says how many of the
-# plan's moves are in effect, or reads "4 to 5" during a move. So either script can carry on from
-# wherever one of them stopped, and running one twice does nothing more.
+# After a swap the same names are there as before, so only a record can tell which way round they
+# are. While any of the plan's moves is in effect, that's the journal, a hidden file in the shoot's
+# top folder. Its last line says how many are, or reads "4 to 5" during a move. So rename.sh and
+# undo.sh, in any copy of the plan, can carry on from wherever one of them stopped, and running one
+# twice does nothing more.
+#
+# The file "progress", beside this script, gets the same lines. It shows if the journal is lost.
 set -eu
 
 stop() { printf '%s: stopped: %s\n' "$0" "$1" >&2; exit 1; }
 exists() { [ -e "$1" ] || [ -L "$1" ]; }
-record() { echo "$1" >> "$plan/progress"; state=$1; }
+record() { echo "$1" >> "$journal"; echo "$1" >> "$progress"; state=$1; }
 
-plan=$(dirname -- "$0")
-[ -f "$plan/undo.sh" ] || stop "run this by its path, as in: sh plan/rename.sh"
-mkdir -- "$plan/running" || stop "if neither script is running, remove $plan/running"
-trap 'rmdir -- "$plan/running"' EXIT
-trap 'exit 1' HUP INT TERM
+# begin PLAN_ID STATE_BEFORE_THE_FIRST_MOVE
+begin() {
+  plan=$(dirname -- "$0")
+  [ -f "$plan/undo.sh" ] || stop "run this by its path, as in: sh plan/rename.sh"
+  progress=$plan/progress
+  journal=./.shootname-$1
+  mkdir "$journal.running" || stop "if neither script is running, remove $journal.running"
+  trap 'rmdir "$journal.running"' EXIT
+  trap 'exit 1' HUP INT TERM
 
-state=0
-made=0
-if [ -s "$plan/progress" ]; then state=$(tail -n 1 < "$plan/progress"); fi
+  state=0
+  made=0
+  if [ -s "$journal" ]; then
+    # A full disk can cut "31 to 32" down to "3".
+    [ -z "$(tail -c 1 "$journal")" ] || stop "$journal ends in an unfinished line; remove that line"
+    state=$(tail -n 1 "$journal")
+  elif [ -s "$progress" ]; then
+    [ "$(tail -n 1 < "$progress")" = 0 ] || stop "this plan was started, but $journal is missing.
+If these are the files that it renamed, copy $progress to that name.
+If they all have their original names, remove $progress."
+  elif [ "$2" != 0 ]; then
+    stop "there's no record that rename.sh has run in this folder, so nothing was moved.
+If it has, and it finished, restore the record with: echo $2 > $journal"
+  fi
+}
 
 # move STATE_BEFORE STATE_AFTER FROM TO
 move() {
@@ -39,8 +59,11 @@ move() {
   made=$((made + 1))
 }
 
+# finish STATE_AFTER_THE_LAST_MOVE
 finish() {
-  [ "$state" = "$1" ] || stop "$plan/progress is damaged"
+  [ "$state" = "$1" ] || stop "$journal is damaged"
+  record "$1"
+  if [ "$1" = 0 ]; then rm -f "$journal"; fi
   echo "Done. Moves made: $made."
 }
 

@@ -47,7 +47,7 @@ expect_stop() {
 
 # Running a script twice, or the reverse first, does no harm.
 new_plan
-sh ../plan/undo.sh
+expect_stop undo.sh "no record"
 expect_original
 for _ in 1 2; do sh ../plan/rename.sh; expect_renamed; done
 for _ in 1 2; do sh ../plan/undo.sh; expect_original; done

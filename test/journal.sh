@@ -1,0 +1,98 @@
+#!/bin/sh
+# Loses, copies and damages what the shell scripts remember. The plan only swaps names, so the disk
+# looks the same whether or not it has been applied.
+set -e
+
+mkdir original
+for name in 1 2 3; do printf $name > original/$name.jpg; done
+printf 'path\n1.jpg\n2.jpg\n3.jpg\n' > listing.csv
+echo 'group all name "{4 - all.index}"' > script
+"$PROGRAM" script listing.csv --out fresh
+top=$PWD
+
+scene() {
+  echo "$1"
+  cd "$top"
+  rm -rf shoot plan copy
+  cp -R original shoot
+  cp -R fresh plan
+  cp -R fresh copy
+  cd shoot
+}
+
+expect_order() { [ "$(cat 1.jpg 2.jpg 3.jpg)" = "$1" ] || { echo "the order isn't $1"; exit 1; }; }
+
+# expect_done SCRIPT MOVES ORDER
+expect_done() {
+  sh "../$1" > ../output
+  echo "Done. Moves made: $2." | diff - ../output
+  expect_order "$3"
+}
+
+# expect_stop SCRIPT MESSAGE ORDER
+expect_stop() {
+  if sh "../$1" > ../output 2> ../errors; then echo "$1 should have stopped"; exit 1; fi
+  grep -F "$2" ../errors
+  [ ! -s ../output ]
+  expect_order "$3"
+}
+
+scene 'The reverse works without the file progress, and leaves nothing behind.'
+expect_done plan/rename.sh 3 321
+rm ../plan/progress
+expect_done plan/undo.sh 3 123
+diff -r . ../original
+
+scene "A copy of the plan that was made beforehand doesn't swap the files again."
+expect_done plan/rename.sh 3 321
+expect_done copy/rename.sh 0 321
+expect_done copy/undo.sh 3 123
+
+scene 'Neither script guesses if the journal is lost, and the advice for that works.'
+expect_done plan/rename.sh 3 321
+journal=$(echo .shootname-*)
+rm "$journal"
+expect_stop plan/rename.sh "$journal is missing" 321
+expect_stop plan/undo.sh "$journal is missing" 321
+cp ../plan/progress "$journal"
+expect_done plan/undo.sh 3 123
+
+scene "The reverse doesn't guess if both records are lost, and the advice for that works."
+expect_done plan/rename.sh 3 321
+rm "$journal"
+expect_stop copy/undo.sh "echo 3 > ./$journal" 321
+echo 3 > "$journal"
+expect_done copy/undo.sh 3 123
+
+scene "A backup of the shoot isn't taken for the one that was renamed."
+expect_done plan/rename.sh 3 321
+cp -R ../original ../backup
+cd ../backup
+expect_stop plan/undo.sh "$journal is missing" 123
+expect_stop plan/rename.sh "$journal is missing" 123
+rm ../plan/progress
+expect_done plan/rename.sh 3 321
+
+scene 'A later plan with the same moves has a journal of its own.'
+expect_done plan/rename.sh 3 321
+"$PROGRAM" ../script ../listing.csv --out ../later
+expect_done later/rename.sh 3 123
+expect_done later/undo.sh 3 321
+expect_done plan/undo.sh 3 123
+
+scene "A damaged journal isn't followed."
+expect_done plan/rename.sh 3 321
+printf 0 >> "$journal"
+expect_stop plan/rename.sh 'unfinished line' 321
+for line in 4 '0 to 3' words ''; do
+  echo "$line" > "$journal"
+  expect_stop plan/rename.sh 'is damaged' 321
+  expect_stop plan/undo.sh 'is damaged' 321
+done
+
+scene 'Of several copies that run at once, only one makes the moves.'
+for number in 1 2 3 4 5 6; do cp -R ../fresh ../racer$number; done
+for number in 1 2 3 4 5 6; do sh ../racer$number/rename.sh > ../racer$number/output 2>&1 & done
+wait
+[ "$(cat ../racer*/output | grep -c 'Moves made: [^0]')" = 1 ]
+expect_done plan/undo.sh 3 123
