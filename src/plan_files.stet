@@ -26,7 +26,20 @@ fn shell_script(moves: [Move], id: Size, start: Int, step: Int) -> Text {
     state += step
   }
 
-  script + "finish {state}\n"
+  script += "reached {state}\n"
+  for path in final_paths(moves) { script += "arrived {shell_word(path)}\n" }
+  script + "finish\n"
+}
+
+// Returns where the files that move end up, which leaves out the temporary names.
+fn final_paths(moves: [Move]) -> List<FilePath> {
+  var paths = Map<Text, FilePath>()
+  for move in moves {
+    paths.swap_remove(move.from.key)
+    paths[move.to.key] = move.to
+  }
+
+  paths.values()
 }
 
 // With ./ in front, no path looks like an option, and each has a folder.

@@ -59,11 +59,15 @@ move() {
   made=$((made + 1))
 }
 
-# finish STATE_AFTER_THE_LAST_MOVE
+# reached STATE_AFTER_THE_LAST_MOVE
+reached() { [ "$state" = "$1" ] || stop "$journal is damaged"; }
+
+# Moves were skipped on the journal's word, so look for each file before saying that all is done.
+arrived() { exists "$1" || stop "no move is left to make, but $1 is missing"; }
+
 finish() {
-  [ "$state" = "$1" ] || stop "$journal is damaged"
-  record "$1"
-  if [ "$1" = 0 ]; then rm -f "$journal"; fi
+  record "$state"
+  if [ "$state" = 0 ]; then rm -f "$journal"; fi
   echo "Done. Moves made: $made."
 }
 

@@ -52,6 +52,18 @@ expect_original
 for _ in 1 2; do sh ../plan/rename.sh; expect_renamed; done
 for _ in 1 2; do sh ../plan/undo.sh; expect_original; done
 
+# Neither says that it's done if the files aren't where its records say.
+new_plan
+sh ../plan/rename.sh
+mv CASE.jpg case.jpg
+expect_stop rename.sh './CASE.jpg is missing'
+mv case.jpg CASE.jpg
+sh ../plan/undo.sh
+mv case.jpg CASE.jpg
+expect_stop undo.sh './case.jpg is missing'
+mv CASE.jpg case.jpg
+expect_original
+
 # A file that wasn't listed is not overwritten.
 new_plan
 echo unlisted > ./-é.jpg
