@@ -1,0 +1,119 @@
+#!/bin/sh
+# Runs the shell scripts of drawn plans on real files, and kills them at drawn moments. Each file's
+# new path is drawn here and put in the listing, so what to expect doesn't come from the program.
+set -e
+
+top=$PWD
+places=8
+echo 'companions by path  into album  name title' > script
+
+# This mv kills the script on one chosen call, either before or after it has moved the file.
+mkdir bin
+cat > bin/mv <<END
+#!/bin/sh
+read -r calls is_after < ../fault
+echo "\$((calls - 1)) \$is_after" > ../fault
+if [ "\$calls" != 1 ]; then exec $(command -v mv) "\$@"; fi
+if [ "\$is_after" = 1 ]; then $(command -v mv) "\$@"; fi
+: > ../killed
+kill -KILL \$PPID
+END
+chmod +x bin/mv
+
+# Sets `drawn` to a number below $1. The same seed gives the same numbers in every shell.
+draw() {
+  random=$(((random * 1103515245 + 12345) % 2147483648))
+  drawn=$((random / 65536 % $1))
+}
+
+# Sets `folder` and `stem` to a place that isn't in $1, in one of two spellings, and `place` to its
+# number. There are few, so that names often swap, or change only in case.
+draw_place() {
+  draw $places
+  place=$drawn
+  while case $1 in *$place*) true ;; *) false ;; esac; do place=$(((place + 1) % places)); done
+  case $place in
+    0) set -- . a A ;;
+    1) set -- . '-n $(exit) *' '-N $(EXIT) *' ;;
+    2) set -- . shootname-1 SHOOTNAME-1 ;;
+    3) set -- . église ÉGLISE ;;
+    4) set -- "-it's" '"%s\n"' '"%S\N"' ;;
+    5) set -- "-it's/two, deep" '`a`;[b]' '`A`;[B]' ;;
+    6) set -- '~' .hidden .HIDDEN ;;
+    7) set -- 'a.tmp.d/写真' '#a & b' '#A & B' ;;
+  esac
+  folder=$1
+  draw 2
+  if [ $drawn = 0 ]; then stem=$2; else stem=$3; fi
+}
+
+# The suffix is that of the temporary names, so that a file can have the first of those.
+put_file() { mkdir -p "$1/$folder"; echo $file > "$1/$folder/$stem.tmp"; }
+cell() { printf '"%s"' "$(printf %s "$1" | sed 's/"/""/g')"; }
+
+draw_shoot() {
+  mkdir original renamed
+  echo path,album,title > listing.csv
+  old_places= new_places=
+  draw $places
+  count=$((drawn + 1))
+  for file in $(seq $count); do
+    draw_place "$old_places"
+    old_places=$old_places$place
+    put_file original
+    path=$folder/$stem.tmp
+    draw_place "$new_places"
+    new_places=$new_places$place
+    put_file renamed
+    printf '%s,%s,%s\n' "$(cell "$path")" "$(cell "$folder")" "$(cell "$stem")" >> listing.csv
+  done
+}
+
+fail() { echo "seed $seed: $1"; cat ../listing.csv ../output; exit 1; }
+
+# run SHELL SCRIPT CALL IS_AFTER
+run() {
+  echo "$3 $4" > ../fault
+  if (PATH="$top/bin:$PATH" "$1" "../plan/$2"; exit) > ../output 2>&1; then
+    find . -mindepth 1 -type d -empty -delete
+    case $2 in
+      rename.sh) diff -r -x '.shootname-*' . ../renamed || fail "the new names are wrong" ;;
+      undo.sh) diff -r . ../original || fail "the old names aren't restored" ;;
+    esac
+  else
+    [ -e ../killed ] || fail "$2 stopped by itself"
+    rm ../killed
+    rmdir .shootname-*.running
+    [ "$(find . -name '*.tmp' -type f -exec cat {} + | sort -n)" = "$(seq $count)" ] ||
+      fail "a file is lost"
+  fi
+}
+
+for seed in $(seq 60); do
+  random=$((seed * 7919))
+  mkdir "$top/$seed"
+  cd "$top/$seed"
+  draw_shoot
+  "$PROGRAM" ../script listing.csv --out plan 2> output || { cat output; exit 1; }
+  cp -R original shoot
+  cd shoot
+
+  # On some machines, sh is bash.
+  shell=sh
+  if [ $((seed % 2)) = 0 ] && command -v bash > /dev/null; then shell=bash; fi
+
+  script=rename.sh
+  for _ in 1 2 3 4 5; do
+    draw $count
+    call=$((drawn + 1))
+    draw 2
+    run $shell $script $call $drawn
+    draw 3
+    if [ $drawn = 0 ] && [ -e .shootname-* ]; then rm ../plan/progress; fi
+    draw 2
+    if [ $drawn = 0 ]; then script=rename.sh; else script=undo.sh; fi
+  done
+
+  run $shell rename.sh 0 0
+  run $shell undo.sh 0 0
+done
