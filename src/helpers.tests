@@ -11,13 +11,23 @@ pub fn shoot_after(steps: Str, rows: Str) -> Shoot {
   run_steps(parse_script("{steps}\nname stem", listing.columns).steps, listing)
 }
 
-// Plays the moves on a disk that ignores case.
+// Ignores case and the encoding of accents, for the letters that the tests use.
+pub fn plain(text: Str) -> Text {
+  text.lower_ascii().replace("é", "e\u{301}").replace("É", "e\u{301}").replace("ß", "ss")
+}
+
+pub fn is_inside(path: Str, folder: Str) -> Bool { plain(path).starts_with("{plain(folder)}/") }
+
+// Plays the moves on a disk that ignores case, and on which a folder stays once it's been used.
 pub fn played(start: [Text], steps: [Move]) -> List<Text> {
-  var disk = copy start
+  var disk = copy start, ever_used = copy start
   for step in steps {
-    expect not disk.any(name => name.equals_no_case_ascii(step.to.text))
+    expect not disk.any(name => plain(name) == plain(step.to.text))
+    expect not disk.any(name => is_inside(step.to.text, name))
+    expect not ever_used.any(name => is_inside(name, step.to.text))
     file = disk.find(step.from.text) else panic("the file that's moved isn't there")
     disk[file] = step.to.text
+    ever_used.push(step.to.text)
   }
 
   disk

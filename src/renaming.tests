@@ -1,6 +1,9 @@
+import random
 import ./helpers { path, played }
 import ./listing { read_listing }
+import ./model { Companions, Into, Job, Name, Outcome }
 import ./script { parse_script }
+import ./shoot { RunError }
 
 fn renaming_for(source: Str, rows: [Text]) -> Renaming {
   listing = read_listing("path,time\n{rows.join("\n")}")
@@ -65,4 +68,62 @@ test "any shoot is renamed safely and restored, with companions together and oth
       }
     }
   }
+}
+
+fn renaming_for_job(job: Job, rows: [Text]) -> Renaming {
+  listing = read_listing("path,time,camera\n{rows.join("\n")}")
+  work_out(parse_script(job.source(), listing.columns), listing)
+}
+
+// Plays the job's plan both ways, and returns what became of the files.
+fn outcome_of(job: Job) -> Outcome {
+  rows = job.photos().map(photo => photo.row())
+  renaming = renaming_for_job(job, rows) catch RunError(e) {
+    if e.message.ends_with("would get the same path") { return :twins }
+    expect e.message.ends_with("is a file, so it can't be a folder")
+    return :file_as_folder
+  }
+
+  expect renaming_for_job(job, rows.reversed()) == renaming
+  before = job.photos().map(photo => photo.path())
+  after = played(before, renaming.plan.moves)
+  expect played(before, renaming.plan.moves + renaming.plan.undo) == before
+  :renamed(Map.of_pairs(List.filled_by(before.size, at => (copy before[at], copy after[at]))))
+}
+
+test "any job gives each file the path that the model does, or is refused for the same reason" (
+  job: Job,
+) {
+  expect outcome_of(job) == job.outcome()
+}
+
+// Generated lists are mostly short, and their numbers small.
+fn crowded_job(edit rng: random.Rng, companions: Companions, into: Into, name: Name) -> Job {
+  var samples = List<model.Sample>()
+  (folder, stem) = (rng.below(250), rng.below(250))
+  for _ in 0..rng.below(10) {
+    samples.push(model.Sample {
+      folder: if rng.below(2) == 0 { 0 } else { u8(folder + rng.below(3)) },
+      stem: u8(stem + rng.below(4)),
+      suffix: u8(rng.below(256)),
+      second: u8(rng.below(256)),
+      is_late: rng.below(2) == 0,
+      has_sidecar: rng.below(3) == 0,
+    })
+  }
+
+  Job { samples, companions, into, name }
+}
+
+test "so does every script on crowded shoots, and many of them get a plan" {
+  (companions, into) = (each(Companions.all), each(Into.all))
+  var rng = random.new(10 * Int(companions) + Int(into)), planned = 0
+  for round in 0..100 {
+    job = crowded_job(edit rng, companions, into, Name.all[round % Name.all.size])
+    outcome = job.outcome()
+    expect (job, outcome_of(job)) == (job, outcome)
+    if outcome is :renamed(_) { planned += 1 }
+  }
+
+  expect planned >= 30
 }
