@@ -1,6 +1,6 @@
 // Numbers groups, such as sessions and bursts, and the shots in them.
 import ./partition { Division }
-import ./shots { Shot, time_slot }
+import ./shots { Shot, have_same_files, time_slot }
 import ./values { Kind, Value }
 
 // What `group burst` tells each shot, as `burst.number` and so on.
@@ -16,6 +16,8 @@ pub table GroupField | kind: Kind {
 pub data Grouping { division: Division, is_nested: Bool }
 
 pub fn add_group_fields(edit shots: List<Shot>, grouping: Grouping) {
+  claim have_same_files(shots, old shots)
+
   if grouping.division.longest_pause is not none
       and shots.first_where(shot => shot.time() is none) is some(untimed) {
     fail untimed.error("there's no time to measure a pause by; try `keep if missing(time)`")

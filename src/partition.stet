@@ -12,9 +12,34 @@ pub data Division { keys: List<Expression>, longest_pause: Duration? }
 pub data Part { key: List<Value>, members: List<Size> }
 
 // Ties stay in their order, which is by path. Shots with no time come last.
+spec fn is_earlier(shots: [Shot], a: Int, b: Int) -> Bool {
+  0 <= a < shots.size and 0 <= b < shots.size and match (shots[a].time(), shots[b].time()) {
+    (some(first), some(second)) => first < second or (first == second and a < b)
+    (some(_), none) => true
+    (none, some(_)) => false
+    (none, none) => a < b
+  }
+}
+
 pub fn in_time_order(shots: [Shot]) -> List<Size> {
+  claim is_permutation(result, range_list(0, shots.size))
+  claim every i in 0..result.size {
+    every j in 0..i { is_earlier(shots, result[j], result[i]) }
+  }
+
   var timed = List<(Moment, Size)>(), untimed = List<Size>()
   for position, shot in shots {
+    invariant is_permutation(timed.map(((_, at)) => at) + untimed, range_list(0, position))
+    invariant every (moment, at) in timed { at < position and shots[at].time() == moment }
+    invariant every at in untimed { at < position and shots[at].time() is none }
+    invariant every i in 0..untimed.size {
+      every j in 0..i { untimed[j] < untimed[i] }
+    }
+
+    invariant every i in 0..timed.size {
+      every j in 0..i { timed[j].1 < timed[i].1 }
+    }
+
     if shot.time() is some(moment) {
       timed.push((moment, position))
     } else {
@@ -28,8 +53,20 @@ pub fn in_time_order(shots: [Shot]) -> List<Size> {
 // Returns the parts in the order that they start. If pauses matter, the shots of one key that have
 // no time make a part of their own.
 pub fn Division.parts_of(self, shots: [Shot]) -> List<Part> {
+  // Each shot is in one part.
+  claim if succeeds {
+    every at: Size {
+      result.sum(part => part.members.count_of(at)) == if at < shots.size { 1 } else { 0 }
+    }
+  }
+
   var parts = List<Part>(), latest = Map<List<Value>, (Size, Moment?)>()
-  for position in in_time_order(shots) {
+  order = in_time_order(shots)
+  for done, position in order {
+    invariant every at: Size {
+      parts.sum(part => part.members.count_of(at)) == order[..done].count_of(at)
+    }
+
     shot = shots[position]
     key = @keys.map(expression => as_key(shot.evaluate(expression)))
     if edit latest.get(key) is some((part, previous)) and not @is_split(previous, shot.time()) {

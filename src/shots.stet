@@ -5,6 +5,15 @@ import ./values { EvaluationError, Value }
 
 pub data Shot { files: List<File>, slots: List<Value> }
 
+// How many times the shots have this file.
+pub spec fn count_in(shots: [Shot], file: File) -> Int {
+  shots.sum(shot => shot.files.count_of(file))
+}
+
+pub spec fn have_same_files(a: [Shot], b: [Shot]) -> Bool {
+  a.size == b.size and every i in 0..a.size { identical(a[i].files, b[i].files) }
+}
+
 // The slots start with these, then the time, then the listing's columns. The script's own follow.
 table FileVariable {
   path
@@ -30,6 +39,8 @@ pub fn starting_scope(columns: [Text]) -> Scope {
 }
 
 pub fn Shot.of_file(file: File, columns: [Text]) -> Shot {
+  claim identical(result.files, [file])
+
   var slots = FileVariable.all.map(variable => variable.value_for(file))
   slots.push(if file.time is some(moment) { :time(moment) } else { :missing("time") })
   for column, cell in file.cells {
