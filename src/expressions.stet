@@ -14,6 +14,8 @@ pub type Expression =
 
 // `slots` has a value for each variable of the Scope that the expression was parsed in.
 pub fn Expression.evaluate(self, slots: [Value]) -> Value {
+  claim if self is :variable(slot) { succeeds and result == slots[slot] }
+
   match self {
     :constant(value) => value
     :variable(slot) => slots[slot]

@@ -60,15 +60,42 @@ pub fn Division.parts_of(self, shots: [Shot]) -> List<Part> {
     }
   }
 
+  claim if succeeds {
+    every part in result {
+      every at in part.members {
+        at < shots.size and @key_for(shots[at]) returns key and key == part.key
+      }
+    }
+  }
+
+  claim if succeeds {
+    every shot in shots { @key_for(shot) returns _ }
+  }
+
+  claim if succeeds and @longest_pause is none { result.all_distinct(part => part.key) }
+
   var parts = List<Part>(), latest = Map<List<Value>, (Size, Moment?)>()
   order = in_time_order(shots)
+  prove every at in 0..shots.size { order.has(at) }
   for done, position in order {
     invariant every at: Size {
       parts.sum(part => part.members.count_of(at)) == order[..done].count_of(at)
     }
 
+    invariant every part in parts {
+      every at in part.members {
+        at < shots.size and @key_for(shots[at]) returns key and key == part.key
+      }
+    }
+
+    invariant every at in order[..done] { @key_for(shots[at]) returns _ }
+    invariant every key, entry in latest { entry.0 < parts.size and parts[entry.0].key == key }
+    invariant if @longest_pause is none {
+      every at, part in parts { latest.get(part.key) is some(entry) and entry.0 == at }
+    }
+
     shot = shots[position]
-    key = @keys.map(expression => as_key(shot.evaluate(expression)))
+    key = @key_for(shot)
     if edit latest.get(key) is some((part, previous)) and not @is_split(previous, shot.time()) {
       parts[part].members.push(position)
       previous = shot.time()
@@ -79,6 +106,18 @@ pub fn Division.parts_of(self, shots: [Shot]) -> List<Part> {
   }
 
   parts
+}
+
+pub fn Division.key_for(self, shot: Shot) -> List<Value> {
+  claim if succeeds {
+    result.size == @keys.size and every i, expression in @keys {
+      if expression is :variable(slot) and shot.slots.get(slot) is some(:text(text)) {
+        result[i] is :text(key) and key == key_of(text)
+      }
+    }
+  }
+
+  @keys.map(expression => as_key(shot.evaluate(expression)))
 }
 
 fn Division.is_split(self, previous: Moment?, next: Moment?) -> Bool {

@@ -1,11 +1,13 @@
 // Runs a script's steps. Each one finishes with the whole collection before the next starts.
-import ./companions { join_companions }
+import ./companions {
+  are_joined_by_stem, is_by_folder_and_stem, join_companions, share_folder_and_stem,
+}
 import ./expressions { Expression }
 import ./groups { add_group_fields }
 import ./listing { File, Listing }
 import ./operators { Operator }
 import ./script { Action, Step }
-import ./shots { Shot, count_in, have_same_files, time_slot }
+import ./shots { Shot, are_together, count_in, have_same_files, time_slot }
 import ./values { EvaluationError }
 
 // A script that's well formed, but doesn't suit the listing.
@@ -18,18 +20,51 @@ pub spec fn Shoot.count_of(self, file: File) -> Int {
   count_in(@shots, file) + @kept.count_of(file)
 }
 
+pub spec fn Shoot.are_both_kept_or_together(self, a: File, b: File) -> Bool {
+  are_together(@shots, a, b) or (@kept.has(a) and @kept.has(b))
+}
+
+// The first step that does more than work out values is `companions by folder, stem`.
+pub spec fn joins_by_folder_and_stem(steps: [Step]) -> Bool {
+  any at, step in steps {
+    step.action is :join_companions(division)
+      and is_by_folder_and_stem(division)
+      and only_set_values(steps[..at])
+  }
+}
+
+spec fn only_set_values(steps: [Step]) -> Bool {
+  every step in steps { step.action is :define(_) | :shift(_, _) }
+}
+
+spec fn Shoot.has_each_alone(self, files: [File]) -> Bool {
+  @shots.size == files.size and every i in 0..files.size { @shots[i].is_only(files[i]) }
+}
+
+pub spec fn Shoot.has_stems_together(self, files: [File]) -> Bool {
+  every a in files {
+    every b in files {
+      if share_folder_and_stem(a, b) { @are_both_kept_or_together(a, b) }
+    }
+  }
+}
+
 pub fn run_steps(steps: [Step], listing: Listing) -> Shoot {
   // No file is lost, or ends up in two places.
   claim if succeeds {
     every file: File { result.count_of(file) == listing.files.count_of(file) }
   }
 
+  claim if succeeds and joins_by_folder_and_stem(steps) { result.has_stems_together(listing.files) }
+
   var shoot = Shoot { shots: listing.files.map(file => Shot.of_file(file, listing.columns)) }
   prove every file: File { count_in(shoot.shots, file) == listing.files.count_of(file) } by {
     one_file_each(shoot.shots, listing.files, file)
   }
 
-  for step in steps {
+  for done, step in steps {
+    invariant if only_set_values(steps[..done]) { shoot.has_each_alone(listing.files) }
+    invariant if joins_by_folder_and_stem(steps[..done]) { shoot.has_stems_together(listing.files) }
     invariant every file: File { shoot.count_of(file) == listing.files.count_of(file) }
 
     on_line(step.line, () => shoot.perform(step.action))
@@ -57,6 +92,12 @@ fn Shoot.perform(edit self, action: Action) {
     every file: File { @count_of(file) == (old self).count_of(file) }
   }
 
+  claim if succeeds { @keeps_companions_of(old self) }
+  claim if action is :define(_) | :shift(_, _) { stay_alone(old @shots, @shots) }
+  claim if succeeds and action is :join_companions(division) and is_by_folder_and_stem(division) {
+    are_joined_by_stem(old @shots, @shots)
+  }
+
   match action {
     :define(expression) => define(edit @shots, expression)
     :shift(amount, condition) => shift_where(edit @shots, amount, condition)
@@ -66,14 +107,30 @@ fn Shoot.perform(edit self, action: Action) {
   }
 }
 
+spec fn Shoot.keeps_companions_of(self, before: Shoot) -> Bool {
+  every a: File {
+    every b: File {
+      if before.are_both_kept_or_together(a, b) { @are_both_kept_or_together(a, b) }
+    }
+  }
+}
+
+spec fn stay_alone(before: [Shot], after: [Shot]) -> Bool {
+  before.size == after.size and every i in 0..before.size {
+    every file: File {
+      if before[i].is_only(file) { after[i].is_only(file) }
+    }
+  }
+}
+
 fn define(edit shots: List<Shot>, expression: Expression) {
-  claim have_same_files(shots, old shots)
+  claim have_same_files(shots, old shots) and stay_alone(old shots, shots)
 
   for edit shot in shots { shot.slots.push(shot.evaluate(expression)) }
 }
 
 fn shift_where(edit shots: List<Shot>, amount: Expression, condition: Expression) {
-  claim have_same_files(shots, old shots)
+  claim have_same_files(shots, old shots) and stay_alone(old shots, shots)
 
   for edit shot in shots {
     if shot.evaluate(condition) is :condition(true) { shift(edit shot, amount) }
@@ -85,7 +142,14 @@ fn Shoot.keep_where(edit self, condition: Expression) {
     every file: File { @count_of(file) == (old self).count_of(file) }
   }
 
+  claim if succeeds { @keeps_companions_of(old self) }
+
   for done, shot in replace(edit @shots, []) {
+    invariant every file in old @kept { @kept.has(file) }
+    invariant every earlier in (old @shots)[..done] {
+      @shots.has(earlier) or every file in earlier.files { @kept.has(file) }
+    }
+
     invariant every file: File {
       @count_of(file) == count_in((old @shots)[..done], file) + (old @kept).count_of(file)
     }

@@ -10,6 +10,10 @@ pub spec fn count_in(shots: [Shot], file: File) -> Int {
   shots.sum(shot => shot.files.count_of(file))
 }
 
+pub spec fn are_together(shots: [Shot], a: File, b: File) -> Bool {
+  any shot in shots { shot.files.has(a) and shot.files.has(b) }
+}
+
 pub spec fn have_same_files(a: [Shot], b: [Shot]) -> Bool {
   a.size == b.size and every i in 0..a.size { identical(a[i].files, b[i].files) }
 }
@@ -26,8 +30,26 @@ pub const time_slot = FileVariable.all.size
 
 pub fn is_built_in(name: Str) -> Bool { name == "time" or FileVariable.from_name(name) is not none }
 
+pub spec fn are_folder_and_stem(keys: [Expression]) -> Bool {
+  keys is [:variable(first), :variable(second)]
+    and first == Int(FileVariable.folder)
+    and second == Int(FileVariable.stem)
+}
+
 pub fn folder_and_stem() -> List<Expression> {
+  claim are_folder_and_stem(result)
+
   [:variable(Int(FileVariable.folder)), :variable(Int(FileVariable.stem))]
+}
+
+// The shot is this file alone, and shows a script its folder and stem.
+pub spec fn Shot.is_only(self, file: File) -> Bool {
+  identical(@files, [file])
+    and @slots.size > time_slot
+    and @slots[Int(FileVariable.folder)] is :text(folder)
+    and folder == (if file.path.folder() == "" { "." } else { file.path.folder() })
+    and @slots[Int(FileVariable.stem)] is :text(stem)
+    and stem == file.stem
 }
 
 pub fn starting_scope(columns: [Text]) -> Scope {
@@ -39,7 +61,7 @@ pub fn starting_scope(columns: [Text]) -> Scope {
 }
 
 pub fn Shot.of_file(file: File, columns: [Text]) -> Shot {
-  claim identical(result.files, [file])
+  claim result.is_only(file)
 
   var slots = FileVariable.all.map(variable => variable.value_for(file))
   slots.push(if file.time is some(moment) { :time(moment) } else { :missing("time") })

@@ -7,6 +7,10 @@ spec fn is_partition(families: [List<Size>], size: Int) -> Bool {
   }
 }
 
+spec fn are_related(families: [List<Size>], i: Int, j: Int) -> Bool {
+  any family in families { family.has(i) and family.has(j) }
+}
+
 spec fn count_at(shots: [Shot], at: Int, file: File) -> Int {
   if 0 <= at < shots.size { shots[at].files.count_of(file) } else { 0 }
 }
@@ -48,4 +52,10 @@ proof fn partition_keeps_count(shots: [Shot], families: [List<Size>], file: File
   permutation_sum(all, range_list(0, shots.size), at => count_at(shots, at, file))
   sum_by_pieces(all, families, at => count_at(shots, at, file))
   prove range_list(0, shots.size).sum(at => count_at(shots, at, file)) == count_in(shots, file)
+}
+
+proof fn stems_belong_together(division: Division, first: Shot, second: Shot) {
+  require is_by_folder_and_stem(division), are_lone_namesakes(first, second)
+  require division.key_for(first) returns _, division.key_for(second) returns _
+  claim belong_together(division, first, second)
 }
