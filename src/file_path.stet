@@ -34,8 +34,15 @@ pub fn FilePath.folder(self) -> Str {
 }
 
 pub fn FilePath.name(self) -> Str {
+  claim not result.has('/')
+  claim @text == result or @text.bytes == @folder().bytes + ['/'] + result.bytes
+
   (before, after) = @text.cut_last('/')
   after else before
+}
+
+pub spec fn FilePath.has_name(self, base: Str, suffix: Str) -> Bool {
+  @name().bytes == base.bytes + suffix.bytes
 }
 
 // Returns the key of each folder that the file is inside, from the outermost.

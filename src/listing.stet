@@ -11,7 +11,9 @@ pub data File { path: FilePath, stem: Text, suffix: Text, time: Moment?, cells: 
 pub fn File.extension(self) -> Text { unicode.lower(@suffix.cut_last('.').1 else "") }
 
 // The files are in order of their paths, so nothing depends on the order of the rows.
-pub data Listing { columns: List<Text>, files: List<File> }
+pub type Listing { pub readonly columns: List<Text>, pub readonly files: List<File> }
+  claim @files.all_distinct(file => file.path.key)
+  claim every file in @files { file.path.has_name(file.stem, file.suffix) }
 
 pub data ListingError { line: Int, message: Text }
 
@@ -32,7 +34,10 @@ pub fn read_listing(text: Str) -> Listing {
   refuse_colliding_rows(rows)
   names = Set.of(rows.map(row => key_of(row.path.name())))
   var files = rows.map(row => (natural_order(row.path), row.file(names)))
+  prove files.all_distinct(entry => entry.1.path.key)
+  spec unsorted = files
   files.sort_with((a, b) => a.0 < b.0)
+  proof permutation_distinct(files, unsorted, entry => entry.1.path.key)
   Listing { columns, files: files.map(((_, file)) => file) }
 }
 
@@ -68,6 +73,8 @@ fn first_time_in(cells: [Str], line: Int) -> Moment? {
 }
 
 fn refuse_colliding_rows(rows: [Row]) {
+  claim if succeeds { rows.all_distinct(row => row.path.key) }
+
   folders = Set.of(rows.flat_map(row => row.path.folder_keys()))
   var lines = Map<Text, Int>()
   for row in rows {
@@ -86,9 +93,16 @@ fn refuse_colliding_rows(rows: [Row]) {
 // A sidecar may be named after the whole of another file, as IMG_1.CR3.xmp is, and then it has that
 // file's stem.
 fn Row.file(self, listed_names: Set<Text>) -> File {
+  claim result.path == @path and @path.has_name(result.stem, result.suffix)
+
   name = @path.name()
   var stem = without_extension(name) else name
-  while listed_names.has(key_of(stem)) { stem = without_extension(stem) else break }
+  while listed_names.has(key_of(stem)) {
+    invariant stem.bytes.is_prefix_of(name.bytes)
+
+    stem = without_extension(stem) else break
+  }
+
   File { path: @path, stem, suffix: name[stem.size..], time: @time, cells: @cells }
 }
 

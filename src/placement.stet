@@ -42,6 +42,8 @@ fn folder_for(shot: Shot, file: File, into: Expression) -> Text {
 }
 
 fn refuse_bad_name(shot: Shot, name: Str) {
+  claim if succeeds { not name.has('/') }
+
   flaw: Text = if name is "" | "." | ".." {
     "can't be a name"
   } else if name.has('/') {
@@ -65,6 +67,8 @@ pub type NamedShot {
   // Companions have a common base name.
   claim @targets.size == @placements.size
     and every i, placement in @placements { is_named(@targets[i], placement, @base) }
+  claim every i, target in @targets { target.has_name(@base, @placements[i].file.suffix) }
+  claim @targets.all_distinct(target => target.key)
 
 spec fn is_named(target: FilePath, placement: Placement, base: Str) -> Bool {
   name = base.bytes + placement.file.suffix.bytes
@@ -76,11 +80,21 @@ pub fn NamedShot.new(shot: Shot, placements: [Placement], base: Str) -> NamedSho
   claim if succeeds { result.base == base and result.placements == placements }
 
   refuse_bad_name(shot, base)
-  var targets = List<FilePath>()
+  var targets = List<FilePath>(), keys = Set<Text>()
   for placement in placements {
+    invariant every target in targets { keys.has(target.key) }
+    invariant targets.all_distinct(target => target.key)
+
     name = "{base}{placement.file.suffix}"
     refuse_bad_name(shot, name)
-    targets.push(FilePath.read(join(placement.folder, name)) else panic("each part was checked"))
+    target = FilePath.read(join(placement.folder, name)) else panic("each part was checked")
+
+    // `place` has compared the folders and suffixes, but it's whole paths that have to differ.
+    if not keys.add(target.key) {
+      fail shot.error("two companions would get \"{target.text}\"")
+    }
+
+    targets.push(target)
   }
 
   NamedShot { base, placements, targets }
