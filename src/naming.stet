@@ -1,17 +1,30 @@
 // Gives each shot a name of its own: the one that it wants, or else the first free fallback.
+part lemmas/naming
+
 import ./file_path { FilePath, folder_keys_of, key_of }
+import ./listing { File }
 import ./partition { in_time_order }
 import ./placement { NamedShot, Placement, place }
-import ./registry { Registry }
+import ./registry { Registry, are_apart }
 import ./script { Rule, Script }
 import ./shoot { RunError, Shoot, on_line }
 import ./shots { Shot }
 
-// `time` is the corrected one, and `line` is that of the rule that gave the name. A file that the
-// script keeps has neither.
-pub data Rename { from: FilePath, to: FilePath, time: Moment? = none, line: Int? = none }
+// `base` is the new name without the file's suffix. `time` is the corrected one, and `line` is that
+// of the rule that gave the name. A file that the script keeps has neither.
+pub data Rename {
+  from: FilePath,
+  to: FilePath,
+  base: Text,
+  time: Moment? = none,
+  line: Int? = none,
+}
 
 type Applicant { shot: Shot, placements: List<Placement>, status: Status = :waiting }
+  claim @placements.size == @shot.files.size
+    and every i, file in @shot.files { identical(@placements[i].file, file) }
+  claim if @status is :named(named, _) { identical(named.placements, @placements) }
+
 type Status = waiting | collided(reason: Text) | named(NamedShot, line: Int)
 
 const first_attempt = 2  // The shot that got the plain name counts as the first.
@@ -19,25 +32,57 @@ const collisions_shown = 10
 
 // Returns a Rename for every file: the shots' in time order, and then those that are kept.
 pub fn name_files(script: Script, shoot: Shoot) -> List<Rename> {
+  applicants = settle_names(script, shoot)
+  applicants.flat_map(applicant => applicant.renames())
+    + shoot.kept.map(file => Rename { from: file.path, to: file.path, base: file.stem })
+}
+
+fn settle_names(script: Script, shoot: Shoot) -> List<Applicant> {
+  claim if succeeds { are_all_apart(result) and avoid(result, shoot.kept) }
+
   var applicants = in_time_order(shoot.shots).map(at => Applicant(shoot.shots[at], script))
   var registry = Registry(shoot.kept, all_folder_keys(shoot, applicants, script))
 
   // Every shot tries a rule before any tries the next, so that a fallback never takes a name that
   // an earlier rule would give to another shot.
   for rule in [script.name] + script.fallbacks {
-    var next_attempts = Map<List<Text>, Int>()
-    for edit applicant in applicants {
-      if applicant.status is :named(_, _) { continue }
-      on_line(rule.line, () => applicant.try_rule(rule, edit registry, edit next_attempts))
-    }
+    invariant are_registered(applicants, registry) and are_all_apart(applicants)
+    invariant avoid(applicants, shoot.kept)
+    invariant every file in shoot.kept { registry.holds(file.path, file.stem) }
+
+    on_line(rule.line, () => try_rule_on_all(rule, edit applicants, edit registry))
   }
 
   refuse_collisions(applicants, script)
-  applicants.flat_map(applicant => applicant.renames())
-    + shoot.kept.map(file => Rename { from: file.path, to: file.path })
+  applicants
+}
+
+fn try_rule_on_all(rule: Rule, edit applicants: [Applicant], edit registry: Registry) {
+  proved require are_registered(applicants, registry) and are_all_apart(applicants)
+  claim if succeeds {
+    are_registered(applicants, registry) and are_all_apart(applicants)
+  }
+
+  claim if succeeds {
+    registry.extends(old registry) and took_free_names(old applicants, applicants, old registry)
+  }
+
+  var next_attempts = Map<List<Text>, Int>()
+  for at in 0..applicants.size {
+    invariant are_registered(applicants, registry) and are_all_apart(applicants)
+    invariant registry.extends(old registry)
+      and took_free_names(old applicants, applicants, old registry)
+
+    if applicants[at].status is :named(_, _) { continue }
+    applicants[at].try_rule(rule, edit registry, edit next_attempts)
+  }
 }
 
 fn Applicant.new(take shot: Shot, script: Script) -> Applicant {
+  claim if succeeds {
+    identical(result.shot.files, old shot.files) and result.status is :waiting
+  }
+
   placements =
     on_line(script.into?.line else script.name.line, () => place(shot, script.into?.expression))
   wanted = on_line(script.name.line, () => {
@@ -80,6 +125,12 @@ fn Applicant.try_rule(
   edit registry: Registry,
   edit next_attempts: Map<List<Text>, Int>,
 ) {
+  proved require @status is not :named(_, _)
+  claim identical(@shot.files, old @shot.files) and identical(@placements, old @placements)
+  claim if succeeds {
+    registry.extends(old registry) and @is_registered(registry) and @is_free_in(old registry)
+  }
+
   first = @base_name(rule, first_attempt) else return
   var series = @placements.map(placement => key_of(placement.folder)).sorted()
   series.dedup()
@@ -87,6 +138,8 @@ fn Applicant.try_rule(
 
   var attempt = next_attempts.get(series) else first_attempt, tried = Set<Text>()
   while @base_name(rule, attempt) is some(base) and tried.add(base) {
+    invariant identical(registry, old registry) and @status is not :named(_, _)
+
     attempt += 1
     named = NamedShot(@shot, @placements, base)
     if registry.collision(named) is some(reason) {
@@ -103,6 +156,9 @@ fn Applicant.try_rule(
 
 // Returns none if the rule needs something that the shot lacks.
 fn Applicant.base_name(edit self, rule: Rule, attempt: Int) -> Text? {
+  claim identical(@shot.files, old @shot.files) and identical(@placements, old @placements)
+  claim identical(@status, old @status)
+
   @shot.slots[@shot.slots.size - 1] = :number(attempt)
   if @shot.evaluate(rule.expression) is :text(base) { base } else { none }
 }
@@ -130,6 +186,7 @@ fn Applicant.renames(self) -> List<Rename> {
   List.filled_by(named.targets.size, i => Rename {
     from: named.placements[i].file.path,
     to: named.targets[i],
+    base: named.base,
     time: @shot.time(),
     line,
   })

@@ -7,13 +7,34 @@ import ./placement { NamedShot }
 // also has the same path without its suffix, so that unrelated files never look like companions.
 pub type Registry { owners: Map<Text, Text>, folder_keys: Set<Text> }
 
+// Two files with these paths and base names neither overwrite each other nor look like companions.
+pub spec fn are_apart(a: FilePath, a_base: Str, b: FilePath, b_base: Str) -> Bool {
+  a.key != b.key and base_key(a, a_base) != base_key(b, b_base)
+}
+
+pub spec fn Registry.holds(self, path: FilePath, base: Str) -> Bool {
+  @owners.has(path.key) and @owners.has(base_key(path, base))
+}
+
+pub spec fn Registry.is_free(self, path: FilePath, base: Str) -> Bool {
+  not @owners.has(path.key) and not @owners.has(base_key(path, base))
+}
+
+pub spec fn Registry.extends(self, earlier: Registry) -> Bool {
+  every key, _ in earlier.owners { @owners.has(key) }
+}
+
 pub fn Registry.new(kept: [File], take folder_keys: Set<Text>) -> Registry {
+  claim every file in kept { result.holds(file.path, file.stem) }
+
   var registry = Registry { owners: Map(), folder_keys }
   for file in kept { registry.reserve(file.path, file.stem, file) }
   registry
 }
 
 fn Registry.reserve(edit self, path: FilePath, base: Str, owner: File) {
+  claim @holds(path, base) and @extends(old self)
+
   @owners[path.key] = owner.path.text
   @owners[base_key(path, base)] = owner.path.text
 }
@@ -22,6 +43,10 @@ fn base_key(path: FilePath, base: Str) -> Text { key_of(join(path.folder(), base
 
 // Says why the shot can't have these paths, or returns none if they're all free.
 pub fn Registry.collision(self, named: NamedShot) -> Text? {
+  claim if result is none {
+    every target in named.targets { @is_free(target, named.base) }
+  }
+
   for target in named.targets {
     if @folder_keys.has(target.key) { return "\"{target.text}\" is a folder" }
     if (@owners.get(target.key) else @owners.get(base_key(target, named.base))) is some(owner) {
@@ -33,5 +58,7 @@ pub fn Registry.collision(self, named: NamedShot) -> Text? {
 }
 
 pub fn Registry.add(edit self, named: NamedShot) {
+  claim @extends(old self) and every target in named.targets { @holds(target, named.base) }
+
   for i, target in named.targets { @reserve(target, named.base, named.placements[i].file) }
 }
