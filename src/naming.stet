@@ -5,10 +5,10 @@ import ./file_path { FilePath, folder_keys_of, key_of }
 import ./listing { File }
 import ./partition { in_time_order }
 import ./placement { NamedShot, Placement, place }
-import ./registry { Registry, are_apart }
+import ./registry { Registry, are_apart, look_like_companions }
 import ./script { Rule, Script }
 import ./shoot { RunError, Shoot, on_line }
-import ./shots { Shot }
+import ./shots { Shot, are_together, count_in }
 
 // `base` is the new name without the file's suffix. `time` is the corrected one, and `line` is that
 // of the rule that gave the name. A file that the script keeps has neither.
@@ -30,17 +30,122 @@ type Status = waiting | collided(reason: Text) | named(NamedShot, line: Int)
 const first_attempt = 2  // The shot that got the plain name counts as the first.
 const collisions_shown = 10
 
+// What's true of a listing's files, wherever the steps have put them.
+pub spec fn is_well_formed(shoot: Shoot) -> Bool {
+  every a: File {
+    if shoot.has(a) {
+      shoot.count_of(a) == 1 and a.path.has_name(a.stem, a.suffix) and every b: File {
+        if shoot.has(b) and a.path.key == b.path.key { a == b }
+      }
+    }
+  }
+}
+
+// The file keeps its suffix, and if it's kept, its whole path.
+pub spec fn Rename.suits(self, file: File, shoot: Shoot) -> Bool {
+  @from == file.path
+    and @to.has_name(@base, file.suffix)
+    and if shoot.kept.has(file) { @to == file.path and @base == file.stem } else { true }
+}
+
+// Two files have different new paths. Companions have one base name, and other files that end up in
+// one folder don't, unless both are kept.
+pub spec fn go_with_each_other(
+  shoot: Shoot,
+  a: File,
+  first: Rename,
+  b: File,
+  second: Rename,
+) -> Bool {
+  (a == b or first.to.key != second.to.key)
+    and if are_together(shoot.shots, a, b) {
+      first.base == second.base
+    } else {
+      (shoot.kept.has(a) and shoot.kept.has(b))
+        or not look_like_companions(first.to, first.base, second.to, second.base)
+    }
+}
+
 // Returns a Rename for every file: the shots' in time order, and then those that are kept.
 pub fn name_files(script: Script, shoot: Shoot) -> List<Rename> {
+  proved require is_well_formed(shoot)
+  claim if succeeds {
+    every rename in result {
+      every file: File {
+        if shoot.has(file) and file.path.key == rename.from.key { rename.suits(file, shoot) }
+      }
+    }
+  }
+
+  claim if succeeds {
+    every first in result {
+      every second in result {
+        every a: File {
+          every b: File {
+            if shoot.has(a) and shoot.has(b) and a.path == first.from and b.path == second.from {
+              go_with_each_other(shoot, a, first, b, second)
+            }
+          }
+        }
+      }
+    }
+  }
+
   applicants = settle_names(script, shoot)
+  renames = renames_of(applicants, shoot.kept)
+  prove every rename in renames {
+    every file: File {
+      if shoot.has(file) and file.path.key == rename.from.key {
+        is_settled(applicants, shoot.kept, file, rename)
+      }
+    }
+  } by {
+    only_one_file_fits(shoot, applicants, file, rename)
+  }
+
+  prove every rename in renames {
+    every file: File {
+      if is_settled(applicants, shoot.kept, file, rename) { rename.suits(file, shoot) }
+    }
+  } by {
+    settled_suits(shoot, applicants, file, rename)
+  }
+
+  prove every first in renames {
+    every second in renames {
+      every a: File {
+        every b: File {
+          if is_settled(applicants, shoot.kept, a, first)
+              and is_settled(applicants, shoot.kept, b, second) {
+            go_with_each_other(shoot, a, first, b, second)
+          }
+        }
+      }
+    }
+  } by {
+    settled_go_together(shoot, applicants, a, first, b, second)
+  }
+
+  renames
+}
+
+fn renames_of(applicants: [Applicant], kept: [File]) -> List<Rename> {
+  claim every rename in result {
+    any file: File { is_settled(applicants, kept, file, rename) }
+  }
+
   applicants.flat_map(applicant => applicant.renames())
-    + shoot.kept.map(file => Rename { from: file.path, to: file.path, base: file.stem })
+    + kept.map(file => Rename { from: file.path, to: file.path, base: file.stem })
 }
 
 fn settle_names(script: Script, shoot: Shoot) -> List<Applicant> {
   claim if succeeds { are_all_apart(result) and avoid(result, shoot.kept) }
+  claim if succeeds { stand_for(result, shoot.shots) }
 
-  var applicants = in_time_order(shoot.shots).map(at => Applicant(shoot.shots[at], script))
+  order = in_time_order(shoot.shots)
+  var applicants = order.map(at => Applicant(shoot.shots[at], script))
+  spec waiting = applicants
+  proof reordered_shots(applicants, shoot.shots, order)
   var registry = Registry(shoot.kept, all_folder_keys(shoot, applicants, script))
 
   // Every shot tries a rule before any tries the next, so that a fallback never takes a name that
@@ -48,6 +153,10 @@ fn settle_names(script: Script, shoot: Shoot) -> List<Applicant> {
   for rule in [script.name] + script.fallbacks {
     invariant are_registered(applicants, registry) and are_all_apart(applicants)
     invariant avoid(applicants, shoot.kept)
+    invariant applicants.size == waiting.size and every i, applicant in applicants {
+      identical(applicant.shot.files, waiting[i].shot.files)
+    }
+
     invariant every file in shoot.kept { registry.holds(file.path, file.stem) }
 
     on_line(rule.line, () => try_rule_on_all(rule, edit applicants, edit registry))
@@ -182,6 +291,10 @@ fn refuse_collisions(applicants: [Applicant], script: Script) {
 }
 
 fn Applicant.renames(self) -> List<Rename> {
+  claim every rename in result {
+    any file in @shot.files { @gives(file, rename) }
+  }
+
   :named(named, line) = @status else panic("each shot tried a name, and collisions were refused")
   List.filled_by(named.targets.size, i => Rename {
     from: named.placements[i].file.path,

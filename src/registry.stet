@@ -7,9 +7,15 @@ import ./placement { NamedShot }
 // also has the same path without its suffix, so that unrelated files never look like companions.
 pub type Registry { owners: Map<Text, Text>, folder_keys: Set<Text> }
 
-// Two files with these paths and base names neither overwrite each other nor look like companions.
+// The files have the same folder and base name, apart from case.
+pub spec fn look_like_companions(a: FilePath, a_base: Str, b: FilePath, b_base: Str) -> Bool {
+  base_key(a, a_base) returns _
+    and base_key(b, b_base) returns _
+    and base_key(a, a_base) == base_key(b, b_base)
+}
+
 pub spec fn are_apart(a: FilePath, a_base: Str, b: FilePath, b_base: Str) -> Bool {
-  a.key != b.key and base_key(a, a_base) != base_key(b, b_base)
+  a.key != b.key and not look_like_companions(a, a_base, b, b_base)
 }
 
 pub spec fn Registry.holds(self, path: FilePath, base: Str) -> Bool {
@@ -39,7 +45,12 @@ fn Registry.reserve(edit self, path: FilePath, base: Str, owner: File) {
   @owners[base_key(path, base)] = owner.path.text
 }
 
-fn base_key(path: FilePath, base: Str) -> Text { key_of(join(path.folder(), base)) }
+fn base_key(path: FilePath, base: Str) -> Text {
+  // `look_like_companions` is defined by this function, so this fixes what the proofs mean.
+  claim result == key_of(join(path.folder(), base))
+
+  key_of(join(path.folder(), base))
+}
 
 // Says why the shot can't have these paths, or returns none if they're all free.
 pub fn Registry.collision(self, named: NamedShot) -> Text? {

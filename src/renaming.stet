@@ -1,11 +1,12 @@
 // The whole job, from a script and a listing to a plan.
+import ./companions { share_folder_and_stem }
 import ./file_path { FilePath, join, key_of }
-import ./listing { Listing }
+import ./listing { File, Listing }
 import ./moves { lead_safely }
-import ./naming { Rename, name_files }
+import ./naming { Rename, go_with_each_other, is_well_formed, name_files }
 import ./planner { Plan, plan }
 import ./script { Script }
-import ./shoot { Shoot, run_steps }
+import ./shoot { Shoot, joins_by_folder_and_stem, run_steps }
 
 // There's a Rename for each file, in the listing's order.
 pub data Renaming { renames: List<Rename>, plan: Plan }
@@ -21,11 +22,56 @@ pub fn work_out(script: Script, listing: Listing) -> Renaming {
     lead_safely(result.renames.map(rename => rename.to), result.plan.undo, listed)
   }
 
-  named = name_files(script, run_steps(script.steps, listing))
-  by_source = Map.of(named, rename => (rename.from.key, rename))
+  // Each new name is a base name and then the file's own suffix.
+  claim if succeeds {
+    every i, file in listing.files {
+      result.renames[i].to.has_name(result.renames[i].base, file.suffix)
+    }
+  }
+
+  // Kept files stay, companions get one base name, and other files in a folder don't share one.
+  claim if succeeds and run_steps(script.steps, listing) returns shoot {
+    follow_the_rules(result.renames, listing.files, shoot)
+  }
+
+  // With the usual companions, whatever else the script does, a sidecar isn't parted from its
+  // photo. Kept files may differ in case, as they did before.
+  claim if succeeds and joins_by_folder_and_stem(script.steps) {
+    every i, a in listing.files {
+      every j, b in listing.files {
+        if share_folder_and_stem(a, b) {
+          result.renames[i].base == result.renames[j].base
+            or (result.renames[i].to == a.path and result.renames[j].to == b.path)
+        }
+      }
+    }
+  }
+
+  renames = renames_for(script, listing, run_steps(script.steps, listing))
   sources = listing.files.map(file => file.path)
-  renames = sources.map(from => Rename { ..by_source[from.key], from })
   Renaming { plan: plan(sources, renames.map(rename => rename.to)), renames }
+}
+
+spec fn follow_the_rules(renames: [Rename], files: [File], shoot: Shoot) -> Bool {
+  renames.size == files.size and every i, a in files {
+    renames[i].suits(a, shoot)
+      and every j, b in files { go_with_each_other(shoot, a, renames[i], b, renames[j]) }
+  }
+}
+
+fn renames_for(script: Script, listing: Listing, shoot: Shoot) -> List<Rename> {
+  proved require every file: File { shoot.count_of(file) == listing.files.count_of(file) }
+  claim if succeeds { follow_the_rules(result, listing.files, shoot) }
+
+  proof listed_files_are_well_formed(listing, shoot)
+  by_source = Map.of(name_files(script, shoot), rename => (rename.from.key, rename))
+  listing.files.map(file => by_source[file.path.key])
+}
+
+proof fn listed_files_are_well_formed(listing: Listing, shoot: Shoot) {
+  require every file: File { shoot.count_of(file) == listing.files.count_of(file) }
+  claim is_well_formed(shoot)
+  claim every file in listing.files { shoot.has(file) }
 }
 
 // Returns the pairs of files that had the same folder and stem, and now have different base names.
@@ -33,7 +79,7 @@ pub fn work_out(script: Script, listing: Listing) -> Renaming {
 pub fn Renaming.parted_files(self, listing: Listing) -> List<(FilePath, FilePath)> {
   var firsts = Map<Text, (FilePath, Text)>(), parted = List<(FilePath, FilePath)>()
   for at, file in listing.files {
-    base = key_of(@renames[at].to.name().trim_suffix(file.suffix))
+    base = key_of(@renames[at].base)
     (first, first_base) =
       firsts.get_or_insert(key_of(join(file.path.folder(), file.stem)), (file.path, base))
     if base != first_base { parted.push((first, file.path)) }

@@ -20,6 +20,8 @@ pub spec fn Shoot.count_of(self, file: File) -> Int {
   count_in(@shots, file) + @kept.count_of(file)
 }
 
+pub spec fn Shoot.has(self, file: File) -> Bool { @count_of(file) > 0 }
+
 pub spec fn Shoot.are_both_kept_or_together(self, a: File, b: File) -> Bool {
   are_together(@shots, a, b) or (@kept.has(a) and @kept.has(b))
 }

@@ -52,3 +52,122 @@ spec fn took_free_names(before: [Applicant], after: [Applicant], registry: Regis
       and (identical(applicant.status, before[i].status) or applicant.is_free_in(registry))
   }
 }
+
+// Each shot has one applicant.
+spec fn stand_for(applicants: [Applicant], shots: [Shot]) -> Bool {
+  (every applicant in applicants {
+    any shot in shots { identical(shot.files, applicant.shot.files) }
+  })
+    and (every shot in shots {
+      any applicant in applicants { identical(shot.files, applicant.shot.files) }
+    })
+    and every i, first in applicants {
+      every j, second in applicants {
+        every file in first.shot.files {
+          if i != j and second.shot.files.has(file) { count_in(shots, file) > 1 }
+        }
+      }
+    }
+}
+
+proof fn count_of_one_shot(shots: [Shot], i: Int, file: File) {
+  require 0 <= i < shots.size, shots[i].files.has(file)
+  claim count_in(shots, file) > 0
+}
+
+proof fn count_of_two_shots(shots: [Shot], i: Int, j: Int, file: File) {
+  require 0 <= i < shots.size,
+    0 <= j < shots.size,
+    i != j,
+    shots[i].files.has(file),
+    shots[j].files.has(file)
+  claim count_in(shots, file) > 1
+}
+
+proof fn reordered_shots(applicants: [Applicant], shots: [Shot], order: [Size]) {
+  require is_permutation(order, range_list(0, shots.size)), applicants.size == order.size
+  require every i, at in order {
+    at < shots.size and identical(applicants[i].shot.files, shots[at].files)
+  }
+
+  claim stand_for(applicants, shots)
+
+  permutation_distinct(order, range_list(0, shots.size), at => at)
+  permutation_has_same_items(order, range_list(0, shots.size))
+  prove every at in 0..shots.size { range_list(0, shots.size)[at] == at and order.has(at) }
+  prove every i, first in applicants {
+    every j, second in applicants {
+      every file in first.shot.files {
+        if i != j and second.shot.files.has(file) { count_in(shots, file) > 1 }
+      }
+    }
+  } by {
+    count_of_two_shots(shots, order[i], order[j], file)
+  }
+}
+
+spec fn Applicant.gives(self, file: File, rename: Rename) -> Bool {
+  @status is :named(named, _)
+    and rename.from == file.path
+    and rename.base == named.base
+    and any i, target in named.targets {
+      identical(named.placements[i].file, file) and rename.to == target
+    }
+}
+
+spec fn is_settled(applicants: [Applicant], kept: [File], file: File, rename: Rename) -> Bool {
+  (kept.has(file)
+      and rename.from == file.path
+      and rename.to == file.path
+      and rename.base == file.stem)
+    or any applicant in applicants { applicant.gives(file, rename) }
+}
+
+proof fn shots_are_not_kept(shoot: Shoot) {
+  require is_well_formed(shoot)
+  claim every shot in shoot.shots {
+    every file in shot.files { shoot.has(file) and not shoot.kept.has(file) }
+  }
+
+  claim every file in shoot.kept { shoot.has(file) }
+
+  prove every i, shot in shoot.shots {
+    every file in shot.files { count_in(shoot.shots, file) > 0 }
+  } by {
+    count_of_one_shot(shoot.shots, i, file)
+  }
+}
+
+proof fn only_one_file_fits(shoot: Shoot, applicants: [Applicant], file: File, rename: Rename) {
+  require is_well_formed(shoot), stand_for(applicants, shoot.shots)
+  require shoot.has(file), file.path.key == rename.from.key
+  require any other: File { is_settled(applicants, shoot.kept, other, rename) }
+  claim is_settled(applicants, shoot.kept, file, rename)
+
+  shots_are_not_kept(shoot)
+}
+
+proof fn settled_suits(shoot: Shoot, applicants: [Applicant], file: File, rename: Rename) {
+  require is_well_formed(shoot), stand_for(applicants, shoot.shots)
+  require is_settled(applicants, shoot.kept, file, rename)
+  claim rename.suits(file, shoot)
+
+  shots_are_not_kept(shoot)
+}
+
+proof fn settled_go_together(
+  shoot: Shoot,
+  applicants: [Applicant],
+  a: File,
+  first: Rename,
+  b: File,
+  second: Rename,
+) {
+  require is_well_formed(shoot), stand_for(applicants, shoot.shots)
+  require are_all_apart(applicants), avoid(applicants, shoot.kept)
+  require is_settled(applicants, shoot.kept, a, first),
+    is_settled(applicants, shoot.kept, b, second)
+  claim go_with_each_other(shoot, a, first, b, second)
+
+  shots_are_not_kept(shoot)
+}
