@@ -4,10 +4,10 @@ import ./moves { Move, are_distinct, lead_safely, reverse_of, reverse_restores }
 
 pub data Plan { moves: List<Move>, undo: List<Move> }
 
-// `targets` has the new path of each file in `sources`, which is its old one if it stays. Neither
-// list may have two paths with the same key.
+// `targets` has the new path of each file in `sources`, which is its old one if it stays.
 pub fn plan(sources: [FilePath], targets: [FilePath]) -> Plan {
   require sources.size == targets.size
+  proved require are_distinct(sources) and are_distinct(targets)
   claim lead_safely(sources, result.moves, targets)
   claim lead_safely(targets, result.undo, sources)
 
@@ -23,17 +23,11 @@ spec fn is_index(index: Map<Text, Size>, paths: [FilePath]) -> Bool {
 }
 
 fn index_by_key(paths: [FilePath]) -> Map<Text, Size> {
+  proved require are_distinct(paths)
   claim is_index(result, paths)
 
   var index = Map<Text, Size>()
-  for file, path in paths {
-    if index.has(path.key) {
-      panic("colliding paths are refused before moves are planned")
-    }
-
-    index[path.key] = file
-  }
-
+  for file, path in paths { index[path.key] = file }
   index
 }
 
@@ -87,8 +81,8 @@ fn Rehearsal.move_chain(edit self, first: Size, targets: [FilePath], wanted_by: 
 }
 
 fn order_moves(sources: [FilePath], targets: [FilePath]) -> List<Move> {
-  proved require sources.size == targets.size
-  claim lead_safely(sources, result, targets) and are_distinct(sources)
+  proved require sources.size == targets.size and are_distinct(sources) and are_distinct(targets)
+  claim lead_safely(sources, result, targets)
 
   wanted_by = index_by_key(targets)
   var rehearsal = Rehearsal { sources, moves: [], disk: sources, holders: index_by_key(sources) }

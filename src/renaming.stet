@@ -2,7 +2,7 @@
 import ./companions { share_folder_and_stem }
 import ./file_path { FilePath, join, key_of }
 import ./listing { File, Listing }
-import ./moves { lead_safely }
+import ./moves { are_distinct, lead_safely }
 import ./naming { Rename, go_with_each_other, is_well_formed, name_files }
 import ./planner { Plan, plan }
 import ./script { Script }
@@ -21,6 +21,8 @@ pub fn work_out(script: Script, listing: Listing) -> Renaming {
   claim if succeeds {
     lead_safely(result.renames.map(rename => rename.to), result.plan.undo, listed)
   }
+
+  claim if succeeds { are_distinct(result.renames.map(rename => rename.to)) }
 
   // Each new name is a base name and then the file's own suffix.
   claim if succeeds {
