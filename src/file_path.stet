@@ -45,12 +45,49 @@ pub spec fn FilePath.has_name(self, base: Str, suffix: Str) -> Bool {
   @name().bytes == base.bytes + suffix.bytes
 }
 
+// The key is that of the folder, or of one above it.
+pub spec fn leads_through(folder: Str, key: Str) -> Bool {
+  opaque
+
+  any end in 1..=folder.size {
+    (end == folder.size or folder[end] == '/')
+      and key_of(folder[..end]) returns _
+      and key_of(folder[..end]) == key
+  }
+}
+
+// This path needs `other` to be a folder, if case is ignored.
+pub spec fn FilePath.is_inside(self, other: FilePath) -> Bool {
+  leads_through(@folder(), other.key)
+}
+
 // Returns the key of each folder that the file is inside, from the outermost.
 pub fn FilePath.folder_keys(self) -> List<Text> { folder_keys_of(@folder()) }
 
 pub fn folder_keys_of(folder: Str) -> List<Text> {
+  claim every key: Text {
+    if leads_through(folder, key) { result.has(key) }
+  }
+
+  claim every key in result { leads_through(folder, key) }
+
   var keys = List<Text>()
-  if folder.is_empty() { return keys }
-  for name in key_of(folder).split('/') { keys.push(join(keys.last() else "", name)) }
+  for end in 1..folder.size + 1 {
+    invariant every at in 1..end {
+      if at == folder.size or folder[at] == '/' {
+        key_of(folder[..at]) returns _ and keys.has(key_of(folder[..at]))
+      }
+    }
+
+    if end == folder.size or folder[end] == '/' { keys.push(key_of(folder[..end])) }
+  }
+
   keys
+}
+
+// The set has every folder that's needed for this one.
+pub spec fn covers(keys: Set<Text>, folder: Str) -> Bool {
+  every key: Text {
+    if leads_through(folder, key) { keys.has(key) }
+  }
 }

@@ -2,7 +2,7 @@
 import csv
 import unicode
 import ./camera_time { read_time }
-import ./file_path { FilePath, key_of }
+import ./file_path { FilePath, covers, key_of }
 
 // A file's name is its stem and then its suffix, which a rename leaves alone.
 pub data File { path: FilePath, stem: Text, suffix: Text, time: Moment?, cells: List<Text> }
@@ -14,6 +14,9 @@ pub fn File.extension(self) -> Text { unicode.lower(@suffix.cut_last('.').1 else
 pub type Listing { pub readonly columns: List<Text>, pub readonly files: List<File> }
   claim @files.all_distinct(file => file.path.key)
   claim every file in @files { file.path.has_name(file.stem, file.suffix) }
+  claim every a in @files {
+    every b in @files { not a.path.is_inside(b.path) }
+  }
 
 pub data ListingError { line: Int, message: Text }
 
@@ -74,8 +77,14 @@ fn first_time_in(cells: [Str], line: Int) -> Moment? {
 
 fn refuse_colliding_rows(rows: [Row]) {
   claim if succeeds { rows.all_distinct(row => row.path.key) }
+  claim if succeeds {
+    every a in rows {
+      every b in rows { not a.path.is_inside(b.path) }
+    }
+  }
 
   folders = Set.of(rows.flat_map(row => row.path.folder_keys()))
+  prove every row in rows { covers(folders, row.path.folder()) }
   var lines = Map<Text, Int>()
   for row in rows {
     if lines.put(row.path.key, row.line) is some(earlier) {

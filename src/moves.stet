@@ -17,6 +17,13 @@ pub spec fn is_safe(disk: [FilePath], move: Move) -> Bool {
   disk.has(move.from) and every path in disk { path.key != move.to.key }
 }
 
+// None of the paths is a folder of another.
+pub spec fn are_all_files(paths: [FilePath]) -> Bool {
+  every path in paths {
+    every other in paths { not path.is_inside(other) }
+  }
+}
+
 pub spec fn after_move(disk: [FilePath], move: Move) -> [FilePath] {
   disk.map(path => if path == move.from { move.to } else { path })
 }

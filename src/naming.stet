@@ -1,7 +1,7 @@
 // Gives each shot a name of its own: the one that it wants, or else the first free fallback.
 part lemmas/naming
 
-import ./file_path { FilePath, folder_keys_of, key_of }
+import ./file_path { FilePath, covers, folder_keys_of, key_of }
 import ./listing { File }
 import ./partition { in_time_order }
 import ./placement { NamedShot, Placement, place }
@@ -35,7 +35,9 @@ pub spec fn is_well_formed(shoot: Shoot) -> Bool {
   every a: File {
     if shoot.has(a) {
       shoot.count_of(a) == 1 and a.path.has_name(a.stem, a.suffix) and every b: File {
-        if shoot.has(b) and a.path.key == b.path.key { a == b }
+        if shoot.has(b) {
+          (a == b or a.path.key != b.path.key) and not a.path.is_inside(b.path)
+        }
       }
     }
   }
@@ -66,6 +68,14 @@ pub spec fn go_with_each_other(
     }
 }
 
+// Neither path of the second file, old or new, is a folder of either of the first's.
+pub spec fn is_outside(first: Rename, second: Rename) -> Bool {
+  not first.from.is_inside(second.from)
+    and not first.from.is_inside(second.to)
+    and not first.to.is_inside(second.from)
+    and not first.to.is_inside(second.to)
+}
+
 // Returns a Rename for every file: the shots' in time order, and then those that are kept.
 pub fn name_files(script: Script, shoot: Shoot) -> List<Rename> {
   proved require is_well_formed(shoot)
@@ -91,8 +101,20 @@ pub fn name_files(script: Script, shoot: Shoot) -> List<Rename> {
     }
   }
 
+  claim if succeeds {
+    every first in result {
+      every second in result { is_outside(first, second) }
+    }
+  }
+
   applicants = settle_names(script, shoot)
   renames = renames_of(applicants, shoot.kept)
+  prove every first in renames {
+    every second in renames { is_outside(first, second) }
+  } by {
+    settled_are_outside(shoot, applicants, first, second)
+  }
+
   prove every rename in renames {
     every file: File {
       if shoot.has(file) and file.path.key == rename.from.key {
@@ -139,6 +161,13 @@ fn renames_of(applicants: [Applicant], kept: [File]) -> List<Rename> {
 }
 
 fn settle_names(script: Script, shoot: Shoot) -> List<Applicant> {
+  proved require is_well_formed(shoot)
+  claim if succeeds {
+    any keys: Set<Text> {
+      are_the_folders(keys, shoot, result) and avoid_folders(result, keys)
+    }
+  }
+
   claim if succeeds { are_all_apart(result) and avoid(result, shoot.kept) }
   claim if succeeds { stand_for(result, shoot.shots) }
 
@@ -146,13 +175,17 @@ fn settle_names(script: Script, shoot: Shoot) -> List<Applicant> {
   var applicants = order.map(at => Applicant(shoot.shots[at], script))
   spec waiting = applicants
   proof reordered_shots(applicants, shoot.shots, order)
+  prove if script.into is none { stay_in_their_folders(applicants) }
   var registry = Registry(shoot.kept, all_folder_keys(shoot, applicants, script))
+  spec folders = registry.folder_keys
 
   // Every shot tries a rule before any tries the next, so that a fallback never takes a name that
   // an earlier rule would give to another shot.
   for rule in [script.name] + script.fallbacks {
     invariant are_registered(applicants, registry) and are_all_apart(applicants)
     invariant avoid(applicants, shoot.kept)
+    invariant identical(registry.folder_keys, folders)
+    invariant are_the_folders(folders, shoot, applicants) and avoid_folders(applicants, folders)
     invariant applicants.size == waiting.size and every i, applicant in applicants {
       identical(applicant.shot.files, waiting[i].shot.files)
     }
@@ -163,6 +196,7 @@ fn settle_names(script: Script, shoot: Shoot) -> List<Applicant> {
   }
 
   refuse_collisions(applicants, script)
+  prove are_the_folders(folders, shoot, applicants) and avoid_folders(applicants, folders)
   applicants
 }
 
@@ -192,6 +226,8 @@ fn Applicant.new(take shot: Shot, script: Script) -> Applicant {
     identical(result.shot.files, old shot.files) and result.status is :waiting
   }
 
+  claim if succeeds and script.into is none { result.stays_in_its_folders() }
+
   placements =
     on_line(script.into?.line else script.name.line, () => place(shot, script.into?.expression))
   wanted = on_line(script.name.line, () => {
@@ -208,11 +244,37 @@ fn Applicant.new(take shot: Shot, script: Script) -> Applicant {
 // Returns the folders that exist before or after the moves. Neither plan removes a folder, so no
 // file may have the name of one, at either end.
 fn all_folder_keys(shoot: Shoot, applicants: [Applicant], script: Script) -> Set<Text> {
+  proved require is_well_formed(shoot) and stand_for(applicants, shoot.shots)
+  proved require script.into is not none or stay_in_their_folders(applicants)
+  claim if succeeds { are_the_folders(result, shoot, applicants) }
+
   files = shoot.shots.flat_map(shot => shot.files) + shoot.kept
+  proof shots_are_not_kept(shoot)
+  prove every file in files { shoot.has(file) }
+  prove every shot in shoot.shots {
+    every file in shot.files { files.has(file) }
+  }
+
   var keys = Set.of(files.flat_map(file => file.path.folder_keys()))
+  prove every file in files { covers(keys, file.path.folder()) }
+  prove every file in files { not keys.has(file.path.key) }
   into = script.into else return keys
-  for applicant in applicants {
-    for placement in applicant.placements { keys.extend(folder_keys_of(placement.folder)) }
+  for done, applicant in applicants {
+    invariant every file in files { covers(keys, file.path.folder()) }
+    invariant every earlier in applicants[..done] {
+      every placement in earlier.placements { covers(keys, placement.folder) }
+    }
+
+    for placed, placement in applicant.placements {
+      invariant every file in files { covers(keys, file.path.folder()) }
+      invariant every earlier in applicants[..done] {
+        every other in earlier.placements { covers(keys, other.folder) }
+      }
+
+      invariant every other in applicant.placements[..placed] { covers(keys, other.folder) }
+
+      keys.extend(folder_keys_of(placement.folder))
+    }
   }
 
   if files.first_where(file => keys.has(file.path.key)) is some(file) {

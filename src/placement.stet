@@ -9,6 +9,9 @@ pub data Placement { file: File, folder: Text }
 // With no `into`, each file stays in its own folder.
 pub fn place(shot: Shot, into: read Expression?) -> List<Placement> {
   claim if succeeds { result.map(placement => placement.file) == shot.files }
+  claim if succeeds and into is none {
+    every placement in result { placement.folder == placement.file.path.folder() }
+  }
 
   var placements = List<Placement>(), twins = Map<(Text, Text), Text>()
   for file in shot.files {
@@ -68,6 +71,7 @@ pub type NamedShot {
   claim @targets.size == @placements.size
     and every i, placement in @placements { is_named(@targets[i], placement, @base) }
   claim every i, target in @targets { target.has_name(@base, @placements[i].file.suffix) }
+  claim every i, target in @targets { target.folder() == @placements[i].folder }
   claim @targets.all_distinct(target => target.key)
 
 spec fn is_named(target: FilePath, placement: Placement, base: Str) -> Bool {

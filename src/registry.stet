@@ -5,7 +5,7 @@ import ./placement { NamedShot }
 
 // `owners` has the key of each path that's taken, with the old path of the file that took it. It
 // also has the same path without its suffix, so that unrelated files never look like companions.
-pub type Registry { owners: Map<Text, Text>, folder_keys: Set<Text> }
+pub type Registry { owners: Map<Text, Text>, pub readonly folder_keys: Set<Text> }
 
 // The files have the same folder and base name, apart from case.
 pub spec fn look_like_companions(a: FilePath, a_base: Str, b: FilePath, b_base: Str) -> Bool {
@@ -23,15 +23,19 @@ pub spec fn Registry.holds(self, path: FilePath, base: Str) -> Bool {
 }
 
 pub spec fn Registry.is_free(self, path: FilePath, base: Str) -> Bool {
-  not @owners.has(path.key) and not @owners.has(base_key(path, base))
+  not @owners.has(path.key)
+    and not @owners.has(base_key(path, base))
+    and not @folder_keys.has(path.key)
 }
 
 pub spec fn Registry.extends(self, earlier: Registry) -> Bool {
-  every key, _ in earlier.owners { @owners.has(key) }
+  identical(@folder_keys, earlier.folder_keys)
+    and every key, _ in earlier.owners { @owners.has(key) }
 }
 
 pub fn Registry.new(kept: [File], take folder_keys: Set<Text>) -> Registry {
   claim every file in kept { result.holds(file.path, file.stem) }
+  claim identical(result.folder_keys, old folder_keys)
 
   var registry = Registry { owners: Map(), folder_keys }
   for file in kept { registry.reserve(file.path, file.stem, file) }

@@ -2,8 +2,8 @@
 import ./companions { share_folder_and_stem }
 import ./file_path { FilePath, join, key_of }
 import ./listing { File, Listing }
-import ./moves { are_distinct, lead_safely }
-import ./naming { Rename, go_with_each_other, is_well_formed, name_files }
+import ./moves { are_all_files, are_distinct, lead_safely }
+import ./naming { Rename, go_with_each_other, is_outside, is_well_formed, name_files }
 import ./planner { Plan, plan }
 import ./script { Script }
 import ./shoot { Shoot, joins_by_folder_and_stem, run_steps }
@@ -23,6 +23,10 @@ pub fn work_out(script: Script, listing: Listing) -> Renaming {
   }
 
   claim if succeeds { are_distinct(result.renames.map(rename => rename.to)) }
+
+  claim if succeeds {
+    are_all_files(listed + result.renames.map(rename => rename.to))
+  }
 
   // Each new name is a base name and then the file's own suffix.
   claim if succeeds {
@@ -64,6 +68,11 @@ spec fn follow_the_rules(renames: [Rename], files: [File], shoot: Shoot) -> Bool
 fn renames_for(script: Script, listing: Listing, shoot: Shoot) -> List<Rename> {
   proved require every file: File { shoot.count_of(file) == listing.files.count_of(file) }
   claim if succeeds { follow_the_rules(result, listing.files, shoot) }
+  claim if succeeds {
+    every first in result {
+      every second in result { is_outside(first, second) }
+    }
+  }
 
   proof listed_files_are_well_formed(listing, shoot)
   by_source = Map.of(name_files(script, shoot), rename => (rename.from.key, rename))

@@ -171,3 +171,58 @@ proof fn settled_go_together(
 
   shots_are_not_kept(shoot)
 }
+
+spec fn Applicant.stays_in_its_folders(self) -> Bool {
+  every placement in @placements { placement.folder == placement.file.path.folder() }
+}
+
+spec fn stay_in_their_folders(applicants: [Applicant]) -> Bool {
+  every applicant in applicants { applicant.stays_in_its_folders() }
+}
+
+// The set has the path's folders, and not the path itself. If one set fits two paths, neither is
+// inside the other.
+spec fn fits(keys: Set<Text>, path: FilePath) -> Bool {
+  covers(keys, path.folder()) and not keys.has(path.key)
+}
+
+spec fn are_the_folders(keys: Set<Text>, shoot: Shoot, applicants: [Applicant]) -> Bool {
+  (every file in shoot.kept { fits(keys, file.path) }) and every applicant in applicants {
+    every placement in applicant.placements {
+      fits(keys, placement.file.path) and covers(keys, placement.folder)
+    }
+  }
+}
+
+spec fn avoid_folders(applicants: [Applicant], keys: Set<Text>) -> Bool {
+  every applicant in applicants {
+    if applicant.status is :named(named, _) {
+      every target in named.targets { not keys.has(target.key) }
+    }
+  }
+}
+
+proof fn settled_fits(shoot: Shoot, applicants: [Applicant], keys: Set<Text>, rename: Rename) {
+  require are_the_folders(keys, shoot, applicants), avoid_folders(applicants, keys)
+  require any file: File { is_settled(applicants, shoot.kept, file, rename) }
+  claim fits(keys, rename.from) and fits(keys, rename.to)
+}
+
+proof fn settled_are_outside(shoot: Shoot, applicants: [Applicant], first: Rename, second: Rename) {
+  require any keys: Set<Text> {
+    are_the_folders(keys, shoot, applicants) and avoid_folders(applicants, keys)
+  }
+
+  require any file: File { is_settled(applicants, shoot.kept, file, first) }
+  require any file: File { is_settled(applicants, shoot.kept, file, second) }
+  claim is_outside(first, second)
+
+  prove every keys: Set<Text> {
+    if are_the_folders(keys, shoot, applicants) and avoid_folders(applicants, keys) {
+      is_outside(first, second)
+    }
+  } by {
+    settled_fits(shoot, applicants, keys, first)
+    settled_fits(shoot, applicants, keys, second)
+  }
+}
