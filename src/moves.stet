@@ -13,6 +13,7 @@ pub spec fn are_distinct(disk: [FilePath]) -> Bool {
 }
 
 // The file is there, and no file has the new name in any case, not even the one that's moving.
+// Folders are a matter for `keep_clear_of_folders`.
 pub spec fn is_safe(disk: [FilePath], move: Move) -> Bool {
   disk.has(move.from) and every path in disk { path.key != move.to.key }
 }
@@ -45,6 +46,13 @@ pub spec fn lead_safely(start: [FilePath], moves: [Move], end: [FilePath]) -> Bo
   are_safe(start, moves) and after_moves(start, moves) == end
 }
 
+// No move lands on a folder, or goes through a file as if it were one. An emptied folder stays on
+// the disk, so this is asked of all the paths that are ever used, and not only of those in use
+// together.
+pub spec fn keep_clear_of_folders(start: [FilePath], moves: [Move]) -> Bool {
+  are_all_files(start + moves.map(move => move.to))
+}
+
 fn Move.back(self) -> Move { Move { from: @to, to: @from } }
 
 spec fn is_reverse(moves: [Move], undo: [Move]) -> Bool {
@@ -57,6 +65,19 @@ pub fn reverse_of(moves: [Move]) -> List<Move> {
   claim is_reverse(moves, result)
 
   moves.reversed().map(move => move.back())
+}
+
+pub proof fn only_moves_make_paths(disk: [FilePath], moves: [Move]) {
+  require are_safe(disk, moves)
+  claim every path in after_moves(disk, moves) {
+    disk.has(path) or any move in moves { move.to == path }
+  }
+
+  claim every move in moves {
+    disk.has(move.from) or any other in moves { other.to == move.from }
+  }
+
+  if moves.size > 0 { only_moves_make_paths(disk, moves[..moves.size - 1]) }
 }
 
 proof fn one_move_is_undone(disk: [FilePath], move: Move, back: Move) {

@@ -1,6 +1,9 @@
 // Orders the moves that take every file from its old path to its new one.
-import ./file_path { FilePath }
-import ./moves { Move, are_distinct, lead_safely, reverse_of, reverse_restores }
+import ./file_path { FilePath, covers }
+import ./moves {
+  Move, are_all_files, are_distinct, keep_clear_of_folders, lead_safely, only_moves_make_paths,
+  reverse_of, reverse_restores,
+}
 
 pub data Plan { moves: List<Move>, undo: List<Move> }
 
@@ -8,13 +11,32 @@ pub data Plan { moves: List<Move>, undo: List<Move> }
 pub fn plan(sources: [FilePath], targets: [FilePath]) -> Plan {
   require sources.size == targets.size
   proved require are_distinct(sources) and are_distinct(targets)
+  proved require are_all_files(sources + targets)
+  claim keep_clear_of_folders(sources, result.moves + result.undo)
   claim lead_safely(sources, result.moves, targets)
   claim lead_safely(targets, result.undo, sources)
 
   moves = order_moves(sources, targets)
   undo = reverse_of(moves)
   proof reverse_restores(sources, moves, undo)
+  proof only_moves_make_paths(sources, moves)
+  prove every path in sources + targets { is_usable(path, sources + targets) }
+  prove every move in moves {
+    is_usable(move.to, sources + targets) and is_usable(move.from, sources + targets)
+  }
+
+  prove every move in moves + undo { is_usable(move.to, sources + targets) }
+  prove every path in sources + (moves + undo).map(move => move.to) {
+    is_usable(path, sources + targets)
+  }
+
   Plan { moves, undo }
+}
+
+// The path is beside one of the others, and isn't a folder of any.
+spec fn is_usable(path: FilePath, others: [FilePath]) -> Bool {
+  (any other in others { other.folder() == path.folder() })
+    and every other in others { not other.is_inside(path) }
 }
 
 spec fn is_index(index: Map<Text, Size>, paths: [FilePath]) -> Bool {
@@ -50,6 +72,8 @@ fn Rehearsal.move(edit self, file: Size, to: FilePath) {
 
   claim not @holders.has((old @disk)[file].key)
 
+  claim every move in @moves { (old @moves).has(move) or move.to == to }
+
   from = replace(edit @disk[file], to)
   @holders.swap_remove(from.key)
   @holders[to.key] = file
@@ -65,8 +89,12 @@ fn Rehearsal.move_chain(edit self, first: Size, targets: [FilePath], wanted_by: 
     if i == first or (old @disk)[i] == target { @disk[i] == target }
   }
 
+  claim every move in @moves { (old @moves).has(move) or targets.has(move.to) }
+
   var file = first
   loop {
+    invariant every move in @moves { (old @moves).has(move) or targets.has(move.to) }
+
     // Each later target is free because the move before has just left it.
     invariant file < targets.size and not @holders.has(targets[file].key)
     invariant file == first or @disk[first] == targets[first]
@@ -83,10 +111,15 @@ fn Rehearsal.move_chain(edit self, first: Size, targets: [FilePath], wanted_by: 
 fn order_moves(sources: [FilePath], targets: [FilePath]) -> List<Move> {
   proved require sources.size == targets.size and are_distinct(sources) and are_distinct(targets)
   claim lead_safely(sources, result, targets)
+  claim every move in result {
+    targets.has(move.to) or is_usable(move.to, sources + targets)
+  }
 
   wanted_by = index_by_key(targets)
   var rehearsal = Rehearsal { sources, moves: [], disk: sources, holders: index_by_key(sources) }
   for file, target in targets {
+    invariant every move in rehearsal.moves { targets.has(move.to) }
+
     if not rehearsal.holders.has(target.key) { rehearsal.move_chain(file, targets, wanted_by) }
   }
 
@@ -95,6 +128,13 @@ fn order_moves(sources: [FilePath], targets: [FilePath]) -> List<Move> {
   var temporary_names = TemporaryNames.avoiding(sources + targets)
   for file, target in targets {
     invariant every i in 0..file { rehearsal.disk[i] == targets[i] }
+    invariant every move in rehearsal.moves {
+      targets.has(move.to) or is_usable(move.to, sources + targets)
+    }
+
+    invariant every path in sources + targets {
+      covers(temporary_names.reserved_keys, path.folder())
+    }
 
     if rehearsal.disk[file] == target { continue }
     if rehearsal.holders.get(target.key) is some(holder) {
@@ -110,11 +150,14 @@ fn order_moves(sources: [FilePath], targets: [FilePath]) -> List<Move> {
 type TemporaryNames { reserved_keys: Set<Text>, count: Int = 0 }
 
 fn TemporaryNames.avoiding(paths: [FilePath]) -> TemporaryNames {
+  claim every path in paths { covers(result.reserved_keys, path.folder()) }
+
   TemporaryNames { reserved_keys: Set.of(paths.flat_map(path => path.folder_keys() + [path.key])) }
 }
 
 fn TemporaryNames.next(edit self, folder: Str, holders: Map<Text, Size>) -> FilePath {
-  claim not holders.has(result.key)
+  claim not holders.has(result.key) and not @reserved_keys.has(result.key)
+  claim result.folder() == folder and identical(@reserved_keys, old @reserved_keys)
 
   loop {
     @count += 1

@@ -2,7 +2,7 @@
 import ./companions { share_folder_and_stem }
 import ./file_path { FilePath, join, key_of }
 import ./listing { File, Listing }
-import ./moves { are_all_files, are_distinct, lead_safely }
+import ./moves { are_distinct, keep_clear_of_folders, lead_safely }
 import ./naming { Rename, go_with_each_other, is_outside, is_well_formed, name_files }
 import ./planner { Plan, plan }
 import ./script { Script }
@@ -25,7 +25,7 @@ pub fn work_out(script: Script, listing: Listing) -> Renaming {
   claim if succeeds { are_distinct(result.renames.map(rename => rename.to)) }
 
   claim if succeeds {
-    are_all_files(listed + result.renames.map(rename => rename.to))
+    keep_clear_of_folders(listed, result.plan.moves + result.plan.undo)
   }
 
   // Each new name is a base name and then the file's own suffix.
