@@ -8,7 +8,26 @@ pub const max_name_bytes = 255
 // capitals, and some also ignore whether an accent is a character of its own.
 pub fn key_of(text: Str) -> Text {
   if text.is_ascii() { return text.lower_ascii() }
-  unicode.nfd(unicode.fold_full(unicode.upper(unicode.nfd(text))))
+  without_dots_on_i(unicode.nfd(unicode.fold_full(unicode.upper(unicode.nfd(text)))))
+}
+
+// In Turkish, İ is the capital of i, but folding leaves its dot as a mark after the i and any
+// accents below it.
+fn without_dots_on_i(take folded: Text) -> Text {
+  if not folded.contains("\u{307}") { return folded }
+  var text = "", is_after_i = false
+  for char in folded.chars {
+    if unicode.is_letter(char) or Int(char) < 0x80 { is_after_i = char == 'i' }
+    if not (is_after_i and char == '\u{307}') { text.push_char(char) }
+  }
+
+  text
+}
+
+// For other letters, file_path.tests tries every character.
+pub proof fn ascii_case_is_ignored(a: Str, b: Str) {
+  require a.is_ascii(), b.is_ascii()
+  claim (key_of(a) == key_of(b)) == a.bytes.equals_no_case_ascii(b.bytes)
 }
 
 // A path below the shoot's top folder, with no `.`, `..` or empty part to give it a second
