@@ -61,15 +61,6 @@ pub fn join_companions(shots: [Shot], division: Division) -> List<Shot> {
   claim if succeeds and is_by_folder_and_stem(division) { are_joined_by_stem(shots, result) }
 
   families = in_path_order(families_of(shots, division))
-  prove every first in shots {
-    every second in shots {
-      if is_by_folder_and_stem(division) and are_lone_namesakes(first, second) {
-        belong_together(division, first, second)
-      }
-    }
-  } by {
-    stems_belong_together(division, first, second)
-  }
 
   prove every file: File {
     families.sum(family => count_in_family(shots, family, file)) == count_in(shots, file)
@@ -156,13 +147,6 @@ fn in_path_order(families: [List<Size>]) -> List<List<Size>> {
 
   inner = families.map(family => family.sorted())
   prove every i in 0..families.size { is_permutation(inner[i], families[i]) }
-  prove every at: Size {
-    inner.sum(family => family.count_of(at)) == families.sum(family => family.count_of(at))
-  } by {
-    prove every i in 0..families.size { inner[i].count_of(at) == families[i].count_of(at) } by {
-      permutation_count_of(inner[i], families[i], at)
-    }
-  }
 
   inner.sorted()
 }

@@ -106,11 +106,7 @@ fn Row.file(self, listed_names: Set<Text>) -> File {
 
   name = @path.name()
   var stem = without_extension(name) else name
-  while listed_names.has(key_of(stem)) {
-    invariant stem.bytes.is_prefix_of(name.bytes)
-
-    stem = without_extension(stem) else break
-  }
+  while listed_names.has(key_of(stem)) { stem = without_extension(stem) else break }
 
   File { path: @path, stem, suffix: name[stem.size..], time: @time, cells: @cells }
 }

@@ -309,8 +309,6 @@ fn Applicant.try_rule(
 
   var attempt = next_attempts.get(series) else first_attempt, tried = Set<Text>()
   while @base_name(rule, attempt) is some(base) and tried.add(base) {
-    invariant identical(registry, old registry) and @status is not :named(_, _)
-
     attempt += 1
     named = NamedShot(@shot, @placements, base)
     if registry.collision(named) is some(reason) {

@@ -36,10 +36,6 @@ pub fn in_time_order(shots: [Shot]) -> List<Size> {
       every j in 0..i { untimed[j] < untimed[i] }
     }
 
-    invariant every i in 0..timed.size {
-      every j in 0..i { timed[j].1 < timed[i].1 }
-    }
-
     if shot.time() is some(moment) {
       timed.push((moment, position))
     } else {
@@ -76,7 +72,6 @@ pub fn Division.parts_of(self, shots: [Shot]) -> List<Part> {
 
   var parts = List<Part>(), latest = Map<List<Value>, (Size, Moment?)>()
   order = in_time_order(shots)
-  prove every at in 0..shots.size { order.has(at) }
   for done, position in order {
     invariant every at: Size {
       parts.sum(part => part.members.count_of(at)) == order[..done].count_of(at)

@@ -20,12 +20,10 @@ pub fn plan(sources: [FilePath], targets: [FilePath]) -> Plan {
   undo = reverse_of(moves)
   proof reverse_restores(sources, moves, undo)
   proof only_moves_make_paths(sources, moves)
-  prove every path in sources + targets { is_usable(path, sources + targets) }
   prove every move in moves {
     is_usable(move.to, sources + targets) and is_usable(move.from, sources + targets)
   }
 
-  prove every move in moves + undo { is_usable(move.to, sources + targets) }
   prove every path in sources + (moves + undo).map(move => move.to) {
     is_usable(path, sources + targets)
   }
@@ -93,8 +91,6 @@ fn Rehearsal.move_chain(edit self, first: Size, targets: [FilePath], wanted_by: 
 
   var file = first
   loop {
-    invariant every move in @moves { (old @moves).has(move) or targets.has(move.to) }
-
     // Each later target is free because the move before has just left it.
     invariant file < targets.size and not @holders.has(targets[file].key)
     invariant file == first or @disk[first] == targets[first]
@@ -118,8 +114,6 @@ fn order_moves(sources: [FilePath], targets: [FilePath]) -> List<Move> {
   wanted_by = index_by_key(targets)
   var rehearsal = Rehearsal { sources, moves: [], disk: sources, holders: index_by_key(sources) }
   for file, target in targets {
-    invariant every move in rehearsal.moves { targets.has(move.to) }
-
     if not rehearsal.holders.has(target.key) { rehearsal.move_chain(file, targets, wanted_by) }
   }
 
@@ -128,12 +122,10 @@ fn order_moves(sources: [FilePath], targets: [FilePath]) -> List<Move> {
   var temporary_names = TemporaryNames.avoiding(sources + targets)
   for file, target in targets {
     invariant every i in 0..file { rehearsal.disk[i] == targets[i] }
+
+    // A temporary name is beside a listed file, and is reserved if any folder has it.
     invariant every move in rehearsal.moves {
       targets.has(move.to) or is_usable(move.to, sources + targets)
-    }
-
-    invariant every path in sources + targets {
-      covers(temporary_names.reserved_keys, path.folder())
     }
 
     if rehearsal.disk[file] == target { continue }

@@ -67,7 +67,6 @@ pub fn run_steps(steps: [Step], listing: Listing) -> Shoot {
   for done, step in steps {
     invariant if only_set_values(steps[..done]) { shoot.has_each_alone(listing.files) }
     invariant if joins_by_folder_and_stem(steps[..done]) { shoot.has_stems_together(listing.files) }
-    invariant every file: File { shoot.count_of(file) == listing.files.count_of(file) }
 
     on_line(step.line, () => shoot.perform(step.action))
   }
@@ -147,11 +146,6 @@ fn Shoot.keep_where(edit self, condition: Expression) {
   claim if succeeds { @keeps_companions_of(old self) }
 
   for done, shot in replace(edit @shots, []) {
-    invariant every file in old @kept { @kept.has(file) }
-    invariant every earlier in (old @shots)[..done] {
-      @shots.has(earlier) or every file in earlier.files { @kept.has(file) }
-    }
-
     invariant every file: File {
       @count_of(file) == count_in((old @shots)[..done], file) + (old @kept).count_of(file)
     }

@@ -53,9 +53,3 @@ proof fn partition_keeps_count(shots: [Shot], families: [List<Size>], file: File
   sum_by_pieces(all, families, at => count_at(shots, at, file))
   prove range_list(0, shots.size).sum(at => count_at(shots, at, file)) == count_in(shots, file)
 }
-
-proof fn stems_belong_together(division: Division, first: Shot, second: Shot) {
-  require is_by_folder_and_stem(division), are_lone_namesakes(first, second)
-  require division.key_for(first) returns _, division.key_for(second) returns _
-  claim belong_together(division, first, second)
-}

@@ -70,20 +70,6 @@ spec fn stand_for(applicants: [Applicant], shots: [Shot]) -> Bool {
     }
 }
 
-proof fn count_of_one_shot(shots: [Shot], i: Int, file: File) {
-  require 0 <= i < shots.size, shots[i].files.has(file)
-  claim count_in(shots, file) > 0
-}
-
-proof fn count_of_two_shots(shots: [Shot], i: Int, j: Int, file: File) {
-  require 0 <= i < shots.size,
-    0 <= j < shots.size,
-    i != j,
-    shots[i].files.has(file),
-    shots[j].files.has(file)
-  claim count_in(shots, file) > 1
-}
-
 proof fn reordered_shots(applicants: [Applicant], shots: [Shot], order: [Size]) {
   require is_permutation(order, range_list(0, shots.size)), applicants.size == order.size
   require every i, at in order {
@@ -92,18 +78,8 @@ proof fn reordered_shots(applicants: [Applicant], shots: [Shot], order: [Size]) 
 
   claim stand_for(applicants, shots)
 
-  permutation_distinct(order, range_list(0, shots.size), at => at)
   permutation_has_same_items(order, range_list(0, shots.size))
   prove every at in 0..shots.size { range_list(0, shots.size)[at] == at and order.has(at) }
-  prove every i, first in applicants {
-    every j, second in applicants {
-      every file in first.shot.files {
-        if i != j and second.shot.files.has(file) { count_in(shots, file) > 1 }
-      }
-    }
-  } by {
-    count_of_two_shots(shots, order[i], order[j], file)
-  }
 }
 
 spec fn Applicant.gives(self, file: File, rename: Rename) -> Bool {
@@ -130,12 +106,6 @@ proof fn shots_are_not_kept(shoot: Shoot) {
   }
 
   claim every file in shoot.kept { shoot.has(file) }
-
-  prove every i, shot in shoot.shots {
-    every file in shot.files { count_in(shoot.shots, file) > 0 }
-  } by {
-    count_of_one_shot(shoot.shots, i, file)
-  }
 }
 
 proof fn only_one_file_fits(shoot: Shoot, applicants: [Applicant], file: File, rename: Rename) {
@@ -143,16 +113,12 @@ proof fn only_one_file_fits(shoot: Shoot, applicants: [Applicant], file: File, r
   require shoot.has(file), file.path.key == rename.from.key
   require any other: File { is_settled(applicants, shoot.kept, other, rename) }
   claim is_settled(applicants, shoot.kept, file, rename)
-
-  shots_are_not_kept(shoot)
 }
 
 proof fn settled_suits(shoot: Shoot, applicants: [Applicant], file: File, rename: Rename) {
   require is_well_formed(shoot), stand_for(applicants, shoot.shots)
   require is_settled(applicants, shoot.kept, file, rename)
   claim rename.suits(file, shoot)
-
-  shots_are_not_kept(shoot)
 }
 
 proof fn settled_go_together(
@@ -202,12 +168,6 @@ spec fn avoid_folders(applicants: [Applicant], keys: Set<Text>) -> Bool {
   }
 }
 
-proof fn settled_fits(shoot: Shoot, applicants: [Applicant], keys: Set<Text>, rename: Rename) {
-  require are_the_folders(keys, shoot, applicants), avoid_folders(applicants, keys)
-  require any file: File { is_settled(applicants, shoot.kept, file, rename) }
-  claim fits(keys, rename.from) and fits(keys, rename.to)
-}
-
 proof fn settled_are_outside(shoot: Shoot, applicants: [Applicant], first: Rename, second: Rename) {
   require any keys: Set<Text> {
     are_the_folders(keys, shoot, applicants) and avoid_folders(applicants, keys)
@@ -216,13 +176,4 @@ proof fn settled_are_outside(shoot: Shoot, applicants: [Applicant], first: Renam
   require any file: File { is_settled(applicants, shoot.kept, file, first) }
   require any file: File { is_settled(applicants, shoot.kept, file, second) }
   claim is_outside(first, second)
-
-  prove every keys: Set<Text> {
-    if are_the_folders(keys, shoot, applicants) and avoid_folders(applicants, keys) {
-      is_outside(first, second)
-    }
-  } by {
-    settled_fits(shoot, applicants, keys, first)
-    settled_fits(shoot, applicants, keys, second)
-  }
 }
