@@ -76,21 +76,14 @@ pub spec fn is_outside(first: Rename, second: Rename) -> Bool {
     and not first.to.is_inside(second.to)
 }
 
-// Returns a Rename for every file: the shots' in time order, and then those that are kept.
-pub fn name_files(script: Script, shoot: Shoot) -> List<Rename> {
-  proved require is_well_formed(shoot)
-  claim if succeeds {
-    every rename in result {
-      every file: File {
-        if shoot.has(file) and file.path.key == rename.from.key { rename.suits(file, shoot) }
-      }
-    }
-  }
-
-  claim if succeeds {
-    every first in result {
-      every second in result {
-        every a: File {
+// Those three rules hold of every rename, and of every two.
+pub spec fn are_sound(renames: [Rename], shoot: Shoot) -> Bool {
+  every first in renames {
+    (every a: File {
+      if shoot.has(a) and a.path.key == first.from.key { first.suits(a, shoot) }
+    })
+      and every second in renames {
+        is_outside(first, second) and every a: File {
           every b: File {
             if shoot.has(a) and shoot.has(b) and a.path == first.from and b.path == second.from {
               go_with_each_other(shoot, a, first, b, second)
@@ -98,56 +91,17 @@ pub fn name_files(script: Script, shoot: Shoot) -> List<Rename> {
           }
         }
       }
-    }
   }
+}
 
-  claim if succeeds {
-    every first in result {
-      every second in result { is_outside(first, second) }
-    }
-  }
+// Returns a Rename for every file: the shots' in time order, and then those that are kept.
+pub fn name_files(script: Script, shoot: Shoot) -> List<Rename> {
+  proved require is_well_formed(shoot)
+  claim if succeeds { are_sound(result, shoot) }
 
   applicants = settle_names(script, shoot)
   renames = renames_of(applicants, shoot.kept)
-  prove every first in renames {
-    every second in renames { is_outside(first, second) }
-  } by {
-    settled_are_outside(shoot, applicants, first, second)
-  }
-
-  prove every rename in renames {
-    every file: File {
-      if shoot.has(file) and file.path.key == rename.from.key {
-        is_settled(applicants, shoot.kept, file, rename)
-      }
-    }
-  } by {
-    only_one_file_fits(shoot, applicants, file, rename)
-  }
-
-  prove every rename in renames {
-    every file: File {
-      if is_settled(applicants, shoot.kept, file, rename) { rename.suits(file, shoot) }
-    }
-  } by {
-    settled_suits(shoot, applicants, file, rename)
-  }
-
-  prove every first in renames {
-    every second in renames {
-      every a: File {
-        every b: File {
-          if is_settled(applicants, shoot.kept, a, first)
-              and is_settled(applicants, shoot.kept, b, second) {
-            go_with_each_other(shoot, a, first, b, second)
-          }
-        }
-      }
-    }
-  } by {
-    settled_go_together(shoot, applicants, a, first, b, second)
-  }
-
+  proof settled_are_sound(shoot, applicants, renames)
   renames
 }
 

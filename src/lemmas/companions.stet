@@ -1,3 +1,4 @@
+// The terms and lemmas of the proof that joining shots loses no file and repeats none.
 part of companions
 
 // Each position is in one family.

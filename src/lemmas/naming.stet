@@ -1,3 +1,4 @@
+// The terms and lemmas of the proof that the new names are sound.
 part of naming
 
 spec fn Applicant.is_registered(self, registry: Registry) -> Bool {
@@ -176,4 +177,57 @@ proof fn settled_are_outside(shoot: Shoot, applicants: [Applicant], first: Renam
   require any file: File { is_settled(applicants, shoot.kept, file, first) }
   require any file: File { is_settled(applicants, shoot.kept, file, second) }
   claim is_outside(first, second)
+}
+
+proof fn settled_are_sound(shoot: Shoot, applicants: [Applicant], renames: [Rename]) {
+  require is_well_formed(shoot), stand_for(applicants, shoot.shots)
+  require are_all_apart(applicants), avoid(applicants, shoot.kept)
+  require any keys: Set<Text> {
+    are_the_folders(keys, shoot, applicants) and avoid_folders(applicants, keys)
+  }
+
+  require every rename in renames {
+    any file: File { is_settled(applicants, shoot.kept, file, rename) }
+  }
+
+  claim are_sound(renames, shoot)
+
+  prove every first in renames {
+    every second in renames { is_outside(first, second) }
+  } by {
+    settled_are_outside(shoot, applicants, first, second)
+  }
+
+  prove every rename in renames {
+    every file: File {
+      if shoot.has(file) and file.path.key == rename.from.key {
+        is_settled(applicants, shoot.kept, file, rename)
+      }
+    }
+  } by {
+    only_one_file_fits(shoot, applicants, file, rename)
+  }
+
+  prove every rename in renames {
+    every file: File {
+      if is_settled(applicants, shoot.kept, file, rename) { rename.suits(file, shoot) }
+    }
+  } by {
+    settled_suits(shoot, applicants, file, rename)
+  }
+
+  prove every first in renames {
+    every second in renames {
+      every a: File {
+        every b: File {
+          if is_settled(applicants, shoot.kept, a, first)
+              and is_settled(applicants, shoot.kept, b, second) {
+            go_with_each_other(shoot, a, first, b, second)
+          }
+        }
+      }
+    }
+  } by {
+    settled_go_together(shoot, applicants, a, first, b, second)
+  }
 }
