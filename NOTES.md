@@ -2,15 +2,18 @@
 
 ## Open questions
 - Should a listing be able to hold two paths that differ only by case, such as `a.jpg` and `A.jpg`? It's refused for now. The reverse plan would have to put one beside the other, which overwrites a file on a disk that ignores case.
+- May the shell scripts write in the shoot's folder? For now they keep a hidden journal there until the plan is undone. Without one, a copy of the plan can't tell whether a swap has been made.
 - When several shots want one name, should all of them take the fallback? For now the earliest keeps the name, and only the others fall back.
 
 ## Rules that must always hold
-1. No move overwrites one of my files, even where two names differ only by case.
+1. No move overwrites one of my files, even where two names differ only by case, or takes a file for a folder or a folder for a file.
 2. The plan leaves every file under the name that my script gave it, and none under a temporary name.
 3. Applying the plan and then its reverse restores every original name exactly.
 4. Companion files keep a common base name, and unrelated files in a folder never come to share one.
 5. My shots are numbered in the order that they were taken, by the corrected clocks, however the listing is ordered.
 6. If my script can't give every file a name of its own, I'm told why, and get no plan at all.
+7. A file that my script keeps stays where it is.
+8. `undo.sh` never says that it's done because it has no record of the renaming.
 
 ## Other rules
 LANGUAGE.md gives the script's rules. These are in neither it nor README.md.
@@ -31,5 +34,6 @@ LANGUAGE.md gives the script's rules. These are in neither it nor README.md.
 - A change of case goes through a temporary name, as a swap does. That's `shootname-N.tmp`, beside the file.
 - `undo.sh` stops with 1 if nothing records that `rename.sh` has run, since names alone can't show whether a swap was made.
 - A shell script only says "Done" if every path that its moves end at exists, even if it had none left to make.
+- If the journal is missing and the plan's `progress` says that moves are in effect, both scripts stop. If both files are missing, `rename.sh` starts from the beginning.
 - Each `--out` makes a plan with a journal of its own, even from the same script and listing.
 - Neither shell script removes a folder, so emptied ones stay.

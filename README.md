@@ -12,7 +12,7 @@ Build it with `stet build -o tmp/shootname`. Then:
 
 That folder has `rename.sh` and `undo.sh`, and the same moves as CSV. From the shoot's top folder, run `sh PLAN/rename.sh` to rename the files, and `sh PLAN/undo.sh` to restore them. If one is interrupted, either can carry on from there. They stop if a file is missing, or one that wasn't listed is in the way.
 
-While any of a plan's moves is in effect, the shoot's top folder has a hidden journal, `.shootname-ID`, which every copy of the plan follows. Keep it with the photos for as long as you may want the old names back. `undo.sh` removes it. If it's lost, the scripts stop and say how to restore it.
+While any of a plan's moves is in effect, the shoot's top folder has a hidden journal, `.shootname-ID`, which every copy of the plan follows. Keep it with the photos for as long as you may want the old names back. `undo.sh` removes it. If it's lost, the scripts that did the renaming stop and say how to restore it, but another copy's `rename.sh` would start again.
 
 The exit code is 1 for a mistake in the script or the listing, 2 for a wrong option or unreadable input, and 3 if the output couldn't be written.
 
@@ -38,12 +38,27 @@ Only `path` is required, and it starts from the shoot's top folder. A time may h
 
 ## What's proved, and what's tested
 
-**Proved,** of every plan that's made, for the files in the listing:
-- No move goes to a path that any file has at that moment. Paths are compared by a key that ignores case and how accents are encoded. That the key does so is only tested.
-- The moves end with each file at the path that was chosen for it.
-- The reverse then restores every original path, with its exact spelling, and overwrites nothing either.
-- The new paths that are built for a shot have one base name, each followed by its file's own suffix. Finding the companions, and handing those paths on to the plan, are only tested.
+**Proved,** of every plan that's made, from the listing and the script as they were read to the two lists of moves:
+- No move goes to a path that a listed file has at that moment, and no two files get the same new path.
+- No move, in either direction, lands on a folder that the listing or the plan uses, or goes through a file as if it were a folder. That includes temporary names, and folders that have been emptied.
+- The moves end with each file at the path that was chosen for it. The reverse then restores every original path, with its exact spelling, and overwrites nothing either.
+- Each new name is a base name and then the file's own suffix. The files of a shot all get the same base name, and a kept file ends where it started.
+- Files of different shots don't get the same base name in one folder, and nor do a shot and a kept file.
+- The script's steps put each listed file in exactly one shot, or keep it.
+- If the first `companions` statement is `companions by folder, stem`, files with the same folder and stem get one base name, or all stay as they are. For other keys, each `companions` without `split after` joins the shots whose keys are equal and not missing. No later step parts them.
+- The function that orders shots for counters and collisions puts them in order of their times, with ties in their earlier order and those with no time last.
 
-**Checked on every run:** that the listed paths are all different, and so are the chosen ones.
+**Where the proofs stop:**
+- They know only the listed files, and say nothing of a run that's refused or never ends.
+- Paths are compared by a key. For ASCII, it's proved to ignore case and nothing else. That it ignores other letters' case and how accents are encoded is only tested, one character at a time and on drawn text. Real disks have their own tables.
+- They don't say that the chosen name and folder are those that the script asks for, that `keep` picks the right shots, or that unrelated files are never joined into a shot.
 
-**Only tested:** reading the listing and the script; clock corrections, groups, counters and fallbacks; that unrelated files get different base names; that no file takes a folder's name; that planning finishes, with one temporary name for each cycle; and the printed and saved forms of the plan. The shell scripts are run on real files, with a failure at each move, but haven't been tried on a disk that ignores case.
+**Checked on every run,** with a refusal that the proofs rely on: that the listed paths all differ, that none is a folder of another or of an `into`, and that the new paths within a shot differ.
+
+**Only tested:**
+- Reading the listing and the script, including where a stem ends and that the default companions are by folder and stem; clock corrections, pauses, groups and counters.
+- Which name and folder each file gets, when a script is refused, and that the order of the rows doesn't matter. Drawn shoots are compared with a separate model, src/model.tests. They have sidecars such as `a.CR3.xmp`, companions in other folders, accents, and names that are also folders'.
+- That planning finishes, with one temporary name for each cycle, and the printed and saved forms of the plan.
+- The shell scripts. They're run on real files, for one fixed plan with a failure at each move, for 60 drawn plans with kills at drawn moments, and with their records lost, copied and damaged.
+
+**Neither proved nor tested:** the shell scripts on a disk that ignores case, or after a power cut, since they don't sync the journal. They know files only by name, so they can't tell if something else has swapped two since. Undo later plans before earlier ones.
