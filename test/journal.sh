@@ -80,6 +80,15 @@ expect_done later/rename.sh 3 123
 expect_done later/undo.sh 3 321
 expect_done plan/undo.sh 3 123
 
+scene "A plan isn't undone while a later one is in effect."
+echo 'group all name "{all.index % 3 + 1}"' > ../rotate
+"$PROGRAM" ../rotate ../listing.csv --out ../rotation
+expect_done plan/rename.sh 3 321
+expect_done rotation/rename.sh 4 132
+expect_stop plan/undo.sh 'a later plan' 132
+expect_done rotation/undo.sh 4 321
+expect_done plan/undo.sh 3 123
+
 scene "A damaged journal isn't followed."
 expect_done plan/rename.sh 3 321
 printf 0 >> "$journal"
