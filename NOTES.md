@@ -36,4 +36,5 @@ LANGUAGE.md gives the script's rules. These are in neither it nor README.md.
 - A shell script only says "Done" if every path that its moves end at exists, even if it had none left to make.
 - If the journal is missing and the plan's `progress` says that moves are in effect, both scripts stop. If both files are missing, `rename.sh` starts from the beginning.
 - Each `--out` makes a plan with a journal of its own, even from the same script and listing.
+- Only one shell script runs in a shoot at a time, whichever plan it's from. A plan waits for a later one even if they share no file, and says how to override that.
 - Neither shell script removes a folder, so emptied ones stay.

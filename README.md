@@ -14,6 +14,8 @@ That folder has `rename.sh` and `undo.sh`, and the same moves as CSV. From the s
 
 While any of a plan's moves is in effect, the shoot's top folder has a hidden journal, `.shootname-ID`, which every copy of the plan follows. Keep it with the photos for as long as you may want the old names back. `undo.sh` removes it. If it's lost, the scripts that did the renaming stop and say how to restore it, but another copy's `rename.sh` would start again.
 
+You can apply a second plan on top of the first, if it was made from a new listing. The first one's scripts then stop until the second has been undone.
+
 The exit code is 1 for a mistake in the script or the listing, 2 for a wrong option or unreadable input, and 3 if the output couldn't be written.
 
 ## The listing
@@ -59,6 +61,6 @@ Only `path` is required, and it starts from the shoot's top folder. A time may h
 - Reading the listing and the script, including where a stem ends and that the default companions are by folder and stem; clock corrections, pauses, groups and counters.
 - Which name and folder each file gets, when a script is refused, and that the order of the rows doesn't matter. Drawn shoots are compared with a separate model, src/model.tests. They have sidecars such as `a.CR3.xmp`, companions in other folders, accents, and names that are also folders'.
 - That planning finishes, with one temporary name for each cycle, and the printed and saved forms of the plan.
-- The shell scripts. They're run on real files, for one fixed plan with a failure at each move, for 60 drawn plans with kills at drawn moments, and with their records lost, copied and damaged.
+- The shell scripts. They're run on real files, for one fixed plan with a failure at each move, for 60 drawn plans with kills at drawn moments, with their records lost, copied and damaged, and for three plans run on one shoot in drawn orders.
 
-**Neither proved nor tested:** the shell scripts on a disk that ignores case, or after a power cut, since they don't sync the journal. They know files only by name, so they can't tell if something else has swapped two since. Undo later plans before earlier ones.
+**Neither proved nor tested:** the shell scripts on a disk that ignores case, or after a power cut, since they don't sync the journal. They know files only by name, so they can't tell if something else has swapped two since.

@@ -5,7 +5,8 @@
 # are. While any of the plan's moves is in effect, that's the journal, a hidden file in the shoot's
 # top folder. Its last line says how many are, or reads "4 to 5" during a move. So rename.sh and
 # undo.sh, in any copy of the plan, can carry on from wherever one of them stopped, and running one
-# twice does nothing more.
+# twice does nothing more. Its first line names the journals of the plans that were already in
+# effect, whose scripts have to wait until this one is undone.
 #
 # The file "progress", beside this script, gets the same lines. It shows if the journal is lost.
 set -eu
@@ -20,9 +21,11 @@ begin() {
   [ -f "$plan/undo.sh" ] || stop "run this by its path, as in: sh plan/rename.sh"
   progress=$plan/progress
   journal=./.shootname-$1
-  mkdir "$journal.running" || stop "if neither script is running, remove $journal.running"
-  trap 'rmdir "$journal.running"' EXIT
+  lock=./.shootname.running
+  mkdir "$lock" || stop "if no other script is running, remove $lock"
+  trap 'rmdir "$lock"' EXIT
   trap 'exit 1' HUP INT TERM
+  look_for_other_plans
 
   state=0
   made=0
@@ -40,6 +43,20 @@ If it has, and it finished, restore the record with: echo $2 > $journal"
   fi
 }
 
+look_for_other_plans() {
+  earlier_journals=
+  for other in ./.shootname-*; do
+    if [ ! -f "$other" ] || [ "$other" = "$journal" ]; then continue; fi
+    case $(head -n 1 "$other") in
+      *"$journal"*) stop "a later plan is in effect, so undo that first. Its journal is $other.
+If the two plans have no file or name in common, you can remove that journal's first line instead." ;;
+    esac
+    earlier_journals="$earlier_journals $other"
+  done
+}
+
+start_journal() { printf 'after%s\n0\n' "$earlier_journals" | tee "$journal" > "$progress"; }
+
 # move STATE_BEFORE STATE_AFTER FROM TO
 move() {
   case $state in
@@ -52,6 +69,7 @@ move() {
   exists "$3" || stop "$3 is missing"
   if exists "$4"; then stop "$4 is in the way"; fi
   [ -d "${4%/*}" ] || mkdir -p "${4%/*}"
+  [ -s "$journal" ] || start_journal
   record "$1 to $2"
   mv -n "$3" "$4"
   if exists "$3"; then stop "$3 wasn't moved"; fi

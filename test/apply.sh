@@ -89,7 +89,7 @@ PATH="$PWD/../bin:$PATH"
 
 interrupt() {
   echo "$call $moment" > ../fault
-  expect_stop "$1" 'if neither script is running'
+  expect_stop "$1" 'if no other script is running'
 }
 
 # Wherever either script stops, each of them can finish.

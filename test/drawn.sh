@@ -83,7 +83,7 @@ run() {
   else
     [ -e ../killed ] || fail "$2 stopped by itself"
     rm ../killed
-    rmdir .shootname-*.running
+    rmdir .shootname.running
     [ "$(find . -name '*.tmp' -type f -exec cat {} + | sort -n)" = "$(seq $count)" ] ||
       fail "a file is lost"
   fi

@@ -89,6 +89,20 @@ expect_stop plan/undo.sh 'a later plan' 132
 expect_done rotation/undo.sh 4 321
 expect_done plan/undo.sh 3 123
 
+scene 'A later plan for other files is waited for too, and the advice for that works.'
+mkdir video
+touch video/clip.mov
+printf 'path\nvideo/clip.mov\n' | "$PROGRAM" ../script - --out ../unrelated
+expect_done unrelated/rename.sh 1 123
+earlier=$(echo .shootname-*)
+expect_done plan/rename.sh 3 321
+expect_stop unrelated/undo.sh 'a later plan' 321
+later=$(grep -lF "$earlier" .shootname-*)
+tail -n +2 "$later" > ../rest
+mv ../rest "$later"
+expect_done unrelated/undo.sh 1 321
+expect_done plan/undo.sh 3 123
+
 scene "A damaged journal isn't followed."
 expect_done plan/rename.sh 3 321
 printf 0 >> "$journal"
