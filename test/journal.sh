@@ -64,6 +64,17 @@ expect_stop copy/undo.sh "echo 3 > ./$journal" 321
 echo 3 > "$journal"
 expect_done copy/undo.sh 3 123
 
+scene "A copy that was undone earlier doesn't vouch for the names, and its advice works."
+expect_done plan/rename.sh 3 321
+expect_done plan/undo.sh 3 123
+expect_done copy/rename.sh 3 321
+rm "$journal"
+sh ../plan/undo.sh | tee ../output
+grep -q '^Nothing was moved' ../output
+grep -qF "copy its progress to ./$journal" ../output
+cp ../copy/progress "$journal"
+expect_done plan/undo.sh 3 123
+
 scene "A backup of the shoot isn't taken for the one that was renamed."
 expect_done plan/rename.sh 3 321
 cp -R ../original ../backup
