@@ -130,3 +130,22 @@ for number in 1 2 3 4 5 6; do sh ../racer$number/rename.sh > ../racer$number/out
 wait
 [ "$(cat ../racer*/output | grep -c 'Moves made: [^0]')" = 1 ]
 expect_done plan/undo.sh 3 123
+
+# Loses the journal, and tries to undo from each copy.
+expect_no_false_done() {
+  for script in plan/undo.sh copy/undo.sh; do
+    rm -f "$journal"
+    order=$(cat 1.jpg 2.jpg 3.jpg)
+    if sh "../$script" 2>&1 | grep '^Done'; then expect_order 123; fi
+    expect_order "$order"
+  done
+}
+
+runs='plan/rename.sh plan/undo.sh copy/rename.sh copy/undo.sh'
+for second in '' $runs; do
+  for third in $runs; do
+    scene "With no journal, \"Done\" means the old names, after: plan/rename.sh $second $third"
+    for script in plan/rename.sh $second $third; do sh "../$script" > ../output 2>&1 || true; done
+    expect_no_false_done
+  done
+done
