@@ -29,6 +29,7 @@ begin() {
 
   state=0
   made=0
+  first_state=$2
   if [ -s "$journal" ]; then
     # A full disk can cut "31 to 32" down to "3".
     [ -z "$(tail -c 1 "$journal")" ] || stop "$journal ends in an unfinished line; remove that line"
@@ -37,9 +38,9 @@ begin() {
     [ "$(tail -n 1 < "$progress")" = 0 ] || stop "this plan was started, but $journal is missing.
 If these are the files that it renamed, copy $progress to that name.
 If they all have their original names, remove $progress."
-  elif [ "$2" != 0 ]; then
+  elif [ "$first_state" != 0 ]; then
     stop "there's no record that rename.sh has run in this folder, so nothing was moved.
-If it has, and it finished, restore the record with: echo $2 > $journal"
+If it has, and it finished, restore the record with: echo $first_state > $journal"
   fi
 }
 
@@ -84,6 +85,12 @@ reached() { [ "$state" = "$1" ] || stop "$journal is damaged"; }
 arrived() { exists "$1" || stop "no move is left to make, but $1 is missing"; }
 
 finish() {
+  if [ ! -s "$journal" ] && [ "$first_state" != 0 ]; then
+    printf '%s\n' "Nothing was moved: there's no journal, and this copy of the plan was last undone.
+If another copy has renamed the files since, copy its progress to $journal."
+    return
+  fi
+
   record "$state"
   if [ "$state" = 0 ]; then rm -f "$journal"; fi
   echo "Done. Moves made: $made."
