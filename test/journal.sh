@@ -114,6 +114,13 @@ mv ../rest "$later"
 expect_done unrelated/undo.sh 1 321
 expect_done plan/undo.sh 3 123
 
+scene "After half a move to another disk, the photo isn't called the file that's in the way."
+echo '0 to 1' > "$journal"
+: > shootname-1.tmp
+expect_stop plan/undo.sh './shootname-1.tmp may be an unfinished copy of ./3.jpg' 123
+rm shootname-1.tmp
+expect_done plan/undo.sh 0 123
+
 scene "A damaged journal isn't followed."
 expect_done plan/rename.sh 3 321
 printf 0 >> "$journal"
