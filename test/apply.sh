@@ -24,6 +24,7 @@ END
 echo 'into album ?? folder  name title' > script
 "$PROGRAM" script listing.csv --out fresh
 moves=$(grep -c '^move [0-9]' fresh/rename.sh)
+real_mv=$(command -v mv)
 cd shoot
 
 new_plan() { rm -rf ../plan; cp -R ../fresh ../plan; }
@@ -79,8 +80,8 @@ cat > ../bin/mv <<END
 #!/bin/sh
 read -r calls moment < ../fault
 echo "\$((calls - 1)) \$moment" > ../fault
-if [ "\$calls" != 1 ]; then exec $(command -v mv) "\$@"; fi
-if [ "\$moment" = after ]; then $(command -v mv) "\$@"; fi
+if [ "\$calls" != 1 ]; then exec $real_mv "\$@"; fi
+if [ "\$moment" = after ]; then $real_mv "\$@"; fi
 sh ../plan/undo.sh
 exit 1
 END
@@ -101,4 +102,39 @@ for call in $(seq "$moves"); do
     interrupt undo.sh; sh ../plan/rename.sh; expect_renamed
     interrupt undo.sh; sh ../plan/undo.sh; expect_original
   done
+done
+
+# This mv leaves half a copy on one chosen call, as one between two disks can.
+cat > ../bin/mv <<END
+#!/bin/sh
+read -r calls moment < ../fault
+echo "\$((calls - 1)) \$moment" > ../fault
+if [ "\$calls" != 1 ]; then exec $real_mv "\$@"; fi
+head -c 2 "\$2" > "\$3"
+printf %s "\$3" > ../half
+exit 1
+END
+
+# Both scripts point to the half and not the whole, and $2 finishes once the half is gone.
+finish_after_half_a_move() {
+  echo "$call during" > ../fault
+  if sh "../plan/$1"; then echo "$1 should have stopped"; exit 1; fi
+  for script in rename.sh undo.sh; do
+    expect_stop $script 'stopped: '
+    case $(cat ../errors) in
+      *"stopped: $(cat ../half) may be an unfinished copy"*) ;;
+      *) cat ../errors; exit 1 ;;
+    esac
+  done
+
+  rm "$(cat ../half)"
+  sh "../plan/$2"
+}
+
+for call in $(seq "$moves"); do
+  new_plan
+  finish_after_half_a_move rename.sh undo.sh; expect_original
+  finish_after_half_a_move rename.sh rename.sh; expect_renamed
+  finish_after_half_a_move undo.sh rename.sh; expect_renamed
+  finish_after_half_a_move undo.sh undo.sh; expect_original
 done
