@@ -35,6 +35,7 @@ LANGUAGE.md gives the script's rules. These are in neither it nor README.md.
 - `undo.sh` stops with 1 if nothing records that `rename.sh` has run, since names alone can't show whether a swap was made.
 - A second `undo.sh` exits with 0, but says "Nothing was moved" and not "Done", since another copy may have renamed the files and lost its journal.
 - A shell script only says "Done" if every path that its moves end at exists, even if it had none left to make.
+- If a move was interrupted and both of its paths exist, the scripts stop and say which may be the unfinished copy. They never remove it.
 - If the journal is missing and the plan's `progress` says that moves are in effect, both scripts stop. If both files are missing, `rename.sh` starts from the beginning.
 - Each `--out` makes a plan with a journal of its own, even from the same script and listing.
 - Only one shell script runs in a shoot at a time, whichever plan it's from. A plan waits for a later one even if they share no file, and says how to override that.

@@ -58,13 +58,23 @@ If the two plans have no file or name in common, you can remove that journal's f
 
 start_journal() { printf 'after%s\n0\n' "$earlier_journals" | tee "$journal" > "$progress"; }
 
+# refuse_half_move FROM TO. Between two disks, mv copies, so it can be stopped with both there.
+refuse_half_move() {
+  if exists "$1" && exists "$2"; then
+    stop "$2 may be an unfinished copy of $1. Compare them, and if it is, remove the copy."
+  fi
+}
+
 # move STATE_BEFORE STATE_AFTER FROM TO
 move() {
   case $state in
     "$1") ;;
-    "$1 to $2" | "$2 to $1") if ! exists "$3" && exists "$4"; then record "$2"; return; fi ;;
+    "$1 to $2") refuse_half_move "$3" "$4" ;;
+    "$2 to $1") refuse_half_move "$4" "$3" ;;
     *) return 0 ;;
   esac
+
+  if [ "$state" != "$1" ] && ! exists "$3" && exists "$4"; then record "$2"; return; fi
 
   # The plan is safe for the files that were listed, but the disk may have others.
   exists "$3" || stop "$3 is missing"
