@@ -3,6 +3,7 @@
 ## Open questions
 - Should a listing be able to hold two paths that differ only by case, such as `a.jpg` and `A.jpg`? It's refused for now. The reverse plan would have to put one beside the other, which overwrites a file on a disk that ignores case.
 - May the shell scripts write in the shoot's folder? For now they keep a hidden journal there until the plan is undone. Without one, a copy of the plan can't tell whether a swap has been made.
+- Is it worth a slower run to survive a power cut? For now the shell scripts call `sync` before and after each move. On Linux that makes them about three times as slow, at a few seconds for each thousand moves. It may be much more on a hard disk, or on macOS, whose `sync` flushes every disk.
 - When several shots want one name, should all of them take the fallback? For now the earliest keeps the name, and only the others fall back.
 
 ## Rules that must always hold

@@ -61,6 +61,6 @@ Only `path` is required, and it starts from the shoot's top folder. A time may h
 - Reading the listing and the script, including where a stem ends and that the default companions are by folder and stem; clock corrections, pauses, groups and counters.
 - Which name and folder each file gets, when a script is refused, and that the order of the rows doesn't matter. Drawn shoots are compared with a separate model, src/model.tests. They have sidecars such as `a.CR3.xmp`, companions in other folders, accents, and names that are also folders'.
 - That planning finishes, with one temporary name for each cycle, and the printed and saved forms of the plan.
-- The shell scripts. They're run on real files, for one fixed plan with a failure at each move, for 60 drawn plans with kills at drawn moments, with their records lost, copied and damaged, and for three plans run on one shoot in drawn orders.
+- The shell scripts. They're run on real files, for one fixed plan with a failure at each move, for 60 drawn plans with kills at drawn moments, with their records lost, copied and damaged, for three plans run on one shoot in drawn orders, and with a pretend power cut at each step.
 
-**Neither proved nor tested:** the shell scripts on a disk that ignores case, or after a power cut, since they don't sync the journal. They know files only by name, so they can't tell if something else has swapped two since.
+**Neither proved nor tested:** the shell scripts on a disk that ignores case, or after a real power cut, which depends on the disk honoring `sync`. They know files only by name, so they can't tell if something else has swapped two since.

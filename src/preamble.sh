@@ -82,8 +82,12 @@ move() {
   [ -d "${4%/*}" ] || mkdir -p "${4%/*}"
   [ -s "$journal" ] || start_journal
   record "$1 to $2"
+
+  # If the power fails, the journal mustn't be behind the moves, or ahead of them.
+  sync "$journal" .
   mv -n "$3" "$4"
   if exists "$3"; then stop "$3 wasn't moved"; fi
+  sync "${3%/*}" "${4%/*}"
   record "$2"
   made=$((made + 1))
 }
