@@ -25,6 +25,11 @@ test "matching ignores case" {
   expect Function.matches.apply([:text("a.jpg.xmp"), :text("*.jpg")]) == :condition(false)
 }
 
+test "only * and ? are special, and ? is one character as it's written" {
+  expect Function.matches.apply([:text(`old\1.jpg`), :text(`old\*`)]) == :condition(true)
+  expect Function.matches.apply([:text("Straße"), :text("stra?e")]) == :condition(true)
+}
+
 test "a missing argument makes a missing result, or decides a condition" {
   blank = Value.missing("camera")
   expect Function.slug.apply([blank]) == blank
