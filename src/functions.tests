@@ -30,6 +30,33 @@ test "only * and ? are special, and ? is one character as it's written" {
   expect Function.matches.apply([:text("Straße"), :text("stra?e")]) == :condition(true)
 }
 
+// Some of these change their length with their case, and some are special in other kinds of
+// pattern.
+const awkward_chars = ["a", "\\", "[", "]", "\{", "!", "/", ".", "é", "ß", "ﬁ", "İ", "ı", "ǰ", "写"]
+
+type Disguise = same | other_case | decomposed | any_one | any_run
+
+test "a text fits each pattern that's made from it, and not one that needs more" (
+  picks: List<(u8, Disguise)>,
+) {
+  var text = "", pattern = ""
+  for (pick, disguise) in picks {
+    char = awkward_chars[pick % awkward_chars.size]
+    text += char
+    pattern += match disguise {
+      :same => char
+      :other_case => "{unicode.upper_char(char.char_list()[0])}"
+      :decomposed => unicode.nfd(char)
+      :any_one => "?"
+      :any_run => "*"
+    }
+  }
+
+  expect Function.matches.apply([:text(text), :text(pattern)]) == :condition(true)
+  expect Function.matches.apply([:text(text), :text("{pattern}#")]) == :condition(false)
+  expect Function.matches.apply([:text(text), :text(unicode.upper(text))]) == :condition(true)
+}
+
 test "a missing argument makes a missing result, or decides a condition" {
   blank = Value.missing("camera")
   expect Function.slug.apply([blank]) == blank
