@@ -32,8 +32,7 @@ pub fn Function.apply(self, arguments: [Value]) -> Value {
 
   match (self, arguments) {
     (:missing, _) => :condition(false)
-    (:matches, [:text(text), :text(pattern)]) =>
-      :condition(glob.matches_wildcard(caseless(pattern), caseless(text)))
+    (:matches, [:text(text), :text(pattern)]) => :condition(fits(text, pattern))
     (:lower, [:text(text)]) => :text(unicode.lower(text))
     (:upper, [:text(text)]) => :text(unicode.upper(text))
     (:slug, [:text(text)]) => :text(slug(text))
@@ -49,8 +48,28 @@ pub fn Function.apply(self, arguments: [Value]) -> Value {
   }
 }
 
+// Ignoring case makes ß equal to ss, but it's also one character for a `?`, so both are tried.
+fn fits(text: Str, pattern: Str) -> Bool {
+  escaped = pattern.replace("\\", "\\\\")  // The library takes a backslash as an escape.
+  glob.matches_wildcard(caseless(escaped), caseless(text))
+    or glob.matches_wildcard(caseless_by_char(escaped), caseless_by_char(text))
+}
+
 // An accented letter is composed, so that one `?` matches it.
 fn caseless(text: Str) -> Text { unicode.nfc(key_of(text)) }
+
+// Each character stays a single one.
+fn caseless_by_char(text: Str) -> Text {
+  if text.is_ascii() { return text.lower_ascii() }
+  var key = ""
+  for char in unicode.nfc(text).chars {
+    key.push_char(
+      if caseless("{char}").char_list() is [only] { only } else { unicode.fold_char(char) }
+    )
+  }
+
+  key
+}
 
 // Makes "Ann & Zoë's" into "ann-zoë-s".
 fn slug(text: Str) -> Text {
