@@ -27,6 +27,7 @@ test "no file is sent out of the shoot's folder" {
 test "a name has to suit a disk, with the longest of its suffixes" {
   expect outcome(none, "").ends_with(`"" can't be a name`)
   expect outcome(none, "a\nb").ends_with("has a control character")
+  expect outcome(none, "Ann\u{92}s").ends_with("has a control character")
   expect outcome(none, "x".repeat(247)).ends_with("x.cr3.xmp")
   expect outcome(none, "x".repeat(248)).ends_with("255 bytes that disks allow")
 }
