@@ -51,7 +51,7 @@ fn refuse_bad_name(shot: Shot, name: Str) {
     "can't be a name"
   } else if name.has('/') {
     "has a slash; use `into` for folders, or slug() to remove it"
-  } else if name.chars.any(char => char is '\u{0}'..='\u{1f}' | '\u{7f}') {
+  } else if name.has_controls() {
     "has a control character"
   } else if name.size > max_name_bytes {
     "is longer than the {max_name_bytes} bytes that disks allow"
