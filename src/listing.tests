@@ -23,6 +23,11 @@ test "ExifTool's headings are understood, and its finer time is preferred" {
     == [read_time("2026-06-20 10:00:00.25"), read_time("2026-06-20 11:00:00"), none]
 }
 
+test "a clock that was never set gives no time in ExifTool's finer column either" {
+  listing = read_listing("SourceFile,SubSecDateTimeOriginal\na.jpg,0000:00:00 00:00:00.00+02:00")
+  expect listing.files[0].time is none
+}
+
 test "a name is split into a stem and a suffix" {
   listing = read_listing("path\n.hidden\na.CR3\nb/a.cr3.xmp\nnotes\nnotes.txt\nv1.2.jpg")
   expect listing.files.map(file => "{file.stem}|{file.suffix}")
