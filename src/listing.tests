@@ -28,6 +28,17 @@ test "a clock that was never set gives no time in ExifTool's finer column either
   expect listing.files[0].time is none
 }
 
+test "zeros are no time in just the forms that a real time can have" {
+  mark = each(":", "-", "/")
+  rest = each(" ", "T", "_") + "00:00:00" + each("", ".00", ".25") + each("", "Z", "-07:00", "+x")
+  zeros = "path,time\na,0000{mark}00{mark}00{rest}"
+  if read_time("2026{mark}06{mark}20{rest}") is none {
+    expect refusal(zeros).contains("isn't a time")
+  } else {
+    expect read_listing(zeros).files[0].time is none
+  }
+}
+
 test "a name is split into a stem and a suffix" {
   listing = read_listing("path\n.hidden\na.CR3\nb/a.cr3.xmp\nnotes\nnotes.txt\nv1.2.jpg")
   expect listing.files.map(file => "{file.stem}|{file.suffix}")
