@@ -20,7 +20,7 @@
 LANGUAGE.md gives the script's rules. These are in neither it nor README.md.
 - A listed path can't be absolute, have `.`, `..` or an empty part, or be a folder of another. A leading `./` is dropped.
 - Wherever case is ignored, so is the encoding of accents, and `i`, `I`, `ı` and `İ` are one letter.
-- A zone after a time is ignored, since names use what the clock showed. Exif's `0000:00:00 00:00:00` is no time.
+- A zone after a time is ignored, since names use what the clock showed. Exif's `0000:00:00 00:00:00` is no time, even with a fraction or a zone.
 - Headings and variables ignore case. So do the keys after `by`, but `==` doesn't. Cells are trimmed, except for the path.
 - A suffix is the last extension. It takes in an earlier one too if the rest is another listed file's name, as `a.CR3.xmp` does when `a.CR3` is listed.
 - Shots with the same time go by path, with numbers compared by value. Shots with no time come last, and are an error for a group with `split after`.

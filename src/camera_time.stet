@@ -12,6 +12,12 @@ pub fn read_time(text: Str) -> Moment? {
   time.parse("{date}T{rest[..zone_start]}Z")
 }
 
+// Exif has zeros in place of a time if the clock was never set. A fraction or a zone may follow.
+pub fn is_unset(text: Str) -> Bool {
+  rest = (text.strip_prefix("0000:00:00") else text.strip_prefix("0000-00-00")) else return false
+  read_time("1970-01-01{rest}") is some(moment) and moment.seconds() == 0
+}
+
 test "a time is read as the camera's clock showed it" {
   text = each(
     "2026-06-20 14:03:22.5",

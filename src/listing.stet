@@ -1,7 +1,7 @@
 // Reads the listing: a CSV file with a row for each file of the shoot.
 import csv
 import unicode
-import ./camera_time { read_time }
+import ./camera_time { is_unset, read_time }
 import ./file_path { FilePath, covers, key_of }
 
 // A file's name is its stem and then its suffix, which a rename leaves alone.
@@ -25,9 +25,6 @@ type Row { line: Int, path: FilePath, time: Moment?, cells: List<Text> }
 // The first that the listing has is used. The longer ones are ExifTool's.
 const path_headings = ["path", "sourcefile"]
 const time_headings = ["time", "subsecdatetimeoriginal", "datetimeoriginal"]
-
-// Exif has this in place of a time if the clock was never set.
-const unset_time = "0000:00:00 00:00:00"
 
 pub fn read_listing(text: Str) -> Listing {
   (columns, rows) = read_rows(text) catch csv.ParseError(e) {
@@ -70,7 +67,7 @@ fn path_in(cell: Str, line: Int) -> FilePath {
 }
 
 fn first_time_in(cells: [Str], line: Int) -> Moment? {
-  cell = try cells.first_where(cell => not cell.is_empty() and cell != unset_time)
+  cell = try cells.first_where(cell => not cell.is_empty() and not is_unset(cell))
   read_time(cell)
     else fail ListingError { line, message: "\"{cell}\" isn't a time such as 2026-06-20 14:03:22" }
 }
