@@ -24,3 +24,9 @@ expect_totals 'group all name "{50001 - all.index}"' '100,000 of 100,000 files i
 
 # The raw files make one long cycle, and their sidecars another.
 expect_totals 'group all name "{all.index % 50000 + 1}"' '100,000 of 100,000 files in 100,002 moves'
+
+# A script that another program wrote has a million operators in a row.
+printf 'path\na.jpg\n' > listing.csv
+expect_totals "name \"{0$(awk 'BEGIN { for (i = 0; i < 1000000; i++) printf "+1" }')}\"" \
+  '1 of 1 file in 1 move'
+grep -q ' 1000000.jpg$' plan
