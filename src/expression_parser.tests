@@ -69,3 +69,29 @@ test "no run of tokens causes a panic" (picks: List<u8>) {
       .list()
   _ = outcome(picks.map(pick => tokens[pick % tokens.size]).join(" "))
 }
+
+fn depth_of(expression: Expression) -> Int {
+  parts: List<Expression> = match expression {
+    :constant(_) | :variable(_) => []
+    :operation(_, left, right) => [left, right]
+    :call(_, inner) | :template(inner) => inner
+    :choice(condition, then, otherwise) => [condition, then, otherwise]
+  }
+
+  1 + (parts.map(part => depth_of(part)).max() else 0)
+}
+
+// Evaluating recurses once for each level, and the parser limits only nesting.
+test "a longer run of operators makes no deeper an expression" {
+  (first, second) = (each(Operator.all), each(Operator.all))
+  operand = each("1", "(1 < 2)")
+  var depths = List<Int>()
+  for length in [2, 20] {
+    run = " {first.symbol} {operand} {second.symbol} {operand}".repeat(length)
+    var input = scan.new(operand + run)
+    parsed = parse_expression(edit input, Scope.new()) catch _ { return }  // The kinds don't suit.
+    depths.push(depth_of(parsed.expression))
+  }
+
+  expect depths[0] == depths[1]
+}
