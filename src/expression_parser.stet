@@ -36,19 +36,26 @@ pub fn parse_kind(edit input: Scanner, scope: Scope, kind: Kind) -> Expression {
 
 // Parses as far as the first operator that binds no tighter than `precedence`.
 fn parse_above(edit input: Scanner, scope: Scope, precedence: Int) -> Typed {
-  max_depth 500  // This keeps the parser within its stack.
+  max_depth 500  // This keeps the parser within its stack, and evaluating too.
 
-  var left = parse_operand(edit input, scope)
+  first = parse_operand(edit input, scope)
+  var kind = first.kind, rest = List<(Operator, Expression)>()
   loop {
     start = next_token_offset(edit input)
-    operator = eat_operator(edit input, precedence) else return left
+    operator = eat_operator(edit input, precedence) else break
     right = parse_above(edit input, scope, operator.precedence)
-    kind = operator.result_kind(left.kind, right.kind) else {
-      message = "can't use {operator.symbol} on {left.kind.noun} and {right.kind.noun}"
+    kind = operator.result_kind(kind, right.kind) else {
+      message = "can't use {operator.symbol} on {kind.noun} and {right.kind.noun}"
       fail input.error_at(start, message)
     }
 
-    left = Typed { expression: :operation(operator, take left.expression, right.expression), kind }
+    rest.push((operator, right.expression))
+  }
+
+  if rest.is_empty() {
+    first
+  } else {
+    Typed { expression: :operations(first.expression, rest), kind }
   }
 }
 
@@ -84,7 +91,7 @@ fn parse_operand(edit input: Scanner, scope: Scope) -> Typed {
     }
 
     return Typed {
-      expression: :operation(:times, operand.expression, :constant(:number(-1))),
+      expression: :operations(operand.expression, [(:times, :constant(:number(-1)))]),
       kind: operand.kind,
     }
   }
@@ -100,7 +107,7 @@ fn parse_operand(edit input: Scanner, scope: Scope) -> Typed {
       }
 
       Typed {
-        expression: :operation(:equal, operand.expression, :constant(:condition(false))),
+        expression: :operations(operand.expression, [(:equal, :constant(:condition(false)))]),
         kind: :condition,
       }
     }

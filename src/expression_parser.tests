@@ -73,7 +73,7 @@ test "no run of tokens causes a panic" (picks: List<u8>) {
 fn depth_of(expression: Expression) -> Int {
   parts: List<Expression> = match expression {
     :constant(_) | :variable(_) => []
-    :operation(_, left, right) => [left, right]
+    :operations(first, rest) => [first] + rest.map(((_, right)) => right)
     :call(_, inner) | :template(inner) => inner
     :choice(condition, then, otherwise) => [condition, then, otherwise]
   }

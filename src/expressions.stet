@@ -7,7 +7,7 @@ import ./values { Kind, Value }
 pub type Expression =
   | constant(Value)
   | variable(slot: Size)
-  | operation(Operator, left: Expression, right: Expression)
+  | operations(first: Expression, rest: List<(Operator, Expression)>)  // from left to right
   | call(Function, arguments: List<Expression>)
   | choice(condition: Expression, then: Expression, otherwise: Expression)
   | template(pieces: List<Expression>)
@@ -19,13 +19,15 @@ pub fn Expression.evaluate(self, slots: [Value]) -> Value {
   match self {
     :constant(value) => value
     :variable(slot) => slots[slot]
-    :operation(operator, left, right) => {
-      first = left.evaluate(slots)
-      if operator.is_settled_by(first) {
-        first
-      } else {
-        operator.apply(first, right.evaluate(slots))
+    :operations(first, rest) => {
+      var value = first.evaluate(slots)
+      for (operator, right) in rest {
+        if not operator.is_settled_by(value) {
+          value = operator.apply(value, right.evaluate(slots))
+        }
       }
+
+      value
     }
     :call(function, arguments) =>
       function.apply(arguments.map(argument => argument.evaluate(slots)))
