@@ -44,10 +44,11 @@ Only `path` is required, and it starts from the shoot's top folder. A time may h
 - No move goes to a path that a listed file has at that moment, and no two files get the same new path.
 - No move, in either direction, lands on a folder that the listing or the plan uses, or goes through a file as if it were a folder. That includes temporary names, and folders that have been emptied.
 - The moves end with each file at the path that was chosen for it. The reverse then restores every original path, with its exact spelling, and overwrites nothing either.
-- Each new name is a base name and then the file's own suffix. The files of a shot all get the same base name, and a kept file ends where it started.
+- Each new name is a base name and then the file's own suffix. The files of a shot all get the same base name, and no move in either direction touches a kept file, or any other whose path doesn't change.
 - Files of different shots don't get the same base name in one folder, and nor do a shot and a kept file.
 - The script's steps put each listed file in exactly one shot, or keep it.
 - If the first `companions` statement is `companions by folder, stem`, files with the same folder and stem get one base name, or all stay as they are. For other keys, each `companions` without `split after` joins the shots whose keys are equal and not missing. No later step parts them.
+- The function that makes every path from text accepts none that's absolute or has an empty, `.` or `..` part. So no path leaves the shoot, or is a second spelling of another, except through a link.
 - The function that orders shots for counters and collisions puts them in order of their times, with ties in their earlier order and those with no time last.
 
 **Where the proofs stop:**

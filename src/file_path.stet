@@ -36,10 +36,62 @@ pub type FilePath { pub readonly text: Text, pub readonly key: Text }
   claim @key == key_of(@text)
 
 pub fn FilePath.read(text: Str) -> FilePath? {
-  claim if result is some(path) { path.text == text }
+  claim if result is some(path) { path.text == text and is_plain(text) }
 
   if text.has(0) or text.split('/').any(part => part is "" | "." | "..") { return none }
+  proof plain_parts_make_a_plain_path(text)
   FilePath { text, key: key_of(text) }
+}
+
+spec fn ends_part(text: Str, at: Int) -> Bool { at == text.size or text.get(at) == '/' }
+
+// No part is empty, `.` or `..`, so the path can't leave the shoot or be another's second spelling.
+pub spec fn is_plain(text: Str) -> Bool {
+  every start in 0..=text.size {
+    every end in start..=start + 2 {
+      if (start == 0 or text[start - 1] == '/') and ends_part(text, end) {
+        any at in start..end { text[at] != '.' }
+      }
+    }
+  }
+}
+
+proof fn plain_parts_make_a_plain_path(text: Str) {
+  require every part in text.bytes.parts('/') {
+    part != [] and part != ['.'] and part != ['.', '.']
+  }
+
+  claim is_plain(text)
+
+  prove every start in 0..=text.size {
+    every end in start..=start + 2 {
+      if (start == 0 or text[start - 1] == '/') and ends_part(text, end) {
+        any at in start..end { text[at] != '.' }
+      }
+    }
+  } by {
+    if end <= text.size { is_a_part(text.bytes, start, end) }
+  }
+}
+
+proof fn is_a_part(bytes: [u8], start: Int, end: Int) {
+  require 0 <= start <= end <= bytes.size
+  claim if (start == 0 or bytes[start - 1] == '/')
+      and (end == bytes.size or bytes[end] == '/')
+      and not bytes[start..end].has('/') {
+    bytes.parts('/').has(bytes[start..end])
+  }
+
+  if not bytes[start..end].has('/') { parts_one(bytes[start..end], '/') }
+  if end < bytes.size and bytes[end] == '/' {
+    prove bytes[start..] == bytes[start..end] + ['/'] + bytes[end + 1..]
+    parts_join(bytes[start..end], '/', bytes[end + 1..])
+  }
+
+  if start > 0 and bytes[start - 1] == '/' {
+    prove bytes == bytes[..start - 1] + ['/'] + bytes[start..]
+    parts_join(bytes[..start - 1], '/', bytes[start..])
+  }
 }
 
 // The top folder is "".

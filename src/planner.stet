@@ -15,6 +15,7 @@ pub fn plan(sources: [FilePath], targets: [FilePath]) -> Plan {
   claim keep_clear_of_folders(sources, result.moves + result.undo)
   claim lead_safely(sources, result.moves, targets)
   claim lead_safely(targets, result.undo, sources)
+  claim leave_alone(result.moves, sources, targets) and leave_alone(result.undo, sources, targets)
 
   moves = order_moves(sources, targets)
   undo = reverse_of(moves)
@@ -29,6 +30,15 @@ pub fn plan(sources: [FilePath], targets: [FilePath]) -> Plan {
   }
 
   Plan { moves, undo }
+}
+
+// No move touches a file that's to stay, so it's in its place wherever the moves are interrupted.
+pub spec fn leave_alone(moves: [Move], sources: [FilePath], targets: [FilePath]) -> Bool {
+  sources.size == targets.size and every i, source in sources {
+    if source == targets[i] {
+      every move in moves { move.from != source and move.to != source }
+    }
+  }
 }
 
 // The path is beside one of the others, and isn't a folder of any.
@@ -61,6 +71,14 @@ type Rehearsal {
   claim lead_safely(@sources, @moves, @disk)
   claim is_index(@holders, @disk)
 
+spec fn Rehearsal.has_left_alone(self, targets: [FilePath]) -> Bool {
+  leave_alone(@moves, @sources, targets)
+    and @disk.size == targets.size
+    and every i, source in @sources {
+      if source == targets[i] { @disk[i] == source }
+    }
+}
+
 fn Rehearsal.move(edit self, file: Size, to: FilePath) {
   proved require file < @disk.size and not @holders.has(to.key)
   claim @sources == old @sources and @disk.size == old @disk.size
@@ -70,7 +88,9 @@ fn Rehearsal.move(edit self, file: Size, to: FilePath) {
 
   claim not @holders.has((old @disk)[file].key)
 
-  claim every move in @moves { (old @moves).has(move) or move.to == to }
+  claim every move in @moves {
+    (old @moves).has(move) or (move.to == to and move.from == (old @disk)[file])
+  }
 
   from = replace(edit @disk[file], to)
   @holders.swap_remove(from.key)
@@ -88,6 +108,7 @@ fn Rehearsal.move_chain(edit self, first: Size, targets: [FilePath], wanted_by: 
   }
 
   claim every move in @moves { (old @moves).has(move) or targets.has(move.to) }
+  claim if (old self).has_left_alone(targets) { @has_left_alone(targets) }
 
   var file = first
   loop {
@@ -98,6 +119,8 @@ fn Rehearsal.move_chain(edit self, first: Size, targets: [FilePath], wanted_by: 
       if (old @disk)[i] == target { @disk[i] == target }
     }
 
+    invariant if (old self).has_left_alone(targets) { @has_left_alone(targets) }
+
     vacated = @disk[file].key
     @move(file, targets[file])
     file = wanted_by.get(vacated) else return
@@ -106,7 +129,7 @@ fn Rehearsal.move_chain(edit self, first: Size, targets: [FilePath], wanted_by: 
 
 fn order_moves(sources: [FilePath], targets: [FilePath]) -> List<Move> {
   proved require sources.size == targets.size and are_distinct(sources) and are_distinct(targets)
-  claim lead_safely(sources, result, targets)
+  claim lead_safely(sources, result, targets) and leave_alone(result, sources, targets)
   claim every move in result {
     targets.has(move.to) or is_usable(move.to, sources + targets)
   }
@@ -114,6 +137,8 @@ fn order_moves(sources: [FilePath], targets: [FilePath]) -> List<Move> {
   wanted_by = index_by_key(targets)
   var rehearsal = Rehearsal { sources, moves: [], disk: sources, holders: index_by_key(sources) }
   for file, target in targets {
+    invariant rehearsal.has_left_alone(targets)
+
     if not rehearsal.holders.has(target.key) { rehearsal.move_chain(file, targets, wanted_by) }
   }
 
@@ -122,6 +147,7 @@ fn order_moves(sources: [FilePath], targets: [FilePath]) -> List<Move> {
   var temporary_names = TemporaryNames.avoiding(sources + targets)
   for file, target in targets {
     invariant every i in 0..file { rehearsal.disk[i] == targets[i] }
+    invariant rehearsal.has_left_alone(targets)
 
     // A temporary name is beside a listed file, and is reserved if any folder has it.
     invariant every move in rehearsal.moves {

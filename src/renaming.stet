@@ -4,7 +4,7 @@ import ./file_path { FilePath, join, key_of }
 import ./listing { File, Listing }
 import ./moves { are_distinct, keep_clear_of_folders, lead_safely }
 import ./naming { Rename, go_with_each_other, is_outside, is_well_formed, name_files }
-import ./planner { Plan, plan }
+import ./planner { Plan, leave_alone, plan }
 import ./script { Script }
 import ./shoot { Shoot, joins_by_folder_and_stem, run_steps }
 
@@ -26,6 +26,12 @@ pub fn work_out(script: Script, listing: Listing) -> Renaming {
 
   claim if succeeds {
     keep_clear_of_folders(listed, result.plan.moves + result.plan.undo)
+  }
+
+  // A file that ends where it started, as a kept one does, is never moved in between.
+  claim if succeeds {
+    leave_alone(result.plan.moves, listed, result.renames.map(rename => rename.to))
+      and leave_alone(result.plan.undo, listed, result.renames.map(rename => rename.to))
   }
 
   // Each new name is a base name and then the file's own suffix.
