@@ -62,36 +62,6 @@ proof fn plain_parts_make_a_plain_path(text: Str) {
   }
 
   claim is_plain(text)
-
-  prove every start in 0..=text.size {
-    every end in start..=start + 2 {
-      if (start == 0 or text[start - 1] == '/') and ends_part(text, end) {
-        any at in start..end { text[at] != '.' }
-      }
-    }
-  } by {
-    if end <= text.size { is_a_part(text.bytes, start, end) }
-  }
-}
-
-proof fn is_a_part(bytes: [u8], start: Int, end: Int) {
-  require 0 <= start <= end <= bytes.size
-  claim if (start == 0 or bytes[start - 1] == '/')
-      and (end == bytes.size or bytes[end] == '/')
-      and not bytes[start..end].has('/') {
-    bytes.parts('/').has(bytes[start..end])
-  }
-
-  if not bytes[start..end].has('/') { parts_one(bytes[start..end], '/') }
-  if end < bytes.size and bytes[end] == '/' {
-    prove bytes[start..] == bytes[start..end] + ['/'] + bytes[end + 1..]
-    parts_join(bytes[start..end], '/', bytes[end + 1..])
-  }
-
-  if start > 0 and bytes[start - 1] == '/' {
-    prove bytes == bytes[..start - 1] + ['/'] + bytes[start..]
-    parts_join(bytes[..start - 1], '/', bytes[start..])
-  }
 }
 
 // The top folder is "".

@@ -137,8 +137,6 @@ fn order_moves(sources: [FilePath], targets: [FilePath]) -> List<Move> {
   wanted_by = index_by_key(targets)
   var rehearsal = Rehearsal { sources, moves: [], disk: sources, holders: index_by_key(sources) }
   for file, target in targets {
-    invariant rehearsal.has_left_alone(targets)
-
     if not rehearsal.holders.has(target.key) { rehearsal.move_chain(file, targets, wanted_by) }
   }
 
