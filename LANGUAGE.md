@@ -23,7 +23,7 @@ A shot takes each of its values from the first of the joined shots, by path, tha
 
 ### 2. Choose and count
 
-`keep if CONDITION` leaves a shot as it is, if the condition holds for any of its files. Later groups don't count it, and no other shot can have its name.
+`keep if CONDITION` leaves a shot as it is, if the condition holds for any of its files. Only `path`, `folder`, `stem` and `ext` differ between those; a column has the shot's value. Later groups don't count it, and no other shot can have its name.
 
 `group NAME [in GROUP] [by KEY, …] [split after DURATION]` divides the shots by their keys, and at each pause that's longer than the duration. With none of those, the whole shoot is one group.
 

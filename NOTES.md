@@ -3,8 +3,12 @@
 ## Open questions
 - Should a listing be able to hold two paths that differ only by case, such as `a.jpg` and `A.jpg`? It's refused for now. The reverse plan would have to put one beside the other, which overwrites a file on a disk that ignores case.
 - May the shell scripts write in the shoot's folder? For now they keep a hidden journal there until the plan is undone. Without one, a copy of the plan can't tell whether a swap has been made.
+- Should the listing give each file's size, so that the shell scripts can recognize it? For now they go by names. So a plan that only swaps names is applied again if the journal and `progress` are both lost, and a second plan that was made from the old listing renames the wrong photos.
 - Is it worth a slower run to survive a power cut? For now the shell scripts call `sync` before and after each move. On Linux that makes them about three times as slow, at a few seconds for each thousand moves. It may be much more on a hard disk, or on macOS, whose `sync` flushes every disk.
 - When several shots want one name, should all of them take the fallback? For now the earliest keeps the name, and only the others fall back.
+- Should `keep if rating == "5"` look at each file's own cell? For now it sees the shot's, so a 5 in a sidecar is hidden by a 0 in the raw file.
+- Should `==` and `replace` ignore how accents are encoded? For now they don't, so `keep if folder == "Église"` misses a listing that has the accent as a character of its own, as one from a Mac may. `matches` finds it.
+- Should `._a.CR3` and `a.CR3.out.pp3` be companions of `a.CR3`, and should a listed `.shootname-ID` always be kept? For now each is a shot of its own, which the script renames unless it keeps it.
 
 ## Rules that must always hold
 1. No move overwrites one of my files, even where two names differ only by case, or takes a file for a folder or a folder for a file.
@@ -40,4 +44,6 @@ LANGUAGE.md gives the script's rules. These are in neither it nor README.md.
 - If the journal is missing and the plan's `progress` says that moves are in effect, both scripts stop. If both files are missing, `rename.sh` starts from the beginning.
 - Each `--out` makes a plan with a journal of its own, even from the same script and listing.
 - Only one shell script runs in a shoot at a time, whichever plan it's from. A plan waits for a later one even if they share no file, and says how to override that.
+- A fallback tries one `attempt` at a time. If thousands of shots start from different names and pass over the same taken ones, as with `number(name) + attempt`, planning takes time by the square: some 15 s for 6,000.
+- On a disk that ignores case, a folder that exists keeps its spelling, whatever `into` gives.
 - Neither shell script removes a folder, so emptied ones stay.

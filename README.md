@@ -40,14 +40,15 @@ Only `path` is required, and it starts from the shoot's top folder. A time may h
 
 ## What's proved, and what's tested
 
-**Proved,** of every plan that's made, from the listing and the script as they were read to the two lists of moves:
+**Proved** of every plan that's made, from the listing and the script as they were read to the two lists of moves, except where a line names one function:
 - No move goes to a path that a listed file has at that moment, and no two files get the same new path.
 - No move, in either direction, lands on a folder that the listing or the plan uses, or goes through a file as if it were a folder. That includes temporary names, and folders that have been emptied.
 - The moves end with each file at the path that was chosen for it. The reverse then restores every original path, with its exact spelling, and overwrites nothing either.
 - Each new name is a base name and then the file's own suffix. The files of a shot all get the same base name, and no move in either direction touches a kept file, or any other whose path doesn't change.
 - Files of different shots don't get the same base name in one folder, and nor do a shot and a kept file.
 - The script's steps put each listed file in exactly one shot, or keep it.
-- If the first `companions` statement is `companions by folder, stem`, files with the same folder and stem get one base name, or all stay as they are. For other keys, each `companions` without `split after` joins the shots whose keys are equal and not missing. No later step parts them.
+- If the first `companions` statement is `companions by folder, stem`, files with the same folder and stem get one base name, or all stay as they are.
+- The function that carries out a `companions` without `split after` joins the shots whose keys are equal and not missing, and no single step parts a shot. For keys other than those two, it's only tested that the statement is carried out, and what the keys' values are.
 - The function that makes every path from text accepts none that's absolute or has an empty, `.` or `..` part. So no path leaves the shoot, or is a second spelling of another, except through a link.
 - The function that orders shots for counters and collisions puts them in order of their times, with ties in their earlier order and those with no time last.
 
@@ -64,4 +65,4 @@ Only `path` is required, and it starts from the shoot's top folder. A time may h
 - That planning finishes, with one temporary name for each cycle, and the printed and saved forms of the plan.
 - The shell scripts. They're run on real files, for one fixed plan with a failure at each move, for 60 drawn plans with kills at drawn moments, with their records lost, copied and damaged, for three plans run on one shoot in drawn orders, and with a pretend power cut at each step.
 
-**Neither proved nor tested:** the shell scripts on a disk that ignores case, or after a real power cut, which depends on the disk honoring `sync`. They know files only by name, so they can't tell if something else has swapped two since.
+**Neither proved nor in the tests:** the shell scripts on a disk that ignores case, or after a real power cut, which depends on the disk honoring `sync`, and on `mv` if a move is between two disks. They know files only by name, so they can't tell if something else has swapped two since the listing was made.
