@@ -7,11 +7,15 @@ import server/scenarios {
 const wedding_script: [u8] = embed "../example/wedding.shoot"
 const wedding_listing: [u8] = embed "../example/wedding.csv"
 
+fn with_inputs(script: Str, listing: Str, scene: fn()) {
+  scenarios.run(main, autostart: false, files: [("script", script), ("list", listing)], scene)
+}
+
 // The later photo has the lower number, so numbering them by time swaps their names.
 fn with_swap(scene: fn()) {
   script = `group all  name "{all.index}"`
   listing = "path,time\n1.jpg,2026-06-20 11:00:00\n2.jpg,2026-06-20 10:00:00\n"
-  scenarios.run(main, autostart: false, files: [("script", script), ("list", listing)], scene)
+  with_inputs(script, listing, scene)
 }
 
 test "the plan is printed with its reverse" with scenarios {
@@ -84,6 +88,70 @@ test "a failure says where it is, and prints no plan" with scenarios {
       == refused(1, "script:2:6: expected text, but this is a number")
     write_file("script", `name ""`)
     expect run_command("script list") == refused(1, `script:1: for "2.jpg", "" can't be a name`)
+  })
+}
+
+test "hidden files need no time, aren't counted, and are shown as kept" with scenarios {
+  listing = """
+    path,time
+    .shootname-0123456789abcd,
+    card/a.CR3,2026-06-20 12:00:00
+    card/._a.CR3,
+    .DS_Store,
+    card/b.CR3,2026-06-20 12:01:00
+    """
+  stdout = """
+    Time                 Old name                   New name                   Rule
+    2026-06-20 12:00:00  card/a.CR3                 card/x1-of-2.CR3           line 3
+    2026-06-20 12:01:00  card/b.CR3                 card/x2-of-2.CR3           line 3
+    -                    .DS_Store                  .DS_Store                  kept
+    -                    .shootname-0123456789abcd  .shootname-0123456789abcd  kept
+    -                    card/._a.CR3               card/._a.CR3               kept
+
+    """
+  script = """
+    # Hidden files have no time.
+    group s split after 20m
+    name "x\{s.index}-of-\{s.size}"
+    """
+  with_inputs(script, listing, () => {
+    expect run_command("script list --names")
+      == CommandResult { stdout, stderr: "The plan renames 2 of 5 files in 2 moves.\n" }
+  })
+}
+
+test "a hidden file is never joined, but a file in a hidden folder is renamed" with scenarios {
+  listing = """
+    path,time
+    ._a.CR3,2026-06-20 12:00:00
+    a.CR3,2026-06-20 12:00:00
+    jpeg/a.JPG,2026-06-20 12:00:00
+    .thumbs/b.JPG,2026-06-20 12:01:00
+    """
+  with_inputs(`companions by time  group all  into "out"  name "x{all.index}"`, listing, () => {
+    expect run_command("script list").stdout == """
+      Plan:
+      1  .thumbs/b.JPG  ->  out/x2.JPG
+      2  a.CR3          ->  out/x1.CR3
+      3  jpeg/a.JPG     ->  out/x1.JPG
+
+      Reverse:
+      1  out/x1.JPG  ->  jpeg/a.JPG
+      2  out/x1.CR3  ->  a.CR3
+      3  out/x2.JPG  ->  .thumbs/b.JPG
+
+      """
+  })
+}
+
+test "a name that would hide a photo is refused, from a fallback too" with scenarios {
+  listing = "path,time\ncard/a.CR3,2026-06-20 12:00:00\nb.CR3,2026-06-20 12:01:00\n"
+  flaw = "begins with a dot, which would hide the file"
+  with_inputs(`name "{folder}-{stem}"`, listing, () => {
+    expect run_command("script list") == refused(1, "script:1: for \"b.CR3\", \".-b\" {flaw}")
+    write_file("script", "name \"x\"\nfallback \".\{name}\{attempt}\"")
+    write_file("list", listing.replace("card/", ""))
+    expect run_command("script list") == refused(1, "script:2: for \"b.CR3\", \".x2\" {flaw}")
   })
 }
 
