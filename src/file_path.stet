@@ -82,6 +82,9 @@ pub fn FilePath.name(self) -> Str {
   after else before
 }
 
+// Only the file's own name counts, and not its folders'.
+pub fn FilePath.is_hidden(self) -> Bool { @name().starts_with(".") }
+
 pub spec fn FilePath.has_name(self, base: Str, suffix: Str) -> Bool {
   @name().bytes == base.bytes + suffix.bytes
 }

@@ -3,9 +3,12 @@
 import ./helpers { is_inside, plain }
 
 // There are few of each, so that names often collide, swap, are a folder's too, or differ only in
-// case or in how an accent is encoded.
-const folders = ["", "x/", "X/", "y/", "x/1/", "1.jpg/", "é/", "E\u{301}/", "shootname-1.tmp/"]
-const stems = ["1", "2", "x", "X", "x-2", "é", "E\u{301}", "ß", "SS", "shootname-2"]
+// case or in how an accent is encoded. Some are hidden.
+const folders = [
+  "", "x/", "X/", "y/", "x/1/", "1.jpg/", "é/", "E\u{301}/", "shootname-1.tmp/", "z/.z/",
+]
+
+const stems = ["._1", "1", "2", "x", "X", "x-2", ".x", "é", "E\u{301}", "ß", "SS", "shootname-2"]
 const suffixes = [".jpg", ".CR3", ".CR3.xmp", ".xmp", ".JPG", "", ".tmp"]
 
 pub table Companions | source: Str {
@@ -19,6 +22,7 @@ pub table Into | source: Str {
   unchanged    | ""
   top          | `into "."`
   nested       | `into "X/1"`
+  hidden       | `into ".x"`
   by_type      | `into if ext == "jpg" then "É" else folder`
 }
 
@@ -51,6 +55,8 @@ pub fn Job.source(self) -> Text {
 pub data Photo { folder: Text, stem: Text, suffix: Text, second: Int?, is_late: Bool }
 
 pub fn Photo.path(self) -> Text { "{@folder}{@stem}{@suffix}" }
+
+fn Photo.is_hidden(self) -> Bool { @stem[0] == '.' }
 
 pub fn Photo.row(self) -> Text {
   second = @second else return "{@path()},,"
@@ -130,7 +136,7 @@ fn joined(families: [Family], are_linked: fn(Family, Family) -> Bool) -> List<Fa
 }
 
 fn Job.families(self) -> List<Family> {
-  single = @photos().map(photo => Family { photos: [photo] })
+  single = @photos().filter(photo => not photo.is_hidden()).map(photo => Family { photos: [photo] })
   match @companions {
     :by_default => joined(single, share_folder_and_stem)
     :by_path => single
@@ -148,6 +154,7 @@ fn Job.folder_for(self, photo: Photo) -> Text {
     :unchanged => photo.folder
     :top => ""
     :nested => "X/1/"
+    :hidden => ".x/"
     :by_type => if plain(photo.suffix) == ".jpg" { "É/" } else { photo.folder }
   }
 }
@@ -187,7 +194,8 @@ pub fn Job.outcome(self) -> Outcome {
     return :file_as_folder
   }
 
-  var settled = families.filter(family => family.is_kept()).flat_map(family => family.photos)
+  var settled = @photos().filter(photo => photo.is_hidden())
+    + families.filter(family => family.is_kept()).flat_map(family => family.photos)
   var new_paths = Map.of(settled, photo => (photo.path(), photo.path()))
   var attempts = Map<(Text, List<Text>), Int>()
   for is_fallback in [false, true] {

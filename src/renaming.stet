@@ -34,6 +34,13 @@ pub fn work_out(script: Script, listing: Listing) -> Renaming {
       and leave_alone(result.plan.undo, listed, result.renames.map(rename => rename.to))
   }
 
+  // No move takes a hidden file or makes one, even for a moment.
+  claim if succeeds {
+    every move in result.plan.moves + result.plan.undo {
+      not move.from.is_hidden() and not move.to.is_hidden()
+    }
+  }
+
   // Each new name is a base name and then the file's own suffix.
   claim if succeeds {
     every i, file in listing.files {
