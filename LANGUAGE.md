@@ -2,6 +2,8 @@
 
 A script works on *shots*. A shot is a file together with its companions, such as a raw file, its JPEG and its sidecar. Each statement is applied to the whole collection before the next starts. Line breaks mean nothing, and `#` starts a comment.
 
+A file whose own name begins with a dot, such as `.DS_Store` or `._a.CR3`, is *hidden*. It's always kept, in any folder, and no statement sees it. So it's never joined or counted, and needs no time.
+
 ## Statements
 
 They come in three stages, in this order. `let NAME = VALUE` can go anywhere in the first two, and works out a value for each shot at that point.
@@ -45,7 +47,7 @@ Counters start at 1, and follow the corrected times.
 
 `into TEXT` gives each file's folder, from the shoot's top. Without it, files stay in their folders.
 
-`name TEXT` gives the shot's base name, and every script needs one. Each file keeps its own suffix, such as `.JPG` or `.CR3.xmp`.
+`name TEXT` gives the shot's base name, and every script needs one. Each file keeps its own suffix, such as `.JPG` or `.CR3.xmp`. A base name can't begin with a dot, even from a fallback, since that would hide the photo.
 
 `fallback TEXT` is for the shots whose names collided, and there may be any number. Two names in one folder collide if they're equal apart from case and suffix. The earliest shot gets the name, and the others try the next fallback. In a fallback, `name` is the name that the shot first wanted, and `attempt` counts up from 2 until the result is free.
 

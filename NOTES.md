@@ -8,7 +8,6 @@
 - When several shots want one name, should all of them take the fallback? For now the earliest keeps the name, and only the others fall back.
 - Should `keep if rating == "5"` look at each file's own cell? For now it sees the shot's, so a 5 in a sidecar is hidden by a 0 in the raw file.
 - Should `==` and `replace` ignore how accents are encoded? For now they don't, so `keep if folder == "Église"` misses a listing that has the accent as a character of its own, as one from a Mac may. `matches` finds it.
-- Should `._a.CR3` and `a.CR3.out.pp3` be companions of `a.CR3`, and should a listed `.shootname-ID` always be kept? For now each is a shot of its own, which the script renames unless it keeps it.
 
 ## Rules that must always hold
 1. No move overwrites one of my files, even where two names differ only by case, or takes a file for a folder or a folder for a file.
@@ -19,6 +18,7 @@
 6. If my script can't give every file a name of its own, I'm told why, and get no plan at all.
 7. A file that my script keeps stays where it is.
 8. `undo.sh` never says that it's done because it has no record of the renaming.
+9. No plan moves a file whose name begins with a dot, or gives a file such a name.
 
 ## Other rules
 LANGUAGE.md gives the script's rules. These are in neither it nor README.md.
@@ -26,7 +26,7 @@ LANGUAGE.md gives the script's rules. These are in neither it nor README.md.
 - Wherever case is ignored, so is the encoding of accents, and `i`, `I`, `ı` and `İ` are one letter.
 - A zone after a time is ignored, since names use what the clock showed. Exif's `0000:00:00 00:00:00` is no time, even with a fraction or a zone.
 - Headings and variables ignore case. So do the keys after `by`, but `==` doesn't. Cells are trimmed, except for the path.
-- A suffix is the last extension. It takes in an earlier one too if the rest is another listed file's name, as `a.CR3.xmp` does when `a.CR3` is listed.
+- A suffix is the last extension. It takes in an earlier one too if the rest is another listed file's name, as `a.CR3.xmp` does when `a.CR3` is listed. `a.CR3.out.pp3` is a shot of its own.
 - Shots with the same time go by path, with numbers compared by value. Shots with no time come last, and are an error for a group with `split after`.
 - A missing key makes no companions, but in a group the shots that lack it go together.
 - Under `companions … split after`, a file with no time joins the only shot that has its keys. If there are several, that's an error.
@@ -35,6 +35,7 @@ LANGUAGE.md gives the script's rules. These are in neither it nor README.md.
 - A missing value is an error in `name`, `into` or the amount of a `shift`. A fallback that needs one is skipped.
 - A fallback gives up when a name comes up twice. Shots that start from the same fallback name in the same folders share one count of `attempt`.
 - A new name can't be empty, `.` or `..`, have a slash or a control character, or be over the 255 bytes that disks allow.
+- A folder's name may begin with a dot, in the listing or in `into`. The files in it are renamed like any others.
 - A name that a folder has is a collision. A new folder can't have the path of a listed file, even one that moves away.
 - A change of case goes through a temporary name, as a swap does. That's `shootname-N.tmp`, beside the file.
 - `undo.sh` stops with 1 if nothing records that `rename.sh` has run, since names alone can't show whether a swap was made.

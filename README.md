@@ -45,9 +45,10 @@ Only `path` is required, and it starts from the shoot's top folder. A time may h
 - No move, in either direction, lands on a folder that the listing or the plan uses, or goes through a file as if it were a folder. That includes temporary names, and folders that have been emptied.
 - The moves end with each file at the path that was chosen for it. The reverse then restores every original path, with its exact spelling, and overwrites nothing either.
 - Each new name is a base name and then the file's own suffix. The files of a shot all get the same base name, and no move in either direction touches a kept file, or any other whose path doesn't change.
+- A listed file whose own name begins with a dot is kept. No move in either direction takes such a file or gives such a name, even a temporary one.
 - Files of different shots don't get the same base name in one folder, and nor do a shot and a kept file.
 - The script's steps put each listed file in exactly one shot, or keep it.
-- If the first `companions` statement is `companions by folder, stem`, files with the same folder and stem get one base name, or all stay as they are.
+- If the first `companions` statement is `companions by folder, stem`, files with the same folder and stem get one base name, or all stay as they are. That a hidden file never has the stem of one that isn't hidden is only tested.
 - The function that carries out a `companions` without `split after` joins the shots whose keys are equal and not missing, and no single step parts a shot. For keys other than those two, it's only tested that the statement is carried out, and what the keys' values are.
 - The function that makes every path from text accepts none that's absolute or has an empty, `.` or `..` part. So no path leaves the shoot, or is a second spelling of another, except through a link.
 - The function that orders shots for counters and collisions puts them in order of their times, with ties in their earlier order and those with no time last.
@@ -61,7 +62,7 @@ Only `path` is required, and it starts from the shoot's top folder. A time may h
 
 **Only tested:**
 - Reading the listing and the script, including where a stem ends and that the default companions are by folder and stem; clock corrections, pauses, groups and counters.
-- Which name and folder each file gets, when a script is refused, and that the order of the rows doesn't matter. Drawn shoots are compared with a separate model, src/model.tests. They have sidecars such as `a.CR3.xmp`, companions in other folders, accents, and names that are also folders'.
+- Which name and folder each file gets, when a script is refused, and that the order of the rows doesn't matter. Drawn shoots are compared with a separate model, src/model.tests. They have sidecars such as `a.CR3.xmp`, companions in other folders, hidden files, accents, and names that are also folders'.
 - That planning finishes, with one temporary name for each cycle, and the printed and saved forms of the plan.
 - The shell scripts. They're run on real files, for one fixed plan with a failure at each move, for 60 drawn plans with kills at drawn moments, with their records lost, copied and damaged, for three plans run on one shoot in drawn orders, and with a pretend power cut at each step.
 

@@ -36,6 +36,7 @@ test "every character has the key of its other cases and encodings" {
   for code in block * 0x1_0000..(block + 1) * 0x1_0000 {
     char = Char.of(u32(code)) else continue
     text = "{char}"
+    if key_of(text).starts_with(".") { expect char == '.' }  // A hidden stem is never a photo's.
     forms = [
       "{unicode.upper_char(char)}",
       "{unicode.lower_char(char)}",

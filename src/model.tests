@@ -5,7 +5,16 @@ import ./helpers { is_inside, plain }
 // There are few of each, so that names often collide, swap, are a folder's too, or differ only in
 // case or in how an accent is encoded. Some are hidden.
 const folders = [
-  "", "x/", "X/", "y/", "x/1/", "1.jpg/", "é/", "E\u{301}/", "shootname-1.tmp/", "z/.z/",
+  "",
+  "x/",
+  "X/",
+  "y/",
+  "x/1/",
+  "1.jpg/",
+  "é/",
+  "E\u{301}/",
+  "shootname-1.tmp/",
+  "z/.z/",
 ]
 
 const stems = ["._1", "1", "2", "x", "X", "x-2", ".x", "é", "E\u{301}", "ß", "SS", "shootname-2"]

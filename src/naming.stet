@@ -11,7 +11,7 @@ import ./shoot { RunError, Shoot, on_line }
 import ./shots { Shot, are_together, count_in }
 
 // `base` is the new name without the file's suffix. `time` is the corrected one, and `line` is that
-// of the rule that gave the name. A file that the script keeps has neither.
+// of the rule that gave the name. A file that's kept has neither.
 pub data Rename {
   from: FilePath,
   to: FilePath,
@@ -43,11 +43,15 @@ pub spec fn is_well_formed(shoot: Shoot) -> Bool {
   }
 }
 
-// The file keeps its suffix, and if it's kept, its whole path.
+// The file keeps its suffix, and if it's kept, its whole path. If not, it doesn't become hidden.
 pub spec fn Rename.suits(self, file: File, shoot: Shoot) -> Bool {
   @from == file.path
     and @to.has_name(@base, file.suffix)
-    and if shoot.kept.has(file) { @to == file.path and @base == file.stem } else { true }
+    and if shoot.kept.has(file) {
+      @to == file.path and @base == file.stem
+    } else {
+      not @to.is_hidden()
+    }
 }
 
 // Two files have different new paths. Companions have one base name, and other files that end up in

@@ -73,6 +73,7 @@ pub type NamedShot {
   claim every i, target in @targets { target.has_name(@base, @placements[i].file.suffix) }
   claim every i, target in @targets { target.folder() == @placements[i].folder }
   claim @targets.all_distinct(target => target.key)
+  claim every target in @targets { not target.is_hidden() }
 
 spec fn is_named(target: FilePath, placement: Placement, base: Str) -> Bool {
   name = base.bytes + placement.file.suffix.bytes
@@ -84,6 +85,10 @@ pub fn NamedShot.new(shot: Shot, placements: [Placement], base: Str) -> NamedSho
   claim if succeeds { result.base == base and result.placements == placements }
 
   refuse_bad_name(shot, base)
+  if base.starts_with(".") {
+    fail shot.error("\"{base}\" begins with a dot, which would hide the file")
+  }
+
   var targets = List<FilePath>(), keys = Set<Text>()
   for placement in placements {
     invariant every target in targets { keys.has(target.key) }

@@ -16,6 +16,7 @@ pub fn plan(sources: [FilePath], targets: [FilePath]) -> Plan {
   claim lead_safely(sources, result.moves, targets)
   claim lead_safely(targets, result.undo, sources)
   claim leave_alone(result.moves, sources, targets) and leave_alone(result.undo, sources, targets)
+  claim if hidden_files_stay(sources, targets) { avoid_hidden_names(result.moves + result.undo) }
 
   moves = order_moves(sources, targets)
   undo = reverse_of(moves)
@@ -29,6 +30,12 @@ pub fn plan(sources: [FilePath], targets: [FilePath]) -> Plan {
     is_usable(path, sources + targets)
   }
 
+  prove if hidden_files_stay(sources, targets) {
+    every move in moves { not move.to.is_hidden() }
+  }
+
+  prove if hidden_files_stay(sources, targets) { avoid_hidden_names(moves) }
+  prove if hidden_files_stay(sources, targets) { avoid_hidden_names(undo) }
   Plan { moves, undo }
 }
 
@@ -39,6 +46,16 @@ pub spec fn leave_alone(moves: [Move], sources: [FilePath], targets: [FilePath])
       every move in moves { move.from != source and move.to != source }
     }
   }
+}
+
+spec fn hidden_files_stay(sources: [FilePath], targets: [FilePath]) -> Bool {
+  sources.size == targets.size and every i, source in sources {
+    if source.is_hidden() or targets[i].is_hidden() { source == targets[i] }
+  }
+}
+
+pub spec fn avoid_hidden_names(moves: [Move]) -> Bool {
+  every move in moves { not move.from.is_hidden() and not move.to.is_hidden() }
 }
 
 // The path is beside one of the others, and isn't a folder of any.
@@ -131,7 +148,7 @@ fn order_moves(sources: [FilePath], targets: [FilePath]) -> List<Move> {
   proved require sources.size == targets.size and are_distinct(sources) and are_distinct(targets)
   claim lead_safely(sources, result, targets) and leave_alone(result, sources, targets)
   claim every move in result {
-    targets.has(move.to) or is_usable(move.to, sources + targets)
+    targets.has(move.to) or (is_usable(move.to, sources + targets) and not move.to.is_hidden())
   }
 
   wanted_by = index_by_key(targets)
@@ -149,7 +166,7 @@ fn order_moves(sources: [FilePath], targets: [FilePath]) -> List<Move> {
 
     // A temporary name is beside a listed file, and is reserved if any folder has it.
     invariant every move in rehearsal.moves {
-      targets.has(move.to) or is_usable(move.to, sources + targets)
+      targets.has(move.to) or (is_usable(move.to, sources + targets) and not move.to.is_hidden())
     }
 
     if rehearsal.disk[file] == target { continue }
@@ -174,6 +191,7 @@ fn TemporaryNames.avoiding(paths: [FilePath]) -> TemporaryNames {
 fn TemporaryNames.next(edit self, folder: Str, holders: Map<Text, Size>) -> FilePath {
   claim not holders.has(result.key) and not @reserved_keys.has(result.key)
   claim result.folder() == folder and identical(@reserved_keys, old @reserved_keys)
+  claim not result.is_hidden()
 
   loop {
     @count += 1

@@ -4,7 +4,7 @@ import ./file_path { FilePath, join, key_of }
 import ./listing { File, Listing }
 import ./moves { are_distinct, keep_clear_of_folders, lead_safely }
 import ./naming { Rename, go_with_each_other, is_outside, is_well_formed, name_files }
-import ./planner { Plan, leave_alone, plan }
+import ./planner { Plan, avoid_hidden_names, leave_alone, plan }
 import ./script { Script }
 import ./shoot { Shoot, joins_by_folder_and_stem, run_steps }
 
@@ -35,11 +35,7 @@ pub fn work_out(script: Script, listing: Listing) -> Renaming {
   }
 
   // No move takes a hidden file or makes one, even for a moment.
-  claim if succeeds {
-    every move in result.plan.moves + result.plan.undo {
-      not move.from.is_hidden() and not move.to.is_hidden()
-    }
-  }
+  claim if succeeds { avoid_hidden_names(result.plan.moves + result.plan.undo) }
 
   // Each new name is a base name and then the file's own suffix.
   claim if succeeds {
@@ -58,7 +54,7 @@ pub fn work_out(script: Script, listing: Listing) -> Renaming {
   claim if succeeds and joins_by_folder_and_stem(script.steps) {
     every i, a in listing.files {
       every j, b in listing.files {
-        if share_folder_and_stem(a, b) {
+        if share_folder_and_stem(a, b) and a.path.is_hidden() == b.path.is_hidden() {
           result.renames[i].base == result.renames[j].base
             or (result.renames[i].to == a.path and result.renames[j].to == b.path)
         }

@@ -13,8 +13,8 @@ import ./values { EvaluationError }
 // A script that's well formed, but doesn't suit the listing.
 pub data RunError { line: Int, message: Text }
 
-// `kept` has the files that the script leaves alone, which no later step sees.
-pub data Shoot { shots: List<Shot>, kept: List<File> = [] }
+// `kept` has the hidden files, and those that the script leaves alone. No later step sees them.
+pub data Shoot { shots: List<Shot>, kept: List<File> }
 
 pub spec fn Shoot.count_of(self, file: File) -> Int {
   count_in(@shots, file) + @kept.count_of(file)
@@ -46,8 +46,16 @@ spec fn Shoot.has_each_alone(self, files: [File]) -> Bool {
 pub spec fn Shoot.has_stems_together(self, files: [File]) -> Bool {
   every a in files {
     every b in files {
-      if share_folder_and_stem(a, b) { @are_both_kept_or_together(a, b) }
+      if share_folder_and_stem(a, b) and not a.path.is_hidden() and not b.path.is_hidden() {
+        @are_both_kept_or_together(a, b)
+      }
     }
+  }
+}
+
+pub spec fn Shoot.keeps_hidden(self, files: [File]) -> Bool {
+  every file in files {
+    if file.path.is_hidden() { @kept.has(file) }
   }
 }
 
@@ -58,14 +66,20 @@ pub fn run_steps(steps: [Step], listing: Listing) -> Shoot {
   }
 
   claim if succeeds and joins_by_folder_and_stem(steps) { result.has_stems_together(listing.files) }
+  claim if succeeds { result.keeps_hidden(listing.files) }
 
-  var shoot = Shoot { shots: listing.files.map(file => Shot.of_file(file, listing.columns)) }
-  prove every file: File { count_in(shoot.shots, file) == listing.files.count_of(file) } by {
-    one_file_each(shoot.shots, listing.files, file)
+  visible = listing.files.filter(file => not file.path.is_hidden())
+  var shoot = Shoot {
+    shots: visible.map(file => Shot.of_file(file, listing.columns)),
+    kept: listing.files.filter(file => file.path.is_hidden()),
+  }
+
+  prove every file: File { count_in(shoot.shots, file) == visible.count_of(file) } by {
+    one_file_each(shoot.shots, visible, file)
   }
 
   for done, step in steps {
-    invariant if only_set_values(steps[..done]) { shoot.has_each_alone(listing.files) }
+    invariant if only_set_values(steps[..done]) { shoot.has_each_alone(visible) }
     invariant if joins_by_folder_and_stem(steps[..done]) { shoot.has_stems_together(listing.files) }
 
     on_line(step.line, () => shoot.perform(step.action))
@@ -94,6 +108,7 @@ fn Shoot.perform(edit self, action: Action) {
   }
 
   claim if succeeds { @keeps_companions_of(old self) }
+  claim every file in old @kept { @kept.has(file) }
   claim if action is :define(_) | :shift(_, _) { stay_alone(old @shots, @shots) }
   claim if succeeds and action is :join_companions(division) and is_by_folder_and_stem(division) {
     are_joined_by_stem(old @shots, @shots)
@@ -144,6 +159,7 @@ fn Shoot.keep_where(edit self, condition: Expression) {
   }
 
   claim if succeeds { @keeps_companions_of(old self) }
+  claim every file in old @kept { @kept.has(file) }
 
   for done, shot in replace(edit @shots, []) {
     invariant every file: File {

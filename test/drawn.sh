@@ -39,7 +39,7 @@ draw_place() {
     3) set -- . église ÉGLISE ;;
     4) set -- "-it's" '"%s\n"' '"%S\N"' ;;
     5) set -- "-it's/two, deep" '`a`;[b]' '`A`;[B]' ;;
-    6) set -- '~' .hidden .HIDDEN ;;
+    6) set -- '~/.hidden' a.b A.B ;;
     7) set -- 'a.tmp.d/写真' '#a & b' '#A & B' ;;
   esac
   folder=$1
