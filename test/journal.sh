@@ -114,6 +114,22 @@ mv ../rest "$later"
 expect_done unrelated/undo.sh 1 321
 expect_done plan/undo.sh 3 123
 
+scene "A second plan from the old listing doesn't start until the first is undone."
+cat > ../times.csv <<'END'
+path,time,camera
+1.jpg,2026-06-20 12:00:00,Nikon
+2.jpg,2026-06-20 12:30:00,
+3.jpg,2026-06-20 13:30:00,
+END
+for hours in 1h 2h; do
+  echo "shift $hours if camera == \"Nikon\"  group all  name \"{all.index}\"" > ../shift
+  "$PROGRAM" ../shift ../times.csv --out ../$hours
+done
+expect_done 1h/rename.sh 3 213
+expect_stop 2h/rename.sh "$(echo .shootname-*)" 213
+expect_done 1h/undo.sh 3 123
+expect_done 2h/rename.sh 4 231
+
 scene "After half a move to another disk, the photo isn't called the file that's in the way."
 echo '0 to 1' > "$journal"
 : > shootname-1.tmp
