@@ -1,29 +1,36 @@
 #!/bin/sh
-# Runs the scripts of three plans on one shoot, in drawn orders. The plans only swap names, so a
-# script that runs out of turn finds every file that it expects. The model is a stack: a plan can go
-# on top of any others, but can only be run again, either way, while it's the top one.
+# Makes plans for one shoot at drawn moments, and runs their scripts in drawn orders. The plans only
+# swap names, so a script that runs out of turn finds every file that it expects. The model is a
+# stack: a plan can only go on top of just the plans that were there when its listing was made, and
+# can only be run again, either way, while it's the top one.
 set -e
 
 top=$PWD
-printf 'path\n1.jpg\n2.jpg\n3.jpg\n' > listing.csv
-make_plan() {
-  echo "group all name \"{$2}\"" > script
-  "$PROGRAM" script listing.csv --out "$1"
-}
+echo 'group all name "{4 - all.index}"' > a
+echo 'group all name "{all.index % 3 + 1}"' > b
+echo 'group all name "{if all.index == 3 then 3 else 3 - all.index}"' > c
+echo 'name stem' > idle
 
-make_plan a '4 - all.index'
-make_plan b 'all.index % 3 + 1'
-make_plan c 'if all.index == 3 then 3 else 3 - all.index'
+# Sets `plan` to a new one, from the script $1 and a listing of the shoot as it is now.
+make_plan() {
+  count=$((count + 1))
+  plan=$count$1
+  plans="$plans $plan"
+  history="$history $plan/new"
+  { echo path; ls -A; } > "../$plan.csv"
+  echo "$stack" > "../$plan.stack"
+  "$PROGRAM" "$top/$1" "../$plan.csv" --out "../$plan" 2> ../output || fail "there's no plan"
+}
 
 # Prints the files' contents, in order of their names, once the plans in $1 have been applied.
 order_after() {
-  plans=$1
+  applied=$1
   set -- 1 2 3
-  for each in $plans; do
+  for each in $applied; do
     case $each in
-      a) set -- $3 $2 $1 ;;
-      b) set -- $3 $1 $2 ;;
-      c) set -- $2 $1 $3 ;;
+      *a) set -- $3 $2 $1 ;;
+      *b) set -- $3 $1 $2 ;;
+      *c) set -- $2 $1 $3 ;;
     esac
   done
   echo "$1$2$3"
@@ -38,53 +45,86 @@ draw() {
 
 fail() { echo "after$history: $1"; cat ../output; exit 1; }
 
+snapshot() { ls -A; find . "../$1" -type f -exec cksum {} + | sort; }
+
+# The message has to name a journal that's only in plan $1's listing, or only in the shoot.
+expect_advice() {
+  { echo path; ls -A; cat "../$1.csv"; } | sort | uniq -u > ../differences
+  grep -qFf ../differences ../output || fail "the journal isn't named"
+  grep -q 'new listing that includes hidden files' ../output || fail "there's no advice"
+}
+
 # run PLAN SCRIPT
 run() {
   history="$history $1/$2"
-  if sh "../$1/$2.sh" > ../output 2>&1; then outcome=finished; else outcome=stopped; fi
+  before=$(snapshot "$1")
+  if sh "../$1/$2.sh" > ../output 2>&1; then outcome=finished; else outcome="stopped with $?"; fi
+  expected='stopped with 1' is_outdated=false
   case "$2:$stack" in
-    rename:*$1) expected=finished ;;
-    undo:*$1) expected=finished stack=${stack% *} ;;
-    *:*$1*) expected=stopped ;;
-    rename:*) expected=finished stack="$stack $1" ;;
-    undo:*) case $history in *$1/rename*) expected=finished ;; *) expected=stopped ;; esac ;;
+    rename:*" $1") expected=finished ;;
+    undo:*" $1") expected=finished stack=${stack% *} ;;
+    *:*" $1"*) ;;
+    "rename:$(cat "../$1.stack")")
+      expected=finished started="$started $1"
+      case $1 in *idle) ;; *) stack="$stack $1" ;; esac ;;
+    rename:*) is_outdated=true ;;
+    undo:*) case "$started:$1" in *" $1"* | *idle) expected=finished ;; esac ;;
   esac
-  [ $outcome = $expected ] || fail "it $outcome"
+  [ "$outcome" = "$expected" ] || fail "it $outcome"
+  [ "$outcome" = finished ] || [ "$(snapshot "$1")" = "$before" ] || fail "something was changed"
   [ "$(cat 1.jpg 2.jpg 3.jpg)" = "$(order_after "$stack")" ] || fail "the names are wrong"
+  if $is_outdated; then expect_advice "$1"; fi
 }
 
 new_shoot() {
   mkdir -p "$top/$1/shoot"
   cd "$top/$1/shoot"
-  cp -R "$top/a" "$top/b" "$top/c" ..
   for name in 1 2 3; do printf $name > $name.jpg; done
-  stack= history=
+  stack= history= plans= started= count=0
+}
+
+run_any() {
+  draw $plans
+  plan=$drawn
+  draw rename undo
+  run $plan $drawn
 }
 
 for seed in $(seq 12); do
   random=$((seed * 7919))
   new_shoot $seed
-  for _ in $(seq 12); do
-    draw a b c
-    plan=$drawn
-    draw rename undo
-    run $plan $drawn
+  for _ in $(seq 6); do
+    draw a b c idle
+    make_plan $drawn
+    draw now now later
+    if [ $drawn = now ]; then run $plan rename; fi
+    run_any
+    run_any
   done
 
-  while [ -n "$stack" ]; do run "${stack##* }" undo; done
+  # On the way down, the listings have more and more journals that are gone.
+  while [ -n "$stack" ]; do
+    run "${stack##* }" undo
+    run_any
+  done
   [ "$(ls -A | wc -l)" -eq 3 ] || fail "something is left behind"
 done
 
-# Nor can a plan start in the middle of another. This mv tries that before each move.
+# Nor can a plan start in the middle of another, even if its listing has the other's journal. This
+# mv tries that before each move.
 new_shoot together
+make_plan a
+run 1a rename
+make_plan b
+run 1a undo
 mkdir ../bin
 cat > ../bin/mv <<END
 #!/bin/sh
 PATH='$PATH'
-if sh ../b/rename.sh; then exit 1; fi
+if sh ../2b/rename.sh; then exit 1; fi
 exec mv "\$@"
 END
 chmod +x ../bin/mv
 PATH="$PWD/../bin:$PATH"
-run a rename
-run a undo
+run 1a rename
+run 1a undo
