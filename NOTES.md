@@ -3,7 +3,7 @@
 ## Open questions
 - Should a listing be able to hold two paths that differ only by case, such as `a.jpg` and `A.jpg`? It's refused for now. The reverse plan would have to put one beside the other, which overwrites a file on a disk that ignores case.
 - May the shell scripts write in the shoot's folder? For now they keep a hidden journal there until the plan is undone. Without one, a copy of the plan can't tell whether a swap has been made.
-- Should the listing give each file's size, so that the shell scripts can recognize it? For now they go by names. So a plan that only swaps names is applied again if the journal and `progress` are both lost, and a second plan that was made from the old listing renames the wrong photos.
+- Should `rename.sh` refuse to start on top of a plan that's only partly in effect? A listing shows a journal's name, and not how far its plan had got. So if I list after plan A, interrupt A's `undo.sh` and then run plan B, B starts, though rule 10 is meant to stop it. For now only the names are compared, as the ticket says, since refusing would also stop a plan that was rightly made from a new listing after an interrupted one.
 - Is it worth a slower run to survive a power cut? For now the shell scripts call `sync` before and after each move. On Linux that makes them about three times as slow, at a few seconds for each thousand moves. It may be much more on a hard disk, or on macOS, whose `sync` flushes every disk.
 - When several shots want one name, should all of them take the fallback? For now the earliest keeps the name, and only the others fall back.
 - Should `keep if rating == "5"` look at each file's own cell? For now it sees the shot's, so a 5 in a sidecar is hidden by a 0 in the raw file.
@@ -19,6 +19,7 @@
 7. A file that my script keeps stays where it is.
 8. `undo.sh` never says that it's done because it has no record of the renaming.
 9. No plan moves a file whose name begins with a dot, or gives a file such a name.
+10. `rename.sh` never starts while the renamings in effect differ from those that my listing showed.
 
 ## Other rules
 LANGUAGE.md gives the script's rules. These are in neither it nor README.md.
@@ -42,7 +43,8 @@ LANGUAGE.md gives the script's rules. These are in neither it nor README.md.
 - A second `undo.sh` exits with 0, but says "Nothing was moved" and not "Done", since another copy may have renamed the files and lost its journal.
 - A shell script only says "Done" if every path that its moves end at exists, even if it had none left to make.
 - If a move was interrupted and both of its paths exist, the scripts stop and say which may be the unfinished copy. They never remove it.
-- If the journal is missing and the plan's `progress` says that moves are in effect, both scripts stop. If both files are missing, `rename.sh` starts from the beginning.
+- If the journal is missing and the plan's `progress` says that moves are in effect, both scripts stop. If both files are missing, `rename.sh` starts from the beginning, so a plan that only swaps names is applied again.
+- Any file in the top folder whose name begins with `.shootname-` counts as a journal. One in another folder is only a hidden file.
 - Each `--out` makes a plan with a journal of its own, even from the same script and listing.
 - Only one shell script runs in a shoot at a time, whichever plan it's from. A plan waits for a later one even if they share no file, and says how to override that.
 - A fallback tries one `attempt` at a time. If thousands of shots start from different names and pass over the same taken ones, as with `number(name) + attempt`, planning takes time by the square: some 15 s for 6,000.

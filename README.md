@@ -16,11 +16,17 @@ While any of a plan's moves is in effect, the shoot's top folder has a hidden jo
 
 You can apply a second plan on top of the first, if it was made from a new listing. The first one's scripts then stop until the second has been undone.
 
+A listing shows which renamings it follows by listing their journals. Unless it's carrying on from its own journal, `rename.sh` first checks that the top folder's `.shootname-*` files are exactly those in its listing. If they aren't, it names the ones that differ, changes nothing and exits with 1. That goes by the journals' names alone, so it can't notice:
+- files that you or another program renamed, even by following `rename.csv`
+- a renaming whose journal was lost before the listing was made, or whose scripts were run from another folder
+- a listed plan that was only partly applied or undone, either when the listing was made or now, and has moved files in between. So finish or undo an interrupted plan before you make a listing or start another plan.
+- a journal's row that was added to an old listing
+
 The exit code is 1 for a mistake in the script or the listing, 2 for a wrong option or unreadable input, and 3 if the output couldn't be written.
 
 ## The listing
 
-It's a CSV file, or `-` for standard input. List every file in the folders concerned, including those that stay.
+It's a CSV file, or `-` for standard input. List every file in the folders concerned, including those that stay, and the hidden journals in the top folder. Many tools leave hidden files out unless they're asked.
 
     path,time,camera
     canon/IMG_0412.CR3,2026-06-20 13:58:10,Canon R5
@@ -64,6 +70,6 @@ Only `path` is required, and it starts from the shoot's top folder. A time may h
 - Reading the listing and the script, including where a stem ends and that the default companions are by folder and stem; clock corrections, pauses, groups and counters.
 - Which name and folder each file gets, when a script is refused, and that the order of the rows doesn't matter. Drawn shoots are compared with a separate model, src/model.tests. They have sidecars such as `a.CR3.xmp`, companions in other folders, hidden files, accents, and names that are also folders'.
 - That planning finishes, with one temporary name for each cycle, and the printed and saved forms of the plan.
-- The shell scripts. They're run on real files, for one fixed plan with a failure at each move, for 60 drawn plans with kills at drawn moments, with their records lost, copied and damaged, for three plans run on one shoot in drawn orders, and with a pretend power cut at each step.
+- The shell scripts, including the check of the listed journals. They're run on real files, for one fixed plan with a failure at each move, for 60 drawn plans with kills at drawn moments, with their records lost, copied and damaged, for plans that are made at drawn moments and run on one shoot in drawn orders, and with a pretend power cut at each step.
 
 **Neither proved nor in the tests:** the shell scripts on a disk that ignores case, or after a real power cut, which depends on the disk honoring `sync`, and on `mv` if a move is between two disks. They know files only by name, so they can't tell if something else has swapped two since the listing was made.

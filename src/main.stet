@@ -6,7 +6,7 @@ import file_trees
 import io
 import scan
 import system
-import ./listing { ListingError, read_listing }
+import ./listing { Listing, ListingError, read_listing }
 import ./plan_files
 import ./planner { Plan }
 import ./renaming { work_out }
@@ -39,8 +39,9 @@ fn read_text(path: Path?, name: Str) -> Text {
 
 // The folder appears whole or not at all, so there's never a plan without its reverse. It has to be
 // new, since an old one may hold the only way back from an earlier renaming.
-fn save(plan: Plan, folder: cli.File) {
-  files = plan_files.files_for(plan, id: Random.below(Size.largest()))
+fn save(plan: Plan, listing: Listing, folder: cli.File) {
+  listed = listing.files.map(file => file.path)
+  files = plan_files.files_for(plan, listed, id: Random.below(Size.largest()))
   options = system.TreeOptions { max_total_bytes: Size.largest(), mode: 0o666 }
   file_trees.save_tree_with(folder.path(), options, tree => {
     for (name, text) in files { tree.add_file(name, add => add(text)) }
@@ -59,7 +60,7 @@ fn run(options: Options) {
   source = read_text(options.script.path(), options.script.text())
   listing = read_listing(read_text(options.listing.path(), options.listing.text()))
   renaming = work_out(parse_script(source, listing.columns), listing)
-  if options.out is some(folder) { save(renaming.plan, folder) }
+  if options.out is some(folder) { save(renaming.plan, listing, folder) }
   if options.names {
     print(report.names_table(renaming))
   } else if options.out is none {

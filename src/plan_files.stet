@@ -9,18 +9,25 @@ const preamble: Str = embed "preamble.sh"
 
 // Returns each file's name and contents. The scripts name their journal by `id`, so it has to be
 // new for each plan, even one with the same moves as an earlier one.
-pub fn files_for(plan: Plan, id: Size) -> List<(Text, Text)> {
+pub fn files_for(plan: Plan, listed: [FilePath], id: Size) -> List<(Text, Text)> {
+  opening = "{preamble}begin {id.hex(14)}\n"
   [
-    ("rename.sh", shell_script(plan.moves, id, start: 0, step: 1)),
-    ("undo.sh", shell_script(plan.undo, id, start: plan.moves.size, step: -1)),
+    ("rename.sh", opening + journal_check(listed) + shell_moves(plan.moves, start: 0, step: 1)),
+    ("undo.sh", opening + shell_moves(plan.undo, start: plan.moves.size, step: -1)),
     ("rename.csv", csv_table(plan.moves)),
     ("undo.csv", csv_table(plan.undo)),
   ]
 }
 
+// The journals are the paths that the preamble's `./.shootname-*` can match.
+fn journal_check(listed: [FilePath]) -> Text {
+  journals = listed.filter(path => path.folder() == "" and path.name().starts_with(".shootname-"))
+  "expect_journals{journals.map(path => " {shell_word(path)}").join("")}\n"
+}
+
 // The scripts' state is how many of the plan's moves are in effect, so the reverse counts down.
-fn shell_script(moves: [Move], id: Size, start: Int, step: Int) -> Text {
-  var script = "{preamble}begin {id.hex(14)} {start}\n", state = start
+fn shell_moves(moves: [Move], start: Int, step: Int) -> Text {
+  var script = "find_state {start}\n", state = start
   for move in moves {
     script += "move {state} {state + step} {shell_word(move.from)} {shell_word(move.to)}\n"
     state += step

@@ -37,7 +37,7 @@ test "each saved file reads back as the plan's moves, whatever the names hold" (
   }
 
   swaps = plan(paths, paths.reversed())
-  files = files_for(swaps, id: 1)
+  files = files_for(swaps, paths, id: 1)
   expect moves_in_csv(saved(files, "rename.csv")) == as_rows(swaps.moves)
   expect moves_in_csv(saved(files, "undo.csv")) == as_rows(swaps.undo)
   expect moves_in_script(saved(files, "rename.sh")) == as_rows(swaps.moves)

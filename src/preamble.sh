@@ -14,8 +14,9 @@ set -eu
 stop() { printf '%s: stopped: %s\n' "$0" "$1" >&2; exit 1; }
 exists() { [ -e "$1" ] || [ -L "$1" ]; }
 record() { echo "$1" >> "$journal"; echo "$1" >> "$progress"; state=$1; }
+is_other_journal() { [ -f "$1" ] && [ "$1" != "$journal" ]; }
 
-# begin PLAN_ID STATE_BEFORE_THE_FIRST_MOVE
+# begin PLAN_ID
 begin() {
   plan=$(dirname -- "$0")
   [ -f "$plan/undo.sh" ] || stop "run this by its path, as in: sh plan/rename.sh"
@@ -25,11 +26,35 @@ begin() {
   mkdir "$lock" || stop "if no other script is running, remove $lock"
   trap 'rmdir "$lock"' EXIT
   trap 'exit 1' HUP INT TERM
-  look_for_other_plans
+}
 
+# expect_journals LISTED_JOURNAL...
+# If other renamings are in effect than the listing showed, its names may belong to other photos.
+expect_journals() {
+  if [ -s "$journal" ]; then return; fi
+  differences=
+  for listed; do
+    [ -f "$listed" ] || differences="$differences
+  $listed was listed, but has gone"
+  done
+  for other in ./.shootname-*; do
+    is_other_journal "$other" || continue
+    for listed; do
+      if [ "$listed" = "$other" ]; then continue 2; fi
+    done
+    differences="$differences
+  $other is here, but wasn't listed"
+  done
+  [ -z "$differences" ] || stop "the shoot's journals aren't those in the listing:$differences
+To rename these files, plan from a new listing that includes hidden files."
+}
+
+# find_state STATE_BEFORE_THE_FIRST_MOVE
+find_state() {
+  look_for_other_plans
   state=0
   made=0
-  first_state=$2
+  first_state=$1
   if [ -s "$journal" ]; then
     # A full disk can cut "31 to 32" down to "3".
     [ -z "$(tail -c 1 "$journal")" ] || stop "$journal ends in an unfinished line; remove that line"
@@ -47,7 +72,7 @@ If it has, and it finished, restore the record with: echo $first_state > $journa
 look_for_other_plans() {
   earlier_journals=
   for other in ./.shootname-*; do
-    if [ ! -f "$other" ] || [ "$other" = "$journal" ]; then continue; fi
+    is_other_journal "$other" || continue
     case $(head -n 1 "$other") in
       *"$journal"*) stop "a later plan is in effect, so undo that first. Its journal is $other.
 If the two plans have no file or name in common, you can remove that journal's first line instead." ;;

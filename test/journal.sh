@@ -20,6 +20,9 @@ scene() {
   cd shoot
 }
 
+# plan_again SCRIPT FOLDER. The new listing has the photos and any journals.
+plan_again() { { echo path; ls -Ap | grep -v /; } | "$PROGRAM" "../$1" - --out "../$2"; }
+
 expect_order() { [ "$(cat 1.jpg 2.jpg 3.jpg)" = "$1" ] || { echo "the order isn't $1"; exit 1; }; }
 
 # expect_done SCRIPT MOVES ORDER
@@ -86,15 +89,15 @@ expect_done plan/rename.sh 3 321
 
 scene 'A later plan with the same moves has a journal of its own.'
 expect_done plan/rename.sh 3 321
-"$PROGRAM" ../script ../listing.csv --out ../later
+plan_again script later
 expect_done later/rename.sh 3 123
 expect_done later/undo.sh 3 321
 expect_done plan/undo.sh 3 123
 
 scene "A plan isn't undone while a later one is in effect."
 echo 'group all name "{all.index % 3 + 1}"' > ../rotate
-"$PROGRAM" ../rotate ../listing.csv --out ../rotation
 expect_done plan/rename.sh 3 321
+plan_again rotate rotation
 expect_done rotation/rename.sh 4 132
 expect_stop plan/undo.sh 'a later plan' 132
 expect_done rotation/undo.sh 4 321
@@ -106,13 +109,15 @@ touch video/clip.mov
 printf 'path\nvideo/clip.mov\n' | "$PROGRAM" ../script - --out ../unrelated
 expect_done unrelated/rename.sh 1 123
 earlier=$(echo .shootname-*)
-expect_done plan/rename.sh 3 321
+plan_again script on_top
+expect_done on_top/rename.sh 3 321
 expect_stop unrelated/undo.sh 'a later plan' 321
 later=$(grep -lF "$earlier" .shootname-*)
 tail -n +2 "$later" > ../rest
 mv ../rest "$later"
 expect_done unrelated/undo.sh 1 321
-expect_done plan/undo.sh 3 123
+expect_done on_top/rename.sh 0 321
+expect_done on_top/undo.sh 3 123
 
 scene "A second plan from the old listing doesn't start until the first is undone."
 cat > ../times.csv <<'END'
@@ -129,6 +134,24 @@ expect_done 1h/rename.sh 3 213
 expect_stop 2h/rename.sh "$(echo .shootname-*)" 213
 expect_done 1h/undo.sh 3 123
 expect_done 2h/rename.sh 4 231
+
+scene "Only the top folder's journals count, and their names are taken as they are."
+odd='.shootname-1 (it'\''s a * copy)'
+mkdir card .shootname-folder
+touch "$odd" card/.shootname-2 .shootname-folder/.a .DS_Store
+printf '%s\n' path 1.jpg 2.jpg 3.jpg "./$odd" gone/.shootname-3 .shootname-folder/.a .gone |
+  "$PROGRAM" ../script - --out ../odd
+mv "$odd" .shootname-1
+expect_stop odd/rename.sh "./$odd was listed, but has gone" 123
+expect_stop odd/rename.sh "./.shootname-1 is here, but wasn't listed" 123
+mv .shootname-1 "$odd"
+expect_done odd/rename.sh 3 321
+
+scene "An empty journal of its own, as a power cut can leave, doesn't excuse a plan from the check."
+touch "$journal" .shootname-1
+expect_stop plan/rename.sh './.shootname-1 is here' 123
+rm .shootname-1
+expect_done plan/rename.sh 3 321
 
 scene "After half a move to another disk, the photo isn't called the file that's in the way."
 echo '0 to 1' > "$journal"
