@@ -155,6 +155,66 @@ test "a name that would hide a photo is refused, from a fallback too" with scena
   })
 }
 
+test "`keep` sees a sidecar's own rating, and other statements see the shot's" with scenarios {
+  script = """
+    keep if rating == "5"
+    keep if camera != "Canon"
+    group all
+    into "r\{rating}"
+    name "\{rating}-\{all.index}"
+    """
+  listing = """
+    path,time,camera,rating
+    a.CR3,2026-06-20 12:00:00,Canon,0
+    a.xmp,,,5
+    b.CR3,2026-06-20 12:01:00,Canon,0
+    b.xmp,,,3
+    c.NEF,2026-06-20 12:02:00,Nikon,1
+    """
+  with_inputs(script, listing, () => {
+    expect run_command("script list").stdout == """
+      Plan:
+      1  b.CR3  ->  r0/0-1.CR3
+      2  b.xmp  ->  r0/0-1.xmp
+
+      Reverse:
+      1  r0/0-1.xmp  ->  b.xmp
+      2  r0/0-1.CR3  ->  b.CR3
+
+      """
+  })
+}
+
+test "in `keep`, the time, a `let` and a blank cell have the shot's values" with scenarios {
+  script = """
+    shift 1h
+    let stars = rating
+    keep if stars == "5" or time < 2026-06-20 13:00:00
+    keep if rating == "3" and camera == "Canon"
+    group all
+    name "x\{all.index}"
+    """
+  listing = """
+    path,time,camera,rating
+    a.CR3,2026-06-20 12:00:00,Canon,0
+    a.xmp,2026-06-19 09:00:00,,5
+    b.CR3,2026-06-20 12:01:00,Canon,0
+    b.xmp,,,3
+    """
+  with_inputs(script, listing, () => {
+    expect run_command("script list").stdout == """
+      Plan:
+      1  a.CR3  ->  x1.CR3
+      2  a.xmp  ->  x1.xmp
+
+      Reverse:
+      1  x1.xmp  ->  a.xmp
+      2  x1.CR3  ->  a.CR3
+
+      """
+  })
+}
+
 test "both plans are saved, and an earlier plan is never replaced" with scenarios {
   with_swap(() => {
     expect run_command("script list --out plan")
