@@ -36,3 +36,49 @@ test "a step that fails gives its line and the file" {
 
   expect run("shift 1s * number(camera)") fails RunError { line: 1, .. }
 }
+
+// A cell with only a space is blank, and others are trimmed.
+const ratings = ["", " ", "0", "5", " 5"]
+
+// What a condition sees of one file.
+type Seen { own: Text, shots: Text, is_sidecar: Bool }
+
+table Condition | source: Str {
+  rated         | `keep if rating == "5"`
+  not_rated     | `keep if rating != "5"`
+  unrated       | `keep if missing(rating)`
+  by_heading    | `keep if column("Rating") == "5"`
+  in_sidecar    | `keep if rating == "5" and ext == "xmp"`
+  by_variable   | `let stars = rating  keep if stars == "5"`
+  shadowed      | `let rating = rating  keep if rating == "5"`
+  differing     | `let stars = rating ?? ""  keep if (rating ?? "") != stars`
+}
+
+fn Condition.holds(self, seen: Seen) -> Bool {
+  rating = if seen.own == "" { seen.shots[..] } else { seen.own[..] }
+  match self {
+    :rated | :by_heading => rating == "5"
+    :not_rated => rating != "5"
+    :unrated => rating == ""
+    :in_sidecar => rating == "5" and seen.is_sidecar
+    :by_variable | :shadowed => seen.shots == "5"
+    :differing => rating != seen.shots
+  }
+}
+
+test "a whole shot is kept just if the condition holds for one of its files, whatever their cells" {
+  condition = each(Condition.all)
+  for choice in 0..ratings.size.pow(3) {
+    cells = [0, 1, 2].map(place => copy ratings[choice / ratings.size.pow(place) % ratings.size])
+    rows = "rating,path\n{cells[0]},a.cr3\n{cells[1]},a.jpg\n{cells[2]},a.xmp"
+    shots = cells.first_where(cell => not cell.is_blank())?.trim() else ""
+    is_kept = [0, 1, 2].any(at => condition.holds(Seen {
+      own: cells[at].trim(),
+      shots,
+      is_sidecar: at == 2,
+    }))
+
+    expect (rows, shoot_after(condition.source, rows).kept.size)
+      == (rows, if is_kept { 3 } else { 0 })
+  }
+}
