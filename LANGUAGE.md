@@ -25,7 +25,7 @@ A shot takes each of its values from the first of the joined shots, by path, tha
 
 ### 2. Choose and count
 
-`keep if CONDITION` leaves a shot as it is, if the condition holds for any of its files. Only `path`, `folder`, `stem` and `ext` differ between those; a column has the shot's value. Later groups don't count it, and no other shot can have its name.
+`keep if CONDITION` leaves a shot as it is, if the condition holds for any of its files. Later groups don't count it, and no other shot can have its name. Here each file has its own `path`, `folder`, `stem` and `ext`, and a column is the file's own cell, or the shot's value where that cell is blank. So `keep if rating == "5"` finds a 5 in a sidecar, whatever the raw file says. `time`, counters and `let` values are the shot's, and so are columns in every other statement.
 
 `group NAME [in GROUP] [by KEY, …] [split after DURATION]` divides the shots by their keys, and at each pause that's longer than the duration. With none of those, the whole shoot is one group.
 

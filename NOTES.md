@@ -6,7 +6,6 @@
 - Should `rename.sh` refuse to start on top of a plan that's only partly in effect? A listing shows a journal's name, and not how far its plan had got. So if I list after plan A, interrupt A's `undo.sh` and then run plan B, B starts, though rule 10 is meant to stop it. For now only the names are compared, as the ticket says, since refusing would also stop a plan that was rightly made from a new listing after an interrupted one.
 - Is it worth a slower run to survive a power cut? For now the shell scripts call `sync` before and after each move. On Linux that makes them about three times as slow, at a few seconds for each thousand moves. It may be much more on a hard disk, or on macOS, whose `sync` flushes every disk.
 - When several shots want one name, should all of them take the fallback? For now the earliest keeps the name, and only the others fall back.
-- Should `keep if rating == "5"` look at each file's own cell? For now it sees the shot's, so a 5 in a sidecar is hidden by a 0 in the raw file.
 - Should `==` and `replace` ignore how accents are encoded? For now they don't, so `keep if folder == "Église"` misses a listing that has the accent as a character of its own, as one from a Mac may. `matches` finds it.
 
 ## Rules that must always hold
@@ -16,7 +15,7 @@
 4. Companion files keep a common base name, and unrelated files in a folder never come to share one.
 5. My shots are numbered in the order that they were taken, by the corrected clocks, however the listing is ordered.
 6. If my script can't give every file a name of its own, I'm told why, and get no plan at all.
-7. A file that my script keeps stays where it is.
+7. If my `keep` holds for any file of a shot, the whole shot stays where it is.
 8. `undo.sh` never says that it's done because it has no record of the renaming.
 9. No plan moves a file whose name begins with a dot, or gives a file such a name.
 10. `rename.sh` never starts while the renamings in effect differ from those that my listing showed.

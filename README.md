@@ -56,13 +56,14 @@ Only `path` is required, and it starts from the shoot's top folder. A time may h
 - The script's steps put each listed file in exactly one shot, or keep it.
 - If the first `companions` statement is `companions by folder, stem`, files with the same folder and stem get one base name, or all stay as they are. That a hidden file never has the stem of one that isn't hidden is only tested.
 - The function that carries out a `companions` without `split after` joins the shots whose keys are equal and not missing, and no single step parts a shot. For keys other than those two, it's only tested that the statement is carried out, and what the keys' values are.
+- The function that carries out a `keep` keeps all of a shot's files if the condition holds for any one, and no later step takes a kept file back. It's only tested that the statement is carried out, which values the condition sees, and that no other shot is kept.
 - The function that makes every path from text accepts none that's absolute or has an empty, `.` or `..` part. So no path leaves the shoot, or is a second spelling of another, except through a link.
 - The function that orders shots for counters and collisions puts them in order of their times, with ties in their earlier order and those with no time last.
 
 **Where the proofs stop:**
 - They know only the listed files, and say nothing of a run that's refused or never ends.
 - Paths are compared by a key. For ASCII, it's proved to ignore case and nothing else. That it ignores other letters' case and how accents are encoded is only tested, one character at a time and on drawn text. Real disks have their own tables.
-- They don't say that the chosen name and folder are those that the script asks for, that `keep` picks the right shots, or that unrelated files are never joined into a shot.
+- They don't say that the chosen name and folder are those that the script asks for, or that unrelated files are never joined into a shot.
 
 **Checked on every run,** with a refusal that the proofs rely on: that the listed paths all differ, that none is a folder of another or of an `into`, and that the new paths within a shot differ.
 

@@ -161,12 +161,23 @@ fn Shoot.keep_where(edit self, condition: Expression) {
   claim if succeeds { @keeps_companions_of(old self) }
   claim every file in old @kept { @kept.has(file) }
 
+  // One file is enough to keep its whole shot.
+  claim if succeeds {
+    every shot in old @shots {
+      every file in shot.files {
+        if shot.is_kept_by(file, condition) returns true {
+          every companion in shot.files { @kept.has(companion) }
+        }
+      }
+    }
+  }
+
   for done, shot in replace(edit @shots, []) {
     invariant every file: File {
       @count_of(file) == count_in((old @shots)[..done], file) + (old @kept).count_of(file)
     }
 
-    is_kept = shot.files.any(file => shot.evaluate_for(file, condition) is :condition(true))
+    is_kept = shot.files.any(file => shot.is_kept_by(file, condition))
     if is_kept { @kept.extend(shot.files) } else { @shots.push(shot) }
   }
 }

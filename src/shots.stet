@@ -27,6 +27,7 @@ table FileVariable {
 }
 
 pub const time_slot = FileVariable.all.size
+const first_column_slot = time_slot + 1
 
 pub fn is_built_in(name: Str) -> Bool { name == "time" or FileVariable.from_name(name) is not none }
 
@@ -65,11 +66,13 @@ pub fn Shot.of_file(file: File, columns: [Text]) -> Shot {
 
   var slots = FileVariable.all.map(variable => variable.value_for(file))
   slots.push(if file.time is some(moment) { :time(moment) } else { :missing("time") })
-  for column, cell in file.cells {
-    slots.push(if cell.is_blank() { :missing(columns[column]) } else { :text(cell.trim()) })
-  }
+  for column, cell in file.cells { slots.push(value_in(cell) else :missing(columns[column])) }
 
   Shot { files: [file], slots }
+}
+
+fn value_in(cell: Str) -> Value? {
+  if cell.is_blank() { none } else { :text(cell.trim()) }
 }
 
 fn FileVariable.value_for(self, file: File) -> Value {
@@ -89,11 +92,25 @@ pub fn Shot.evaluate(self, expression: Expression) -> Value {
   expression.evaluate(@slots) catch e { fail @error(e.message) }
 }
 
-// Uses this file's path, folder, stem and ext, in place of those of the shot's first file.
-pub fn Shot.evaluate_for(self, file: File, expression: Expression) -> Value {
+// Has this file's path, folder, stem and ext, in place of those of the shot's first file.
+fn Shot.slots_for(self, file: File) -> List<Value> {
   var slots = copy @slots
   for variable in FileVariable.all { slots[Int(variable)] = variable.value_for(file) }
-  expression.evaluate(slots) catch e { fail @error(e.message) }
+  slots
+}
+
+pub fn Shot.evaluate_for(self, file: File, expression: Expression) -> Value {
+  expression.evaluate(@slots_for(file)) catch e { fail @error(e.message) }
+}
+
+// Unlike any other statement, `keep` also sees the file's own cells, where they aren't blank.
+pub fn Shot.is_kept_by(self, file: File, condition: Expression) -> Bool {
+  var slots = @slots_for(file)
+  for column, cell in file.cells {
+    if value_in(cell) is some(own) { slots[first_column_slot + column] = own }
+  }
+
+  condition.holds(slots) catch e { fail @error(e.message) }
 }
 
 pub fn Shot.error(self, message: Str) -> EvaluationError {
