@@ -215,6 +215,56 @@ test "in `keep`, the time, a `let` and a blank cell have the shot's values" with
   })
 }
 
+test "== and != ignore how an accent is encoded, but not case or the accent itself" with scenarios {
+  script = """
+    keep if folder == "\u{c9}glise"
+    group all
+    name if who != "Zoe\u{308}" then "guest\{all.index}" else "bride\{all.index}"
+    """
+  listing = """
+    path,time,who
+    E\u{301}glise/a.CR3,2026-06-20 12:00:00,Ann
+    b.CR3,2026-06-20 12:01:00,Zo\u{eb}
+    c.CR3,2026-06-20 12:02:00,zo\u{eb}
+    d.CR3,2026-06-20 12:03:00,Zoe
+    """
+  with_inputs(script, listing, () => {
+    expect run_command("script list").stdout == """
+      Plan:
+      1  b.CR3  ->  bride1.CR3
+      2  c.CR3  ->  guest2.CR3
+      3  d.CR3  ->  guest3.CR3
+
+      Reverse:
+      1  guest3.CR3  ->  d.CR3
+      2  guest2.CR3  ->  c.CR3
+      3  bride1.CR3  ->  b.CR3
+
+      """
+  })
+}
+
+test "replace finds whole letters in any encoding, and leaves the rest as it is" with scenarios {
+  script = "name replace(replace(stem, \"Zo\u{eb}\", \"bride\"), \"e\", \"3\")"
+  listing = """
+    path,time
+    1-Zoe\u{308}-cafe\u{301}.CR3,2026-06-20 12:00:00
+    2-Zo\u{eb}-caf\u{e9}.CR3,2026-06-20 12:01:00
+    """
+  with_inputs(script, listing, () => {
+    expect run_command("script list").stdout == """
+      Plan:
+      1  1-Zoe\u{308}-cafe\u{301}.CR3  ->  1-brid3-cafe\u{301}.CR3
+      2  2-Zo\u{eb}-caf\u{e9}.CR3  ->  2-brid3-caf\u{e9}.CR3
+
+      Reverse:
+      1  2-brid3-caf\u{e9}.CR3  ->  2-Zo\u{eb}-caf\u{e9}.CR3
+      2  1-brid3-cafe\u{301}.CR3  ->  1-Zoe\u{308}-cafe\u{301}.CR3
+
+      """
+  })
+}
+
 test "both plans are saved, and an earlier plan is never replaced" with scenarios {
   with_swap(() => {
     expect run_command("script list --out plan")
