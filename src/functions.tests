@@ -1,3 +1,5 @@
+import ./operators { Operator }
+
 test "letters go on after z" {
   expect [1, 26, 27, 52, 702, 703].map(letters) == ["a", "z", "aa", "az", "zz", "aaa"]
   expect letters(0) fails EvaluationError { .. }
@@ -55,6 +57,85 @@ test "a text fits each pattern that's made from it, and not one that needs more"
   expect Function.matches.apply([:text(text), :text(pattern)]) == :condition(true)
   expect Function.matches.apply([:text(text), :text("{pattern}#")]) == :condition(false)
   expect Function.matches.apply([:text(text), :text(unicode.upper(text))]) == :condition(true)
+}
+
+// Each row has one letter's encodings. The last few aren't accents, though a screen may draw them
+// together with what comes before, so they can be found on their own.
+const encodings: List<List<Text>> = [
+  ["e"],
+  ["\u{e9}", "e\u{301}", "e\u{341}"],
+  ["\u{ea}", "e\u{302}"],
+  ["\u{1ec7}", "e\u{323}\u{302}", "e\u{302}\u{323}", "\u{ea}\u{323}", "\u{1eb9}\u{302}"],
+  ["E"],
+  ["\u{c9}", "E\u{301}"],
+  ["\u{c5}", "A\u{30a}", "\u{212b}"],
+  ["q"],
+  ["q\u{303}"],
+  ["\u{304b}"],
+  ["\u{304c}", "\u{304b}\u{3099}"],
+  ["\u{d558}", "\u{1112}\u{1161}"],
+  ["\u{d55c}", "\u{1112}\u{1161}\u{11ab}", "\u{d558}\u{11ab}"],
+  ["\u{93e}"],
+  ["\u{fe0f}"],
+  ["\r"],
+  ["\n"],
+]
+
+type Letter { row: u8, encoding: u8 }
+
+fn Letter.identity(self) -> Int { @row % encodings.size }
+
+fn Letter.text(self) -> Text {
+  encodings[@identity()][@encoding % encodings[@identity()].size]
+}
+
+fn spelled(word: [Letter]) -> Text { word.map(letter => letter.text()).join("") }
+
+fn are_same(a: [Letter], b: [Letter]) -> Bool {
+  a.map(letter => letter.identity()) == b.map(letter => letter.identity())
+}
+
+fn replaced(word: [Letter], from: [Letter], to: Str) -> Text {
+  if word.is_empty() or from.is_empty() { return spelled(word) }
+  if are_same(word.first_items(from.size), from) {
+    return "{to}{replaced(word[from.size..], from, to)}"
+  }
+
+  word[0].text() + replaced(word[1..], from, to)
+}
+
+fn expect_letter_by_letter(word: [Letter], other: [Letter], to: Str) {
+  (left, right) = (Value.text(spelled(word)), Value.text(spelled(other)))
+  expect Operator.equal.apply(left, right) == :condition(are_same(word, other))
+  expect Operator.unequal.apply(left, right) == :condition(not are_same(word, other))
+  expect Function.replace.apply([left, right, :text(to)]) == :text(replaced(word, other, to))
+}
+
+test "two letters are equal, and one is found in the other, just if they're the same letter" {
+  var all = List<Letter>()
+  for row, forms in encodings {
+    for encoding in 0..forms.size { all.push(Letter { row: u8(row), encoding: u8(encoding) }) }
+  }
+
+  for a in all {
+    for b in all {
+      expect_letter_by_letter([a], [b], "_")
+      expect_letter_by_letter([a, b], [b], "_")
+      expect_letter_by_letter([a, a, b, a], [a, a], "_")
+    }
+  }
+}
+
+test "drawn words are compared and replaced letter by letter, however each is encoded" (
+  word: List<Letter>,
+  other: List<Letter>,
+  start: u8,
+  to: Text,
+) {
+  recoded = word.map(letter => Letter { ..letter, encoding: letter.encoding +% 1 })
+  expect_letter_by_letter(word, other, to)
+  expect_letter_by_letter(word, recoded, to)
+  expect_letter_by_letter(word, recoded.last_items(start).first_items(2), to)
 }
 
 test "a missing argument makes a missing result, or decides a condition" {
