@@ -72,6 +72,8 @@ Every shot has `time`, `path`, `folder` (`.` at the top), `stem` and `ext` (the 
 
 The operators, from the loosest, are `or`, `and`, `not`, `== != < <= > >=`, `??`, `+ -` and `* / %`. Division rounds down. To choose, write `if CONDITION then A else B`.
 
+An accented letter can be one character or several, and a listing from a Mac may differ in that from what you type. `==`, `!=` and `replace` take every encoding as the same, though case matters. `replace` doesn't find a plain `e` inside an `é`, and text that it doesn't replace keeps its encoding.
+
 A blank cell is *missing*, and so is anything that's worked out from it. `a ?? b` is `b` if `a` is missing. Of the comparisons, only `!=` holds of a missing value.
 
 | Function | Gives |

@@ -6,7 +6,6 @@
 - Should `rename.sh` refuse to start on top of a plan that's only partly in effect? A listing shows a journal's name, and not how far its plan had got. So if I list after plan A, interrupt A's `undo.sh` and then run plan B, B starts, though rule 10 is meant to stop it. For now only the names are compared, as the ticket says, since refusing would also stop a plan that was rightly made from a new listing after an interrupted one.
 - Is it worth a slower run to survive a power cut? For now the shell scripts call `sync` before and after each move. On Linux that makes them about three times as slow, at a few seconds for each thousand moves. It may be much more on a hard disk, or on macOS, whose `sync` flushes every disk.
 - When several shots want one name, should all of them take the fallback? For now the earliest keeps the name, and only the others fall back.
-- Should `==` and `replace` ignore how accents are encoded? For now they don't, so `keep if folder == "Église"` misses a listing that has the accent as a character of its own, as one from a Mac may. `matches` finds it.
 
 ## Rules that must always hold
 1. No move overwrites one of my files, even where two names differ only by case, or takes a file for a folder or a folder for a file.
@@ -24,6 +23,7 @@
 LANGUAGE.md gives the script's rules. These are in neither it nor README.md.
 - A listed path can't be absolute, have `.`, `..` or an empty part, or be a folder of another. A leading `./` is dropped.
 - Wherever case is ignored, so is the encoding of accents, and `i`, `I`, `ı` and `İ` are one letter.
+- `replace` doesn't find an accent without its letter, `ê` inside `ệ`, or part of a Korean syllable.
 - A zone after a time is ignored, since names use what the clock showed. Exif's `0000:00:00 00:00:00` is no time, even with a fraction or a zone.
 - Headings and variables ignore case. So do the keys after `by`, but `==` doesn't. Cells are trimmed, except for the path.
 - A suffix is the last extension. It takes in an earlier one too if the rest is another listed file's name, as `a.CR3.xmp` does when `a.CR3` is listed. `a.CR3.out.pp3` is a shot of its own.

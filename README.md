@@ -69,6 +69,7 @@ Only `path` is required, and it starts from the shoot's top folder. A time may h
 
 **Only tested:**
 - Reading the listing and the script, including where a stem ends and that the default companions are by folder and stem; clock corrections, pauses, groups and counters.
+- That `==`, `!=` and `replace` ignore how accents are encoded, on drawn words.
 - Which name and folder each file gets, when a script is refused, and that the order of the rows doesn't matter. Drawn shoots are compared with a separate model, src/model.tests. They have sidecars such as `a.CR3.xmp`, companions in other folders, hidden files, accents, and names that are also folders'.
 - That planning finishes, with one temporary name for each cycle, and the printed and saved forms of the plan.
 - The shell scripts, including the check of the listed journals. They're run on real files, for one fixed plan with a failure at each move, for 60 drawn plans with kills at drawn moments, with their records lost, copied and damaged, for plans that are made at drawn moments and run on one shoot in drawn orders, and with a pretend power cut at each step.

@@ -2,6 +2,7 @@
 import glob
 import unicode
 import zone
+import ./accents
 import ./file_path { key_of, max_name_bytes }
 import ./values { EvaluationError, Kind, Value }
 
@@ -36,7 +37,7 @@ pub fn Function.apply(self, arguments: [Value]) -> Value {
     (:lower, [:text(text)]) => :text(unicode.lower(text))
     (:upper, [:text(text)]) => :text(unicode.upper(text))
     (:slug, [:text(text)]) => :text(slug(text))
-    (:replace, [:text(text), :text(from), :text(to)]) => :text(text.replace(from, to))
+    (:replace, [:text(text), :text(from), :text(to)]) => :text(accents.replaced(text, from, to))
     (:digits, [:text(text)]) =>
       last_digits(text).map(digits => Value.text(digits)) else :missing("digits in \"{text}\"")
     (:number, [:text(text)]) =>

@@ -1,5 +1,6 @@
 // The script's binary operators: which kinds they take, and what they give.
 import time
+import ./accents
 import ./values { EvaluationError, Kind, Value }
 
 // A symbol comes before any shorter one that it starts with, since the parser tries them in order.
@@ -58,8 +59,8 @@ pub fn Operator.apply(self, left: Value, right: Value) -> Value {
   is_known = left is not :missing(_) and right is not :missing(_)
   match self {
     :either | :both | :otherwise => if @is_settled_by(left) { left } else { right }
-    :equal => :condition(is_known and left == right)
-    :unequal => :condition(not is_known or left != right)
+    :equal => :condition(is_known and are_equal(left, right))
+    :unequal => :condition(not is_known or not are_equal(left, right))
     :at_most => :condition(is_known and measure(left).amount <= measure(right).amount)
     :at_least => :condition(is_known and measure(left).amount >= measure(right).amount)
     :below => :condition(is_known and measure(left).amount < measure(right).amount)
@@ -72,6 +73,10 @@ pub fn Operator.apply(self, left: Value, right: Value) -> Value {
     :remainder =>
       @calculate(left, right, (a, b) => a.checked_div(divisor(b)).map(_ => a.floor_mod(b)))
   }
+}
+
+fn are_equal(left: Value, right: Value) -> Bool {
+  if (left, right) is (:text(a), :text(b)) { accents.are_equal(a, b) } else { left == right }
 }
 
 fn divisor(amount: Int) -> Int {
