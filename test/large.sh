@@ -25,6 +25,15 @@ expect_totals 'group all name "{50001 - all.index}"' '100,000 of 100,000 files i
 # The raw files make one long cycle, and their sidecars another.
 expect_totals 'group all name "{all.index % 50000 + 1}"' '100,000 of 100,000 files in 100,002 moves'
 
+# The same shoot is from a Mac, with a hidden twin for each raw file and a rating in some sidecars.
+awk -F, -v accent="$(printf '\314\201')" 'NR == 1 { print $0 ",rating"; next }
+/cr3/ { print "._" $1 ",,"; print "cafe" accent $0 ",0"; next }
+{ print "cafe" accent $0 "," $1 % 10 }' listing.csv > mac.csv
+mv mac.csv listing.csv
+expect_totals 'keep if rating == "5" or stem == "café1"  name replace(stem, "é", "e-")' \
+  '89,998 of 150,000 files in 89,998 moves'
+grep -q '50000.xmp  *->  cafe-50000.xmp$' plan
+
 # A script that another program wrote has a million operators in a row.
 printf 'path\na.jpg\n' > listing.csv
 expect_totals "name \"{0$(awk 'BEGIN { for (i = 0; i < 1000000; i++) printf "+1" }')}\"" \
