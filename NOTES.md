@@ -1,11 +1,7 @@
 # Notes
 
 ## Open questions
-- Should a listing be able to hold two paths that differ only by case, such as `a.jpg` and `A.jpg`? It's refused for now. The reverse plan would have to put one beside the other, which overwrites a file on a disk that ignores case.
-- May the shell scripts write in the shoot's folder? For now they keep a hidden journal there until the plan is undone. Without one, a copy of the plan can't tell whether a swap has been made.
 - Should `rename.sh` refuse to start on top of a plan that's only partly in effect? A listing shows a journal's name, and not how far its plan had got. So if I list after plan A, interrupt A's `undo.sh` and then run plan B, B starts, though rule 10 is meant to stop it. For now only the names are compared, as the ticket says, since refusing would also stop a plan that was rightly made from a new listing after an interrupted one.
-- Is it worth a slower run to survive a power cut? For now the shell scripts call `sync` before and after each move. On Linux that makes them about three times as slow, at a few seconds for each thousand moves. It may be much more on a hard disk, or on macOS, whose `sync` flushes every disk.
-- When several shots want one name, should all of them take the fallback? For now the earliest keeps the name, and only the others fall back.
 
 ## Rules that must always hold
 1. No move overwrites one of my files, even where two names differ only by case, or takes a file for a folder or a folder for a file.
@@ -22,6 +18,7 @@
 ## Other rules
 LANGUAGE.md gives the script's rules. These are in neither it nor README.md.
 - A listed path can't be absolute, have `.`, `..` or an empty part, or be a folder of another. A leading `./` is dropped.
+- Listed paths that differ only by case, such as `a.jpg` and `A.jpg`, are refused.
 - Wherever case is ignored, so is the encoding of accents, and `i`, `I`, `ı` and `İ` are one letter.
 - `replace` doesn't find an accent without its letter, `ê` inside `ệ`, or part of a Korean syllable.
 - A zone after a time is ignored, since names use what the clock showed. Exif's `0000:00:00 00:00:00` is no time, even with a fraction or a zone.
@@ -47,5 +44,6 @@ LANGUAGE.md gives the script's rules. These are in neither it nor README.md.
 - Each `--out` makes a plan with a journal of its own, even from the same script and listing.
 - Only one shell script runs in a shoot at a time, whichever plan it's from. A plan waits for a later one even if they share no file, and says how to override that.
 - A fallback tries one `attempt` at a time. If thousands of shots start from different names and pass over the same taken ones, as with `number(name) + attempt`, planning takes time by the square: some 15 s for 6,000.
+- The shell scripts call `sync` before and after each move, to survive a power cut. On Linux that takes a few seconds for each thousand moves, and it may be much more on a hard disk or on macOS.
 - On a disk that ignores case, a folder that exists keeps its spelling, whatever `into` gives.
 - Neither shell script removes a folder, so emptied ones stay.
