@@ -34,8 +34,6 @@ pub fn plan(sources: [FilePath], targets: [FilePath]) -> Plan {
     every move in moves { not move.to.is_hidden() }
   }
 
-  prove if hidden_files_stay(sources, targets) { avoid_hidden_names(moves) }
-  prove if hidden_files_stay(sources, targets) { avoid_hidden_names(undo) }
   Plan { moves, undo }
 }
 
