@@ -1,7 +1,7 @@
 # Notes
 
 ## Open questions
-- Should `rename.sh` refuse to start on top of a plan that's only partly in effect? A listing shows a journal's name, and not how far its plan had got. So if I list after plan A, interrupt A's `undo.sh` and then run plan B, B starts, though rule 10 is meant to stop it. For now only the names are compared, as the ticket says, since refusing would also stop a plan that was rightly made from a new listing after an interrupted one.
+None.
 
 ## Rules that must always hold
 1. No move overwrites one of my files, even where two names differ only by case, or takes a file for a folder or a folder for a file.
@@ -13,7 +13,10 @@
 7. If my `keep` holds for any file of a shot, the whole shot stays where it is.
 8. `undo.sh` never says that it's done because it has no record of the renaming.
 9. No plan moves a file whose name begins with a dot, or gives a file such a name.
-10. `rename.sh` never starts while the renamings in effect differ from those that my listing showed.
+10. `rename.sh` never starts while the names of the shoot's journals differ from those that my listing showed. It compares only their names, with the limits that README.md gives.
+11. No plan moves any file of a pinned shot.
+12. If a group's pinned names sort in the order that the shots were taken, each after the one before, its pinned names and slots together do too.
+13. Every script that worked before there was a `pin` gives the same plan, even one with a column or a variable called `pin`.
 
 ## Other rules
 LANGUAGE.md gives the script's rules. These are in neither it nor README.md.
@@ -25,6 +28,11 @@ LANGUAGE.md gives the script's rules. These are in neither it nor README.md.
 - Headings and variables ignore case. So do the keys after `by`, but `==` doesn't. Cells are trimmed, except for the path.
 - A suffix is the last extension. It takes in an earlier one too if the rest is another listed file's name, as `a.CR3.xmp` does when `a.CR3` is listed. `a.CR3.out.pp3` is a shot of its own.
 - Shots with the same time go by path, with numbers compared by value. Shots with no time come last, and are an error for a group with `split after`.
+- Names that differ only in leading zeros aren't equal for `slot`. As paths do, they then go by their characters, so `x-01` is before `x-1` and no slot fits between them.
+- A shot's files are in the order that `companions` joined them, which decides the first that meets a `pin`. So a sidecar is after the files that it was joined with, but may be before those that a later `companions` adds.
+- A pinned shot that a later `keep` holds for is kept. It has the rule `kept`, isn't among the `Pinned files`, and gives no `home` or `slot` in the groups after that `keep`.
+- In a script with no `pin`, a column with a heading such as `card.slot` or `card.home` isn't hidden by `group card`. With a `pin` it is, as `card.index` always is.
+- The line `Pinned files` comes before the totals, and only if there's a plan. Its number has commas, as theirs do.
 - A missing key makes no companions, but in a group the shots that lack it go together.
 - Under `companions … split after`, a file with no time joins the only shot that has its keys. If there are several, that's an error.
 - There's a warning if files with the same folder and stem get different base names.
