@@ -25,7 +25,9 @@ A shot takes each of its values from the first of the joined shots, by path, tha
 
 ### 2. Choose and count
 
-`keep if CONDITION` leaves a shot as it is, if the condition holds for any of its files. Later groups don't count it, and no other shot can have its name. Here each file has its own `path`, `folder`, `stem` and `ext`, and a column is the file's own cell, or the shot's value where that cell is blank. So `keep if rating == "5"` finds a 5 in a sidecar, whatever the raw file says. `time`, counters and `let` values are the shot's, and so are columns in every other statement.
+`keep if CONDITION` leaves a shot as it is, if the condition holds for any of its files. Later groups don't count it, and no other shot can have its name. Here each file has its own `path`, `folder`, `stem` and `ext`, and a column is the file's own cell, or the shot's value where that cell is blank. So `keep if rating == "5"` finds a 5 in a sidecar, whatever the raw file says. `time`, counters and `let` values are the shot's, and so are columns in every statement but this and `pin`.
+
+`pin if CONDITION` leaves a shot where it is too, and no other shot can have its name. It sees files as `keep` does, and one file pins its whole shot. But groups count a pinned shot, at its corrected time, and `let` and a later `keep` see it. `into`, `name` and `fallback` aren't worked out for it. A script may have one `pin`, before any `group`.
 
 `group NAME [in GROUP] [by KEY, …] [split after DURATION]` divides the shots by their keys, and at each pause that's longer than the duration. With none of those, the whole shoot is one group.
 
@@ -68,7 +70,7 @@ Counters start at 1, and follow the corrected times.
 
 Text can hold any expression in braces. `{session.index:3}` pads a number to three digits, and `{time:%Y-%m-%d_%H%M%S}` formats a time as strftime does.
 
-Every shot has `time`, `path`, `folder` (`.` at the top), `stem` and `ext` (the last extension, in lower case). The last four are those of its first file, except in `keep` and `into`, which look at each file's. Each column of the listing is text, under its heading. If that isn't a plain word, or has another meaning, write `column("Focal Length")`.
+Every shot has `time`, `path`, `folder` (`.` at the top), `stem` and `ext` (the last extension, in lower case). The last four are those of its first file, except in `keep`, `pin` and `into`, which look at each file's. Each column of the listing is text, under its heading. If that isn't a plain word, or has another meaning, write `column("Focal Length")`.
 
 The operators, from the loosest, are `or`, `and`, `not`, `== != < <= > >=`, `??`, `+ -` and `* / %`. Division rounds down. To choose, write `if CONDITION then A else B`.
 

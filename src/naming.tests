@@ -66,3 +66,27 @@ test "collisions that no fallback settles are listed" {
 test "a name can't use what a shot lacks" {
   expect names(`name "{time:%Y}"  fallback "x"`, "a").starts_with(`1: for "a", there's no time;`)
 }
+
+test "a pinned shot stays and is counted, and each of its files holds on to its name" {
+  source = """
+    companions by digits(stem)
+    pin if ext == "xmp"
+    group all
+    name if stem == "c2" then "A1" else if stem == "d3" then "b1" else "x"
+    fallback "\{all.index}of\{all.size}"
+    """
+  expect names(source, "a1.jpg b1.xmp c2.nef d3.nef") == "2of3.nef 3of3.nef a1.jpg b1.xmp"
+}
+
+test "a `let` is worked out for a pinned shot, but `into`, `name` and `fallback` aren't" {
+  pin = `pin if stem == "0"`
+  risky = `"{6 / number(stem)}"`
+  expect names("{pin} into {risky} name {risky} fallback {risky}", "0 2") == "3/3 0"
+  expect names("{pin} let a = {risky} name a", "0 2") == `1: for "0", this divides by zero`
+}
+
+test "a column can be called pin" {
+  rows = "path,pin\na.jpg,x\nb.jpg,y"
+  expect names_for("name pin", rows) == "x.jpg y.jpg"
+  expect names_for(`pin if pin == "x"  name pin`, rows) == "y.jpg a.jpg"
+}

@@ -20,19 +20,21 @@ pub type Action =
   | shift(amount: Expression, condition: Expression)
   | join_companions(Division)
   | keep(condition: Expression)
+  | pin(condition: Expression)
   | group(Grouping)
 
 // A script goes through stages, so that nothing changes what was already counted. A statement takes
 // it to at least the stage that it `reaches`, and is allowed up to its `last_stage`.
 table Statement | reaches: Int | last_stage: Int {
-  let           | 1            | 2
+  let           | 1            | 4
   shift         | 1            | 1
   companions    | 1            | 1
-  keep          | 2            | 2
-  group         | 2            | 2
-  into          | 3            | 2
-  name          | 4            | 3
-  fallback      | 5            | 5
+  keep          | 2            | 4
+  pin           | 3            | 2
+  group         | 4            | 4
+  into          | 5            | 4
+  name          | 6            | 5
+  fallback      | 7            | 7
 }
 
 type Parser {
@@ -68,10 +70,8 @@ fn Parser.parse_statement(edit self, line: Int) {
     :let => @steps.push(Step { line, action: @parse_definition() })
     :shift => @steps.push(Step { line, action: @parse_shift() })
     :companions => @steps.push(Step { line, action: @parse_companions() })
-    :keep => {
-      expect_keyword(edit @input, "if")
-      @steps.push(Step { line, action: :keep(@parse(:condition)) })
-    }
+    :keep => @steps.push(Step { line, action: :keep(@parse_if()) })
+    :pin => @steps.push(Step { line, action: :pin(@parse_if()) })
     :group => @steps.push(Step { line, action: :group(@parse_grouping()) })
     :into => @into = Rule { line, expression: @parse(:text) }
     :name => {
@@ -105,6 +105,11 @@ fn Parser.parse_first_word(edit self) -> Statement {
 fn Parser.eat(edit self, keyword: Str) -> Bool { @input.eat_keyword(keyword, word_bytes) }
 
 fn Parser.parse(edit self, kind: Kind) -> Expression { parse_kind(edit @input, @scope, kind) }
+
+fn Parser.parse_if(edit self) -> Expression {
+  expect_keyword(edit @input, "if")
+  @parse(:condition)
+}
 
 fn Parser.parse_definition(edit self) -> Action {
   name = @parse_new_name()
@@ -169,7 +174,9 @@ fn Parser.parse_new_name(edit self) -> Text {
     fail @input.error_at(start, "expected a name, of letters, digits and _")
   }
 
-  if is_built_in(name) or keywords.has(name) or Statement.from_name(name) is not none {
+  // Scripts could use `pin` as a name before it was a statement, and they still have to work.
+  is_reserved = Statement.from_name(name) is some(statement) and statement != :pin
+  if is_built_in(name) or keywords.has(name) or is_reserved {
     fail @input.error_at(start, "{name} already has a meaning, so choose another name")
   }
 

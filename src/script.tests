@@ -25,3 +25,21 @@ test "statements come in stages" {
   expect mistake("keep if missing(time)\nshift 1h") == "2:1: `shift` has to come before `keep`"
   expect mistake("group a\ncompanions by stem") == "2:1: `companions` has to come before `group`"
 }
+
+test "a script has one `pin`, in the second stage and before any group" {
+  pin = "pin if missing(time)"
+  keep = "keep if missing(time)"
+  expect mistake("shift 1h {keep} {pin} {keep} let a = 1 group b {keep} name stem") == "none"
+  expect mistake("pin camera") == "1:5: expected `if`"
+  expect mistake("{pin}\n{pin}") == "2:1: a script has only one `pin`"
+  expect mistake("group a\n{pin}") == "2:1: `pin` has to come before `group`"
+  expect mistake("name stem\n{pin}") == "2:1: `pin` has to come before `name`"
+  expect mistake("{pin}\nshift 1h") == "2:1: `shift` has to come before `pin`"
+  expect mistake("{pin}\ncompanions by stem") == "2:1: `companions` has to come before `pin`"
+}
+
+test "`pin` can still be a name, unlike the other statements' words" {
+  expect mistake(`let pin = 1h  shift pin if pin > 0s  pin if pin > 0s  name stem`) == "none"
+  expect mistake(`group Pin  group b in pin  name "{pin.index}"`) == "none"
+  expect mistake("let keep = 1") == "1:5: keep already has a meaning, so choose another name"
+}

@@ -14,6 +14,7 @@ import ./values { EvaluationError }
 pub data RunError { line: Int, message: Text }
 
 // `kept` has the hidden files, and those that the script leaves alone. No later step sees them.
+// A pinned shot is among the `shots` until the last step is done, and then its files are kept too.
 pub data Shoot { shots: List<Shot>, kept: List<File> }
 
 pub spec fn Shoot.count_of(self, file: File) -> Int {
@@ -85,6 +86,7 @@ pub fn run_steps(steps: [Step], listing: Listing) -> Shoot {
     on_line(step.line, () => shoot.perform(step.action))
   }
 
+  shoot.set_pinned_aside()
   shoot
 }
 
@@ -119,6 +121,7 @@ fn Shoot.perform(edit self, action: Action) {
     :shift(amount, condition) => shift_where(edit @shots, amount, condition)
     :join_companions(division) => @shots = join_companions(@shots, division)
     :keep(condition) => @keep_where(condition)
+    :pin(condition) => pin_where(edit @shots, condition)
     :group(grouping) => add_group_fields(edit @shots, grouping)
   }
 }
@@ -165,7 +168,7 @@ fn Shoot.keep_where(edit self, condition: Expression) {
   claim if succeeds {
     every shot in old @shots {
       every file in shot.files {
-        if shot.is_kept_by(file, condition) returns true {
+        if shot.holds_for(file, condition) returns true {
           every companion in shot.files { @kept.has(companion) }
         }
       }
@@ -177,9 +180,23 @@ fn Shoot.keep_where(edit self, condition: Expression) {
       @count_of(file) == count_in((old @shots)[..done], file) + (old @kept).count_of(file)
     }
 
-    is_kept = shot.files.any(file => shot.is_kept_by(file, condition))
+    is_kept = shot.files.any(file => shot.holds_for(file, condition))
     if is_kept { @kept.extend(shot.files) } else { @shots.push(shot) }
   }
+}
+
+fn pin_where(edit shots: List<Shot>, condition: Expression) {
+  for edit shot in shots {
+    shot.pin = shot.files.first_where(file => shot.holds_for(file, condition))
+  }
+}
+
+fn Shoot.set_pinned_aside(edit self) {
+  for shot in @shots {
+    if shot.pin is not none { @kept.extend(shot.files) }
+  }
+
+  @shots.retain(shot => shot.pin is none)
 }
 
 fn shift(edit shot: Shot, amount: Expression) {

@@ -68,6 +68,7 @@ fn Condition.holds(self, seen: Seen) -> Bool {
 
 test "a whole shot is kept just if the condition holds for one of its files, whatever their cells" {
   condition = each(Condition.all)
+  source = condition.source.replace("keep", each("keep", "pin"))  // `pin` sees files the same way.
   for choice in 0..ratings.size.pow(3) {
     cells = [0, 1, 2].map(place => copy ratings[choice / ratings.size.pow(place) % ratings.size])
     rows = "rating,path\n{cells[0]},a.cr3\n{cells[1]},a.jpg\n{cells[2]},a.xmp"
@@ -78,7 +79,6 @@ test "a whole shot is kept just if the condition holds for one of its files, wha
       is_sidecar: at == 2,
     }))
 
-    expect (rows, shoot_after(condition.source, rows).kept.size)
-      == (rows, if is_kept { 3 } else { 0 })
+    expect (rows, shoot_after(source, rows).kept.size) == (rows, if is_kept { 3 } else { 0 })
   }
 }

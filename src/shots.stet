@@ -3,7 +3,8 @@ import ./expressions { Expression, Scope }
 import ./listing { File }
 import ./values { EvaluationError, Value }
 
-pub data Shot { files: List<File>, slots: List<Value> }
+// If the shot is pinned, `pin` is its first file that met the condition.
+pub data Shot { files: List<File>, slots: List<Value>, pin: File? = none }
 
 // How many times the shots have this file.
 pub spec fn count_in(shots: [Shot], file: File) -> Int {
@@ -103,8 +104,8 @@ pub fn Shot.evaluate_for(self, file: File, expression: Expression) -> Value {
   expression.evaluate(@slots_for(file)) catch e { fail @error(e.message) }
 }
 
-// Unlike any other statement, `keep` also sees the file's own cells, where they aren't blank.
-pub fn Shot.is_kept_by(self, file: File, condition: Expression) -> Bool {
+// Unlike other statements, `keep` and `pin` also see the file's own cells, where they aren't blank.
+pub fn Shot.holds_for(self, file: File, condition: Expression) -> Bool {
   var slots = @slots_for(file)
   for column, cell in file.cells {
     if value_in(cell) is some(own) { slots[first_column_slot + column] = own }
