@@ -59,7 +59,8 @@ fn print(text: Str) {
 fn run(options: Options) {
   source = read_text(options.script.path(), options.script.text())
   listing = read_listing(read_text(options.listing.path(), options.listing.text()))
-  renaming = work_out(parse_script(source, listing.columns), listing)
+  script = parse_script(source, listing.columns)
+  renaming = work_out(script, listing)
   if options.out is some(folder) { save(renaming.plan, listing, folder) }
   if options.names {
     print(report.names_table(renaming))
@@ -67,7 +68,7 @@ fn run(options: Options) {
     print(report.moves_table(renaming))
   }
 
-  io.print_error(report.summary(renaming, listing))
+  io.print_error(report.summary(renaming, script, listing))
 }
 
 fn main() -> u8 {

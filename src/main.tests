@@ -265,6 +265,50 @@ test "replace finds whole letters in any encoding, and leaves the rest as it is"
   })
 }
 
+test "pinned files are shown by their corrected times, and counted even if none is" with scenarios {
+  script = """
+    shift 1h if camera == "Nikon"
+    pin if folder == "out"
+    keep if stem == "reject"
+    group all
+    name "x\{all.index}"
+    """
+  listing = """
+    path,time,camera
+    out/a.NEF,2026-06-20 11:10:00,Nikon
+    out/a.xmp,,
+    out/reject.NEF,2026-06-20 11:11:00,Nikon
+    out/untimed.txt,,
+    new/b.RAF,2026-06-20 12:00:00,Fuji
+    new/c.RAF,2026-06-20 12:20:00,Fuji
+    """
+  stdout = """
+    Time                 Old name         New name         Rule
+    2026-06-20 12:00:00  new/b.RAF        new/x1.RAF       line 5
+    2026-06-20 12:10:00  out/a.NEF        out/a.NEF        pinned
+    2026-06-20 12:10:00  out/a.xmp        out/a.xmp        pinned
+    2026-06-20 12:20:00  new/c.RAF        new/x3.RAF       line 5
+    -                    out/reject.NEF   out/reject.NEF   kept
+    -                    out/untimed.txt  out/untimed.txt  pinned
+
+    """
+  with_inputs(script, listing, () => {
+    stderr = "Pinned files: 3.\nThe plan renames 2 of 6 files in 2 moves.\n"
+    expect run_command("script list --names") == CommandResult { stdout, stderr }
+    expect run_command("script list --out plan") == CommandResult { stderr }
+    write_file("script", script.replace(`"out"`, `"oot"`))
+    expect run_command("script list").stderr
+      == "Pinned files: 0.\nThe plan renames 5 of 6 files in 5 moves.\n"
+  })
+}
+
+test "a `pin` after a group is refused" with scenarios {
+  with_swap(() => {
+    write_file("script", "group all\npin if folder != \"new\"\nname \"x\{all.index}\"\n")
+    expect run_command("script list") == refused(1, "script:2:1: `pin` has to come before `group`")
+  })
+}
+
 test "both plans are saved, and an earlier plan is never replaced" with scenarios {
   with_swap(() => {
     expect run_command("script list --out plan")

@@ -10,15 +10,17 @@ import ./script { Rule, Script }
 import ./shoot { RunError, Shoot, on_line }
 import ./shots { Shot, are_together, count_in }
 
-// `base` is the new name without the file's suffix. `time` is the corrected one, and `line` is that
-// of the rule that gave the name. A file that's kept has neither.
+// `base` is the new name without the file's suffix. `time` is the corrected one, which a file whose
+// rule is `kept` doesn't have.
 pub data Rename {
   from: FilePath,
   to: FilePath,
   base: Text,
   time: Moment? = none,
-  line: Int? = none,
+  rule: RuleUsed = :kept,
 }
+
+pub type RuleUsed = kept | pinned | line(Int)
 
 type Applicant { shot: Shot, placements: List<Placement>, status: Status = :waiting }
   claim @placements.size == @shot.files.size
@@ -98,24 +100,32 @@ pub spec fn are_sound(renames: [Rename], shoot: Shoot) -> Bool {
   }
 }
 
-// Returns a Rename for every file: the shots' in time order, and then those that are kept.
+// Returns a Rename for every file: the shots' in time order, and then those that stay.
 pub fn name_files(script: Script, shoot: Shoot) -> List<Rename> {
   proved require is_well_formed(shoot)
   claim if succeeds { are_sound(result, shoot) }
 
   applicants = settle_names(script, shoot)
-  renames = renames_of(applicants, shoot.kept)
+  renames = renames_of(applicants, shoot.kept, shoot.pinned)
   proof settled_are_sound(shoot, applicants, renames)
   renames
 }
 
-fn renames_of(applicants: [Applicant], kept: [File]) -> List<Rename> {
+fn renames_of(applicants: [Applicant], kept: [File], pinned: [Shot]) -> List<Rename> {
   claim every rename in result {
     any file: File { is_settled(applicants, kept, file, rename) }
   }
 
-  applicants.flat_map(applicant => applicant.renames())
-    + kept.map(file => Rename { from: file.path, to: file.path, base: file.stem })
+  var pinned_times = Map<Text, Moment?>()
+  for shot in pinned {
+    for file in shot.files { pinned_times[file.path.key] = shot.time() }
+  }
+
+  applicants.flat_map(applicant => applicant.renames()) + kept.map(file => {
+    rename = Rename { from: file.path, to: file.path, base: file.stem }
+    time = pinned_times.get(file.path.key) else return rename
+    Rename { ..rename, time, rule: :pinned }
+  })
 }
 
 fn settle_names(script: Script, shoot: Shoot) -> List<Applicant> {
@@ -319,6 +329,6 @@ fn Applicant.renames(self) -> List<Rename> {
     to: named.targets[i],
     base: named.base,
     time: @shot.time(),
-    line,
+    rule: :line(line),
   })
 }

@@ -4,6 +4,7 @@ import zone
 import ./listing { Listing }
 import ./moves { Move }
 import ./renaming { Renaming }
+import ./script { Script }
 
 pub fn moves_table(renaming: Renaming) -> Text {
   "Plan:\n{numbered(renaming.plan.moves)}\nReverse:\n{numbered(renaming.plan.undo)}"
@@ -22,7 +23,12 @@ pub fn names_table(renaming: Renaming) -> Text {
     renaming.renames.sorted_by(rename => (rename.time is none, rename.time else Moment.epoch()))
   for rename in in_order {
     time = rename.time.map(moment => zone.format("%F %T%.f", moment)) else "-"
-    rule = rename.line.map(line => "line {line}") else "kept"
+    rule: Text = match rename.rule {
+      :kept => "kept"
+      :pinned => "pinned"
+      :line(line) => "line {line}"
+    }
+
     rows.push([time, rename.from.text, rename.to.text, rule])
   }
 
@@ -30,10 +36,15 @@ pub fn names_table(renaming: Renaming) -> Text {
 }
 
 // Returns any warnings, and then the totals.
-pub fn summary(renaming: Renaming, listing: Listing) -> Text {
+pub fn summary(renaming: Renaming, script: Script, listing: Listing) -> Text {
   var text = ""
   for (first, second) in renaming.parted_files(listing) {
     text += "warning: \"{first.text}\" and \"{second.text}\" will no longer share a base name\n"
+  }
+
+  if script.has_pin() {
+    pinned = renaming.renames.count(rename => rename.rule is :pinned)
+    text += "Pinned files: {pinned.with_commas()}.\n"
   }
 
   renamed = renaming.renames.count(rename => rename.from != rename.to)

@@ -11,6 +11,8 @@ import ./values { Kind }
 
 pub data Script { steps: List<Step>, into: Rule?, name: Rule, fallbacks: List<Rule> }
 
+pub fn Script.has_pin(self) -> Bool { @steps.any(step => step.action is :pin(_)) }
+
 pub data Rule { line: Int, expression: Expression }
 
 pub data Step { line: Int, action: Action }

@@ -14,8 +14,9 @@ import ./values { EvaluationError }
 pub data RunError { line: Int, message: Text }
 
 // `kept` has the hidden files, and those that the script leaves alone. No later step sees them.
-// A pinned shot is among the `shots` until the last step is done, and then its files are kept too.
-pub data Shoot { shots: List<Shot>, kept: List<File> }
+// A pinned shot is among the `shots` until the last step is done. Then it's moved to `pinned`, and
+// its files are kept too.
+pub data Shoot { shots: List<Shot>, kept: List<File>, pinned: List<Shot> = [] }
 
 pub spec fn Shoot.count_of(self, file: File) -> Int {
   count_in(@shots, file) + @kept.count_of(file)
@@ -192,11 +193,14 @@ fn pin_where(edit shots: List<Shot>, condition: Expression) {
 }
 
 fn Shoot.set_pinned_aside(edit self) {
-  for shot in @shots {
-    if shot.pin is not none { @kept.extend(shot.files) }
+  for shot in replace(edit @shots, []) {
+    if shot.pin is none {
+      @shots.push(shot)
+    } else {
+      @kept.extend(shot.files)
+      @pinned.push(shot)
+    }
   }
-
-  @shots.retain(shot => shot.pin is none)
 }
 
 fn shift(edit shot: Shot, amount: Expression) {
