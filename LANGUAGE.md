@@ -44,6 +44,11 @@ Counters start at 1, and follow the corrected times.
 | `burst.index` | which shot of the burst this is |
 | `burst.size` | how many shots the burst has |
 | `burst.start` | the time of its first shot |
+| `burst.home` | the folder of the pinned shot that this one is next to |
+
+`home` is missing for a pinned shot, and where the shot's own group has none pinned. Otherwise, call the nearest pinned shot before this one in its group's order A, and the nearest after it B. A pinned shot's folder is that of its first file that meets the condition.
+
+`home` is A's folder, or B's if there's no A.
 
 ### 3. Name
 

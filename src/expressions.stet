@@ -69,6 +69,9 @@ pub fn Scope.declare(edit self, name: Str, kind: Kind) {
   @slot_count += 1
 }
 
+// Takes the next slot, for a value that the script has no name for.
+pub fn Scope.skip_slot(edit self) { @slot_count += 1 }
+
 // A column is a variable too, unless its heading is already the name of one.
 pub fn Scope.declare_column(edit self, heading: Str) {
   key = unicode.name_key(heading)

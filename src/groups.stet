@@ -1,5 +1,6 @@
 // Numbers groups, such as sessions and bursts, and the shots in them.
 import ./partition { Division }
+import ./runs { fit_among_pinned }
 import ./shots { Shot, have_same_files, time_slot }
 import ./values { Kind, Value }
 
@@ -10,10 +11,11 @@ pub table GroupField | kind: Kind {
   index              | :number  // which shot of the group this is
   size               | :number
   start              | :time
+  home               | :text  // the folder of the pinned shot that it's next to
 }
 
 // If the groups are inside others, the division's first key is the outer group's serial.
-pub data Grouping { division: Division, is_nested: Bool }
+pub data Grouping { name: Text, division: Division, is_nested: Bool }
 
 pub fn add_group_fields(edit shots: List<Shot>, grouping: Grouping) {
   claim have_same_files(shots, old shots)
@@ -28,6 +30,7 @@ pub fn add_group_fields(edit shots: List<Shot>, grouping: Grouping) {
     outer: Value? = if grouping.is_nested { part.key[0] } else { none }
     counts.increment(outer)
     start = shots[part.members[0]].slots[time_slot]
+    fits = fit_among_pinned(shots, part.members)
     for index, member in part.members {
       for field in GroupField.all {
         shots[member].slots.push(match field {
@@ -36,6 +39,7 @@ pub fn add_group_fields(edit shots: List<Shot>, grouping: Grouping) {
           :index => :number(index + 1)
           :size => :number(part.members.size)
           :start => start
+          :home => fits[index]?.home else :missing("{grouping.name}.home")
         })
       }
     }

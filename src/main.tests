@@ -302,6 +302,32 @@ test "pinned files are shown by their corrected times, and counted even if none 
   })
 }
 
+test "a late shot goes to its home, and can't have a pinned shot's name" with scenarios {
+  script = """
+    let pin = "of"
+    pin if folder != "new"
+    group all
+    into all.home
+    name title
+    fallback "\{name}-\{all.index}\{pin}\{all.size}"
+    """
+  listing = """
+    path,time,camera,title
+    new/a.jpg,2026-06-20 11:00:00,,x-000
+    out/x-000.CR3,2026-06-20 12:00:00,,
+    new/b.jpg,2026-06-20 13:00:00,,kiss
+    """
+  with_inputs(script, listing, () => {
+    expect run_command("script list --names").stdout == """
+      Time                 Old name       New name            Rule
+      2026-06-20 11:00:00  new/a.jpg      out/x-000-1of3.jpg  line 6
+      2026-06-20 12:00:00  out/x-000.CR3  out/x-000.CR3       pinned
+      2026-06-20 13:00:00  new/b.jpg      out/kiss.jpg        line 5
+
+      """
+  })
+}
+
 test "a `pin` after a group is refused" with scenarios {
   with_swap(() => {
     write_file("script", "group all\npin if folder != \"new\"\nname \"x\{all.index}\"\n")

@@ -90,3 +90,11 @@ test "a column can be called pin" {
   expect names_for("name pin", rows) == "x.jpg y.jpg"
   expect names_for(`pin if pin == "x"  name pin`, rows) == "y.jpg a.jpg"
 }
+
+test "a group's home hides a column only if the script has a `pin`" {
+  rows = "path,Card.Home\nold/a.jpg,x\nb.jpg,y"
+  rest = `group card  let last = "{card.index}"  name "{card.home}{last}"`
+  expect names_for(rest, rows) == "y1.jpg old/x2.jpg"
+  expect names_for("pin if stem == \"a\"  {rest}", rows) == "old1.jpg old/a.jpg"
+  expect names(`group card  name card.home`, "a").starts_with(`1: for "a", there's no card.home;`)
+}

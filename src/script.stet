@@ -140,8 +140,18 @@ fn Parser.parse_grouping(edit self) -> Grouping {
   outer: Expression? = if @eat("in") { @parse_outer_serial() } else { none }
   var division = @parse_division()
   if outer is some(serial) { division.keys.insert(0, serial) }
-  for field in GroupField.all { @scope.declare("{name}.{field.name}", field.kind) }
-  Grouping { division, is_nested: outer is not none }
+  for field in GroupField.all {
+    variable = "{name}.{field.name}"
+
+    // Without a `pin` it would always be missing, and an older script may mean the column.
+    if field is :home and not @seen.has(:pin) and @scope.column(variable) is not none {
+      @scope.skip_slot()
+    } else {
+      @scope.declare(variable, field.kind)
+    }
+  }
+
+  Grouping { name, division, is_nested: outer is not none }
 }
 
 fn Parser.parse_outer_serial(edit self) -> Expression {

@@ -79,10 +79,15 @@ fn value_in(cell: Str) -> Value? {
 fn FileVariable.value_for(self, file: File) -> Value {
   match self {
     :path => :text(file.path.text)
-    :folder => :text(if file.path.folder().is_empty() { "." } else { file.path.folder() })
+    :folder => :text(folder_text(file))
     :stem => :text(file.stem)
     :ext => :text(file.extension())
   }
+}
+
+// The file's folder, as a script sees it.
+pub fn folder_text(file: File) -> Str {
+  if file.path.folder().is_empty() { "." } else { file.path.folder() }
 }
 
 pub fn Shot.time(self) -> Moment? {
