@@ -45,10 +45,19 @@ Counters start at 1, and follow the corrected times.
 | `burst.size` | how many shots the burst has |
 | `burst.start` | the time of its first shot |
 | `burst.home` | the folder of the pinned shot that this one is next to |
+| `burst.slot` | a name that sorts between those of the pinned shots around this one |
 
-`home` is missing for a pinned shot, and where the shot's own group has none pinned. Otherwise, call the nearest pinned shot before this one in its group's order A, and the nearest after it B. A pinned shot's folder is that of its first file that meets the condition.
+`home` and `slot` are missing for a pinned shot, and where the shot's own group has none pinned. Otherwise, call the nearest pinned shot before this one in its group's order A, and the nearest after it B. The group's shots with the same A and B are a *run*. A pinned shot's name and folder are the stem and folder of its first file that meets the condition.
 
 `home` is A's folder, or B's if there's no A.
+
+`slot` is a prefix, then `_`, then the shot's place in its run, from 1, padded to three digits. The prefix is the first of these with which the whole run sorts after A's name and before B's:
+1. A's name. So after `smith-0412` come `smith-0412_001` and `smith-0412_002`.
+2. B's name with its last run of digits lowered by one, at the same width. So before `smith-0001` comes `smith-0000_001`, and between `smith-0412` and `smith-0412_001` comes `smith-0412_000_001`. Zero can't be lowered.
+
+Names sort here ignoring case, and with numbers by value. An absent A or B sets no bound. Nor does a B whose name doesn't sort after A's, as where numbering starts again.
+
+If neither prefix fits, working out that shot's `slot` refuses the script, naming B's file. It isn't missing, so `??` doesn't pass over it. A script that never works it out isn't refused. A slot that's used as a name collides and falls back like any other name.
 
 ### 3. Name
 

@@ -18,6 +18,7 @@ fn outcome(source: Str) -> Text {
     :time(moment) => "{moment}"
     :duration(length) => "{length}"
     :missing(name) => "no {name}"
+    :refused(_) => panic("no expression gives this")
   }
 }
 

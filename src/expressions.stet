@@ -2,7 +2,7 @@
 import unicode
 import ./functions { Function }
 import ./operators { Operator }
-import ./values { Kind, Value }
+import ./values { EvaluationError, Kind, Value }
 
 pub type Expression =
   | constant(Value)
@@ -14,11 +14,16 @@ pub type Expression =
 
 // `slots` has a value for each variable of the Scope that the expression was parsed in.
 pub fn Expression.evaluate(self, slots: [Value]) -> Value {
-  claim if self is :variable(slot) { succeeds and result == slots[slot] }
+  claim if self is :variable(slot) {
+    if slots[slot] is :refused(_) { fails } else { succeeds and result == slots[slot] }
+  }
 
   match self {
     :constant(value) => value
-    :variable(slot) => slots[slot]
+    :variable(slot) => {
+      if slots[slot] is :refused(message) { fail EvaluationError { message } }
+      slots[slot]
+    }
     :operations(first, rest) => {
       var value = first.evaluate(slots)
       for (operator, right) in rest {

@@ -30,6 +30,21 @@ pub proof fn ascii_case_is_ignored(a: Str, b: Str) {
   claim (key_of(a) == key_of(b)) == a.bytes.equals_no_case_ascii(b.bytes)
 }
 
+// Compares runs of digits by their value, so that IMG_9 comes before IMG_10.
+pub fn natural_order(key: Str) -> (List<(Text, Int, Text)>, Text) {
+  digits = ascii_set("0123456789")
+  var runs = List<(Text, Int, Text)>(), rest = key
+  while not rest.is_empty() {
+    start = rest.find_in(digits) else rest.size
+    end = rest.skip(start, digits)
+    number = rest[rest.skip(start, "0")..end]
+    runs.push((rest[..start], number.size, number))
+    rest = rest[end..]
+  }
+
+  (runs, key)
+}
+
 // A path below the shoot's top folder, with no `.`, `..` or empty part to give it a second
 // spelling.
 pub type FilePath { pub readonly text: Text, pub readonly key: Text }

@@ -38,8 +38,9 @@ pub fn Function.apply(self, arguments: [Value]) -> Value {
     (:upper, [:text(text)]) => :text(unicode.upper(text))
     (:slug, [:text(text)]) => :text(slug(text))
     (:replace, [:text(text), :text(from), :text(to)]) => :text(accents.replaced(text, from, to))
-    (:digits, [:text(text)]) =>
-      last_digits(text).map(digits => Value.text(digits)) else :missing("digits in \"{text}\"")
+    (:digits, [:text(text)]) => last_digits(text)
+        .map(((start, end)) => Value.text(text[start..end]))
+      else :missing("digits in \"{text}\"")
     (:number, [:text(text)]) =>
       text.to_int().map(number => Value.number(number)) else :missing("number in \"{text}\"")
     (:pad, [:number(number), :number(width)]) => :text(pad(number, width))
@@ -83,10 +84,11 @@ fn slug(text: Str) -> Text {
   spaced.words().list().join("-")
 }
 
-fn last_digits(text: Str) -> Str? {
+// Returns where the last run of digits starts and ends.
+pub fn last_digits(text: Str) -> (Int, Int)? {
   end = (try text.bytes.find_last_where(byte => byte.is_digit())) + 1
   before = text.bytes[..end].find_last_where(byte => not byte.is_digit())
-  text[before.map(at => at + 1) else 0..end]
+  (before.map(at => at + 1) else 0, end)
 }
 
 fn pad(number: Int, width: Int) -> Text {

@@ -12,6 +12,7 @@ pub table GroupField | kind: Kind {
   size               | :number
   start              | :time
   home               | :text  // the folder of the pinned shot that it's next to
+  slot               | :text  // a name that sorts between those of the pinned shots around it
 }
 
 // If the groups are inside others, the division's first key is the outer group's serial.
@@ -40,6 +41,7 @@ pub fn add_group_fields(edit shots: List<Shot>, grouping: Grouping) {
           :size => :number(part.members.size)
           :start => start
           :home => fits[index]?.home else :missing("{grouping.name}.home")
+          :slot => fits[index]?.slot else :missing("{grouping.name}.slot")
         })
       }
     }

@@ -2,7 +2,7 @@
 import csv
 import unicode
 import ./camera_time { is_unset, read_time }
-import ./file_path { FilePath, covers, key_of }
+import ./file_path { FilePath, covers, key_of, natural_order }
 
 // A file's name is its stem and then its suffix, which a rename leaves alone.
 pub data File { path: FilePath, stem: Text, suffix: Text, time: Moment?, cells: List<Text> }
@@ -33,7 +33,7 @@ pub fn read_listing(text: Str) -> Listing {
 
   refuse_colliding_rows(rows)
   names = Set.of(rows.map(row => key_of(row.path.name())))
-  var files = rows.map(row => (natural_order(row.path), row.file(names)))
+  var files = rows.map(row => (natural_order(row.path.key), row.file(names)))
   prove files.all_distinct(entry => entry.1.path.key)
   spec unsorted = files
   files.sort_with((a, b) => a.0 < b.0)
@@ -111,19 +111,4 @@ fn Row.file(self, listed_names: Set<Text>) -> File {
 fn without_extension(name: Str) -> Str? {
   dot = try name.find_last('.')
   if dot == 0 { none } else { name[..dot] }
-}
-
-// Compares runs of digits by their value, so that IMG_9 comes before IMG_10.
-fn natural_order(path: FilePath) -> (List<(Text, Int, Text)>, Text) {
-  digits = ascii_set("0123456789")
-  var runs = List<(Text, Int, Text)>(), rest = path.key[..]
-  while not rest.is_empty() {
-    start = rest.find_in(digits) else rest.size
-    end = rest.skip(start, digits)
-    number = rest[rest.skip(start, "0")..end]
-    runs.push((rest[..start], number.size, number))
-    rest = rest[end..]
-  }
-
-  (runs, path.key)
 }

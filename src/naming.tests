@@ -91,10 +91,16 @@ test "a column can be called pin" {
   expect names_for(`pin if pin == "x"  name pin`, rows) == "y.jpg a.jpg"
 }
 
-test "a group's home hides a column only if the script has a `pin`" {
-  rows = "path,Card.Home\nold/a.jpg,x\nb.jpg,y"
-  rest = `group card  let last = "{card.index}"  name "{card.home}{last}"`
-  expect names_for(rest, rows) == "y1.jpg old/x2.jpg"
-  expect names_for("pin if stem == \"a\"  {rest}", rows) == "old1.jpg old/a.jpg"
+test "a group's home and slot hide a column only if the script has a `pin`" {
+  rows = "path,Card.Home,card.slot\nold/a2.jpg,x,-sd\nb.jpg,y,-cf"
+  rest = `group card  let last = "{card.index}"  name "{card.home}{last}{card.slot}"`
+  expect names_for(rest, rows) == "y1-cf.jpg old/x2-sd.jpg"
+  expect names_for("pin if stem == \"a2\"  {rest}", rows) == "old1a1_001.jpg old/a2.jpg"
   expect names(`group card  name card.home`, "a").starts_with(`1: for "a", there's no card.home;`)
+}
+
+test "a fallback's slot is worked out only for a shot that needs it" {
+  source = "pin if stem == \"x0\"  group all  name \"y\"\nfallback all.slot"
+  expect names(source, "a x0") == "y x0"
+  expect names(source, "a b x0") == `2: for "b", there's no room for a slot before the pinned "x0"`
 }

@@ -112,7 +112,7 @@ fn measure(value: Value) -> Measure {
     :number(amount) => Measure { kind: :number, amount }
     :time(moment) => Measure { kind: :time, amount: moment.micros() }
     :duration(length) => Measure { kind: :duration, amount: length.micros() }
-    :text(_) | :condition(_) | :missing(_) => panic("the parser checked the kinds")
+    :text(_) | :condition(_) | :missing(_) | :refused(_) => panic("the parser checked the kinds")
   }
 }
 

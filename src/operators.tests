@@ -38,7 +38,7 @@ fn kind_of(value: Value) -> Kind? {
     :condition(_) => :condition
     :time(_) => :time
     :duration(_) => :duration
-    :missing(_) => none
+    :missing(_) | :refused(_) => none
   }
 }
 

@@ -144,7 +144,7 @@ fn Parser.parse_grouping(edit self) -> Grouping {
     variable = "{name}.{field.name}"
 
     // Without a `pin` it would always be missing, and an older script may mean the column.
-    if field is :home and not @seen.has(:pin) and @scope.column(variable) is not none {
+    if field is :home | :slot and not @seen.has(:pin) and @scope.column(variable) is not none {
       @scope.skip_slot()
     } else {
       @scope.declare(variable, field.kind)
