@@ -27,6 +27,13 @@ pub table Companions | source: Str {
   by_camera          | "companions by folder, stem  companions by camera, stem split after 1s"
 }
 
+pub table Pin | source: Str {
+  nothing     | ""
+  raw         | `pin if ext == "cr3"`
+  sidecar     | `pin if ext == "xmp"`
+  top         | `pin if folder == "."`
+}
+
 pub table Into | source: Str {
   unchanged    | ""
   top          | `into "."`
@@ -46,12 +53,13 @@ pub table Name | source: Str {
 // One file, or with `has_sidecar` two.
 pub data Sample { folder: u8, stem: u8, suffix: u8, second: u8, is_late: Bool, has_sidecar: Bool }
 
-pub data Job { samples: List<Sample>, companions: Companions, into: Into, name: Name }
+pub data Job { samples: List<Sample>, companions: Companions, pin: Pin, into: Into, name: Name }
 
 pub fn Job.source(self) -> Text {
   """
     shift -2s if camera == "late"
     {@companions.source}
+    {@pin.source}
     keep if ext == "tmp" and folder == "."
     group all
     {@into.source}
@@ -158,6 +166,15 @@ fn Family.is_kept(self) -> Bool {
   @photos.any(photo => photo.suffix == ".tmp" and photo.folder == "")
 }
 
+fn Job.pins(self, shot: Family) -> Bool {
+  shot.photos.any(photo => match @pin {
+    :nothing => false
+    :raw => photo.suffix == ".CR3"
+    :sidecar => photo.suffix.ends_with(".xmp")
+    :top => photo.folder == ""
+  })
+}
+
 fn Job.folder_for(self, photo: Photo) -> Text {
   match @into {
     :unchanged => photo.folder
@@ -191,20 +208,21 @@ pub fn Job.outcome(self) -> Outcome {
   shots = families
     .filter(family => not family.is_kept())
     .sorted_by(shot => (shot.time() is none, shot.time() else 0, shot.first_path()))
-  for shot in shots {
+  moving = shots.filter(shot => not @pins(shot))
+  for shot in moving {
     paths = @renamed(shot, "any").map(photo => plain(photo.path()))
     if Set.of(paths).size < paths.size { return :twins }
   }
 
   // Between them, these are inside every folder that there will be.
   markers = @photos().map(photo => photo.path())
-    + shots.flat_map(shot => @renamed(shot, "any")).map(photo => photo.path())
+    + moving.flat_map(shot => @renamed(shot, "any")).map(photo => photo.path())
   if @photos().any(photo => markers.any(marker => is_inside(marker, photo.path()))) {
     return :file_as_folder
   }
 
   var settled = @photos().filter(photo => photo.is_hidden())
-    + families.filter(family => family.is_kept()).flat_map(family => family.photos)
+    + families.filter(family => family.is_kept() or @pins(family)).flat_map(family => family.photos)
   var new_paths = Map.of(settled, photo => (photo.path(), photo.path()))
   var attempts = Map<(Text, List<Text>), Int>()
   for is_fallback in [false, true] {

@@ -1,7 +1,7 @@
 import random
 import ./helpers { path, played }
 import ./listing { read_listing }
-import ./model { Companions, Into, Job, Name, Outcome }
+import ./model { Companions, Into, Job, Name, Outcome, Pin }
 import ./script { parse_script }
 import ./shoot { RunError }
 
@@ -112,7 +112,7 @@ fn crowded_job(edit rng: random.Rng, companions: Companions, into: Into, name: N
     })
   }
 
-  Job { samples, companions, into, name }
+  Job { samples, companions, pin: :nothing, into, name }
 }
 
 test "so does every script on crowded shoots, and many of them get a plan" {
@@ -120,6 +120,20 @@ test "so does every script on crowded shoots, and many of them get a plan" {
   var rng = random.new(10 * Int(companions) + Int(into)), planned = 0
   for round in 0..100 {
     job = crowded_job(edit rng, companions, into, Name.all[round % Name.all.size])
+    outcome = job.outcome()
+    expect (job, outcome_of(job)) == (job, outcome)
+    if outcome is :renamed(_) { planned += 1 }
+  }
+
+  expect planned >= 30
+}
+
+test "and so does every script with a `pin`" {
+  (companions, pin) = (each(Companions.all), each(Pin.raw, Pin.sidecar, Pin.top))
+  var rng = random.new(10 * Int(companions) + Int(pin)), planned = 0
+  for round in 0..100 {
+    (into, name) = (Into.all[round / 20], Name.all[round % Name.all.size])
+    job = Job { ..crowded_job(edit rng, companions, into, name), pin }
     outcome = job.outcome()
     expect (job, outcome_of(job)) == (job, outcome)
     if outcome is :renamed(_) { planned += 1 }
