@@ -118,7 +118,7 @@ fn parse_operand(edit input: Scanner, scope: Scope) -> Typed {
         start,
         "{word} is unknown here; there are {scope.names().join(", ")}",
       )
-      Typed { expression: :variable(variable.slot), kind: variable.kind }
+      Typed { expression: variable.expression, kind: variable.kind }
     }
   }
 }
@@ -179,7 +179,7 @@ fn parse_column(edit input: Scanner, scope: Scope) -> Typed {
   column = scope.column(heading) else fail input.error_at(start, "the listing has no such column")
   input.expect_token("\"")
   input.expect_token(")")
-  Typed { expression: :variable(column.slot), kind: column.kind }
+  Typed { expression: column.expression, kind: column.kind }
 }
 
 // Parses what follows an opening quote.

@@ -56,7 +56,7 @@ pub fn Expression.evaluate(self, slots: [Value]) -> Value {
 
 pub fn Expression.holds(self, slots: [Value]) -> Bool { @evaluate(slots) is :condition(true) }
 
-pub data Variable { slot: Size, kind: Kind }
+pub data Variable { expression: Expression, kind: Kind }
 
 // The names that a script can use at some point in it. Each one that's declared takes the next
 // slot.
@@ -70,17 +70,20 @@ pub fn Scope.new() -> Scope { Scope {} }
 
 // Hides any earlier variable of that name.
 pub fn Scope.declare(edit self, name: Str, kind: Kind) {
-  @variables[unicode.name_key(name)] = Variable { slot: @slot_count, kind }
+  @variables[unicode.name_key(name)] = Variable { expression: :variable(@slot_count), kind }
   @slot_count += 1
 }
 
-// Takes the next slot, for a value that the script has no name for.
-pub fn Scope.skip_slot(edit self) { @slot_count += 1 }
+// For a value that no shot can have. It takes no slot, and doesn't hide a column of that name.
+pub fn Scope.add_missing(edit self, name: Str, kind: Kind) {
+  if @column(name) is not none { return }
+  @variables[unicode.name_key(name)] = Variable { expression: :constant(:missing(name)), kind }
+}
 
 // A column is a variable too, unless its heading is already the name of one.
 pub fn Scope.declare_column(edit self, heading: Str) {
   key = unicode.name_key(heading)
-  variable = Variable { slot: @slot_count, kind: :text }
+  variable = Variable { expression: :variable(@slot_count), kind: :text }
   @columns[key] = variable
   if not @variables.has(key) { @variables[key] = variable }
   @slot_count += 1

@@ -15,8 +15,9 @@ pub table GroupField | kind: Kind {
   slot               | :text  // a name that sorts between those of the pinned shots around it
 }
 
-// If the groups are inside others, the division's first key is the outer group's serial.
-pub data Grouping { name: Text, division: Division, is_nested: Bool }
+// If the groups are inside others, the division's first key is the outer group's serial. `fields`
+// are those that have slots, which `home` and `slot` need only if the script has a `pin`.
+pub data Grouping { name: Text, fields: List<GroupField>, division: Division, is_nested: Bool }
 
 pub fn add_group_fields(edit shots: List<Shot>, grouping: Grouping) {
   claim have_same_files(shots, old shots)
@@ -33,7 +34,7 @@ pub fn add_group_fields(edit shots: List<Shot>, grouping: Grouping) {
     start = shots[part.members[0]].slots[time_slot]
     fits = fit_among_pinned(shots, part.members)
     for index, member in part.members {
-      for field in GroupField.all {
+      for field in grouping.fields {
         shots[member].slots.push(match field {
           :number => :number(counts[outer])
           :serial => :number(position + 1)

@@ -16,7 +16,8 @@ pub data Fit { home: Value, slot: Value }
 pub fn fit_among_pinned(shots: [Shot], members: [Size]) -> List<Fit?> {
   var fits = List<Fit?>(), previous: File? = none
   for at, member in members {
-    next = shots[member].pin else continue
+    pin = shots[member].pin else continue
+    next = shots[member].files[pin]
     fits.extend(Run { previous, next, size: at - fits.size }.fits())
     fits.push(none)
     previous = next

@@ -140,18 +140,17 @@ fn Parser.parse_grouping(edit self) -> Grouping {
   outer: Expression? = if @eat("in") { @parse_outer_serial() } else { none }
   var division = @parse_division()
   if outer is some(serial) { division.keys.insert(0, serial) }
+  var fields = List<GroupField>()
   for field in GroupField.all {
-    variable = "{name}.{field.name}"
-
-    // Without a `pin` it would always be missing, and an older script may mean the column.
-    if field is :home | :slot and not @seen.has(:pin) and @scope.column(variable) is not none {
-      @scope.skip_slot()
+    if field is :home | :slot and not @seen.has(:pin) {
+      @scope.add_missing("{name}.{field.name}", field.kind)
     } else {
-      @scope.declare(variable, field.kind)
+      @scope.declare("{name}.{field.name}", field.kind)
+      fields.push(field)
     }
   }
 
-  Grouping { name, division, is_nested: outer is not none }
+  Grouping { name, fields, division, is_nested: outer is not none }
 }
 
 fn Parser.parse_outer_serial(edit self) -> Expression {
@@ -159,7 +158,7 @@ fn Parser.parse_outer_serial(edit self) -> Expression {
   name = @input.eat_word(word_bytes)
   serial = @scope.variable("{name}.{GroupField.serial.name}")
     else fail @input.error_at(start, "expected the name of an earlier group")
-  :variable(serial.slot)
+  serial.expression
 }
 
 fn Parser.parse_division(edit self) -> Division {

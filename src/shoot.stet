@@ -188,19 +188,14 @@ fn Shoot.keep_where(edit self, condition: Expression) {
 
 fn pin_where(edit shots: List<Shot>, condition: Expression) {
   for edit shot in shots {
-    shot.pin = shot.files.first_where(file => shot.holds_for(file, condition))
+    shot.pin = shot.files.find_where(file => shot.holds_for(file, condition))
   }
 }
 
 fn Shoot.set_pinned_aside(edit self) {
-  for shot in replace(edit @shots, []) {
-    if shot.pin is none {
-      @shots.push(shot)
-    } else {
-      @kept.extend(shot.files)
-      @pinned.push(shot)
-    }
-  }
+  @pinned = @shots.filter(shot => shot.pin is not none)
+  @shots.retain(shot => shot.pin is none)
+  for shot in @pinned { @kept.extend(shot.files) }
 }
 
 fn shift(edit shot: Shot, amount: Expression) {

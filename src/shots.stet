@@ -3,8 +3,8 @@ import ./expressions { Expression, Scope }
 import ./listing { File }
 import ./values { EvaluationError, Value }
 
-// If the shot is pinned, `pin` is its first file that met the condition.
-pub data Shot { files: List<File>, slots: List<Value>, pin: File? = none }
+// If the shot is pinned, `pin` is the position of its first file that met the condition.
+pub data Shot { files: List<File>, slots: List<Value>, pin: Size? = none }
 
 // How many times the shots have this file.
 pub spec fn count_in(shots: [Shot], file: File) -> Int {
