@@ -1,7 +1,7 @@
 // Numbers groups, such as sessions and bursts, and the shots in them.
 import ./partition { Division }
 import ./runs { fit_among_pinned }
-import ./shots { Shot, have_same_files, time_slot }
+import ./shots { Shot, have_same_files, have_same_pins, time_slot }
 import ./values { Kind, Value }
 
 // What `group burst` tells each shot, as `burst.number` and so on.
@@ -20,7 +20,7 @@ pub table GroupField | kind: Kind {
 pub data Grouping { name: Text, fields: List<GroupField>, division: Division, is_nested: Bool }
 
 pub fn add_group_fields(edit shots: List<Shot>, grouping: Grouping) {
-  claim have_same_files(shots, old shots)
+  claim have_same_files(shots, old shots) and have_same_pins(shots, old shots)
 
   if grouping.division.longest_pause is not none
       and shots.first_where(shot => shot.time() is none) is some(untimed) {

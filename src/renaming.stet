@@ -49,6 +49,17 @@ pub fn work_out(script: Script, listing: Listing) -> Renaming {
     follow_the_rules(result.renames, listing.files, shoot)
   }
 
+  // No move, in either direction, takes a file of a pinned shot or lands on one.
+  claim if succeeds and run_steps(script.steps, listing) returns shoot {
+    every shot in shoot.pinned {
+      every file in shot.files {
+        every move in result.plan.moves + result.plan.undo {
+          move.from != file.path and move.to != file.path
+        }
+      }
+    }
+  }
+
   // With the usual companions, whatever else the script does, a sidecar isn't parted from its
   // photo. Kept files may differ in case, as they did before.
   claim if succeeds and joins_by_folder_and_stem(script.steps) {

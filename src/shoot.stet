@@ -7,7 +7,7 @@ import ./groups { add_group_fields }
 import ./listing { File, Listing }
 import ./operators { Operator }
 import ./script { Action, Step }
-import ./shots { Shot, are_together, count_in, have_same_files, time_slot }
+import ./shots { Shot, are_together, count_in, have_same_files, have_same_pins, time_slot }
 import ./values { EvaluationError }
 
 // A script that's well formed, but doesn't suit the listing.
@@ -61,6 +61,17 @@ pub spec fn Shoot.keeps_hidden(self, files: [File]) -> Bool {
   }
 }
 
+// The file is kept, or will be once the steps are done.
+spec fn Shoot.leaves(self, file: File) -> Bool {
+  @kept.has(file) or any shot in @shots { shot.pin is not none and shot.files.has(file) }
+}
+
+pub spec fn Shoot.keeps_pinned(self) -> Bool {
+  (every shot in @shots { shot.pin is none }) and every shot in @pinned {
+    every file in shot.files { @kept.has(file) }
+  }
+}
+
 pub fn run_steps(steps: [Step], listing: Listing) -> Shoot {
   // No file is lost, or ends up in two places.
   claim if succeeds {
@@ -69,6 +80,7 @@ pub fn run_steps(steps: [Step], listing: Listing) -> Shoot {
 
   claim if succeeds and joins_by_folder_and_stem(steps) { result.has_stems_together(listing.files) }
   claim if succeeds { result.keeps_hidden(listing.files) }
+  claim if succeeds { result.keeps_pinned() }
 
   visible = listing.files.filter(file => not file.path.is_hidden())
   var shoot = Shoot {
@@ -117,6 +129,24 @@ fn Shoot.perform(edit self, action: Action) {
     are_joined_by_stem(old @shots, @shots)
   }
 
+  // One file is enough to pin its whole shot.
+  claim if succeeds and action is :pin(condition) {
+    every shot in old @shots {
+      every file in shot.files {
+        if shot.holds_for(file, condition) returns true {
+          every companion in shot.files { @leaves(companion) }
+        }
+      }
+    }
+  }
+
+  // Nothing that may follow a `pin` undoes it.
+  claim if succeeds and action is not :join_companions(_) | :pin(_) {
+    every file: File {
+      if (old self).leaves(file) { @leaves(file) }
+    }
+  }
+
   match action {
     :define(expression) => define(edit @shots, expression)
     :shift(amount, condition) => shift_where(edit @shots, amount, condition)
@@ -145,12 +175,14 @@ spec fn stay_alone(before: [Shot], after: [Shot]) -> Bool {
 
 fn define(edit shots: List<Shot>, expression: Expression) {
   claim have_same_files(shots, old shots) and stay_alone(old shots, shots)
+  claim have_same_pins(shots, old shots)
 
   for edit shot in shots { shot.slots.push(shot.evaluate(expression)) }
 }
 
 fn shift_where(edit shots: List<Shot>, amount: Expression, condition: Expression) {
   claim have_same_files(shots, old shots) and stay_alone(old shots, shots)
+  claim have_same_pins(shots, old shots)
 
   for edit shot in shots {
     if shot.evaluate(condition) is :condition(true) { shift(edit shot, amount) }
@@ -164,6 +196,12 @@ fn Shoot.keep_where(edit self, condition: Expression) {
 
   claim if succeeds { @keeps_companions_of(old self) }
   claim every file in old @kept { @kept.has(file) }
+
+  claim if succeeds {
+    every file: File {
+      if (old self).leaves(file) { @leaves(file) }
+    }
+  }
 
   // One file is enough to keep its whole shot.
   claim if succeeds {
@@ -187,15 +225,60 @@ fn Shoot.keep_where(edit self, condition: Expression) {
 }
 
 fn pin_where(edit shots: List<Shot>, condition: Expression) {
-  for edit shot in shots {
+  claim have_same_files(shots, old shots)
+  claim if succeeds {
+    every i, shot in old shots {
+      every file in shot.files {
+        if shot.holds_for(file, condition) returns true { shots[i].pin is not none }
+      }
+    }
+  }
+
+  for done, edit shot in shots {
+    invariant every i in done..shots.size { identical(shots[i], (old shots)[i]) }
+    invariant every i, earlier in (old shots)[..done] {
+      every file in earlier.files {
+        if earlier.holds_for(file, condition) returns true { shots[i].pin is not none }
+      }
+    }
+
     shot.pin = shot.files.find_where(file => shot.holds_for(file, condition))
   }
 }
 
 fn Shoot.set_pinned_aside(edit self) {
+  claim every file: File { @count_of(file) == (old self).count_of(file) }
+  claim @keeps_companions_of(old self) and @keeps_pinned()
+  claim every file: File { @kept.has(file) == (old self).leaves(file) }
+  claim every shot in old @shots {
+    if shot.pin is not none { @pinned.has(shot) }
+  }
+
+  prove every file: File {
+    count_in(@shots, file)
+      == count_in(@shots.filter(shot => shot.pin is none), file)
+        + count_in(@shots.filter(shot => shot.pin is not none), file)
+  } by {
+    pinned_or_not(@shots, file)
+  }
+
   @pinned = @shots.filter(shot => shot.pin is not none)
   @shots.retain(shot => shot.pin is none)
-  for shot in @pinned { @kept.extend(shot.files) }
+  for done, shot in @pinned {
+    invariant every file: File {
+      @kept.count_of(file) == (old @kept).count_of(file) + count_in(@pinned[..done], file)
+    }
+
+    @kept.extend(shot.files)
+  }
+}
+
+proof fn pinned_or_not(shots: [Shot], file: File) {
+  claim count_in(shots, file)
+    == count_in(shots.filter(shot => shot.pin is none), file)
+      + count_in(shots.filter(shot => shot.pin is not none), file)
+
+  if shots.size > 0 { pinned_or_not(shots[..shots.size - 1], file) }
 }
 
 fn shift(edit shot: Shot, amount: Expression) {

@@ -19,6 +19,10 @@ pub spec fn have_same_files(a: [Shot], b: [Shot]) -> Bool {
   a.size == b.size and every i in 0..a.size { identical(a[i].files, b[i].files) }
 }
 
+pub spec fn have_same_pins(a: [Shot], b: [Shot]) -> Bool {
+  a.size == b.size and every i in 0..a.size { a[i].pin == b[i].pin }
+}
+
 // The slots start with these, then the time, then the listing's columns. The script's own follow.
 table FileVariable {
   path
