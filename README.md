@@ -44,6 +44,52 @@ Only `path` is required, and it starts from the shoot's top folder. A time may h
 
 [LANGUAGE.md](LANGUAGE.md) describes the language, and [example/wedding.shoot](example/wedding.shoot) uses most of it.
 
+## A late card
+
+One script can number a shoot, and later fit more photos in without renaming those that you've delivered. Save this as `smith.shoot`, outside the shoot's folder:
+
+    shift 1h if camera == "Nikon"
+    pin if matches(stem, "smith-*")
+    group all
+    group session split after 20m
+    into session.home ?? all.home ?? "{session.number:2}"
+    name all.slot ?? "smith-{all.index:4}"
+
+**On the first day** nothing is pinned, so `home` and `slot` are missing, and the shots are numbered. List the files in `day1.csv`, and from the shoot's top folder run:
+
+    shootname ../smith.shoot ../day1.csv --out ../day1    # Pinned files: 0.
+    sh ../day1/rename.sh
+
+That gives `01/smith-0001.CR3`, `01/smith-0002.NEF` and `02/smith-0003.CR3`, which you deliver.
+
+**A week later,** copy the late card into the shoot, here as `fuji/`. Make a new listing, `day2.csv`, of the delivered files, the new ones and the first day's journal. Then look at the names:
+
+    shootname ../smith.shoot ../day2.csv --names
+
+    Time                 Old name                   New name                   Rule
+    2026-06-20 09:00:00  fuji/F1.RAF                01/smith-0000_001.RAF      line 6
+    2026-06-20 12:00:00  01/smith-0001.CR3          01/smith-0001.CR3          pinned
+    2026-06-20 12:05:00  fuji/F2.RAF                01/smith-0001_001.RAF      line 6
+    2026-06-20 12:06:00  fuji/F3.RAF                01/smith-0001_002.RAF      line 6
+    2026-06-20 12:10:00  01/smith-0002.NEF          01/smith-0002.NEF          pinned
+    2026-06-20 14:50:00  fuji/F4.RAF                02/smith-0002_001.RAF      line 6
+    2026-06-20 15:00:00  02/smith-0003.CR3          02/smith-0003.CR3          pinned
+    -                    .shootname-0123456789abcd  .shootname-0123456789abcd  kept
+    Pinned files: 3.
+    The plan renames 4 of 8 files in 4 moves.
+
+Each new shot is named after the delivered one before it, and goes to its session's folder. If its session has nothing delivered, it goes beside the delivered shot before it, or else the one after. Check that `Pinned files` is the number that you delivered, since a mistyped condition would rename them. Then:
+
+    shootname ../smith.shoot ../day2.csv --out ../day2
+    sh ../day2/rename.sh
+
+A third card works the same way. To restore the old names, run `day2/undo.sh` and then `day1/undo.sh`.
+
+There are some limits:
+- A slot may reuse the name of a file that you've deleted, since only the listed files are known. If you delete `smith-0001_001.RAF`, the next card may have a different photo of that name.
+- The delivered files' clocks are corrected again on each run. So choose the shots to `shift` by something that renaming doesn't change, such as the camera, and not by their folder.
+- Start your numbers from 1. Nothing fits before `smith-0000`, so an earlier shot would get the script refused.
+
 ## What's proved, and what's tested
 
 **Proved** of every plan that's made, from the listing and the script as they were read to the two lists of moves, except where a line names one function:
@@ -57,6 +103,7 @@ Only `path` is required, and it starts from the shoot's top folder. A time may h
 - If the first `companions` statement is `companions by folder, stem`, files with the same folder and stem get one base name, or all stay as they are. That a hidden file never has the stem of one that isn't hidden is only tested.
 - The function that carries out a `companions` without `split after` joins the shots whose keys are equal and not missing, and no single step parts a shot. For keys other than those two, it's only tested that the statement is carried out, and what the keys' values are.
 - The function that carries out a `keep` keeps all of a shot's files if the condition holds for any one, and no later step takes a kept file back. It's only tested that the statement is carried out, which values the condition sees, and that no other shot is kept.
+- The function that carries out a `pin` pins a whole shot if the condition holds for any one of its files, and no kind of step that may follow a `pin` undoes that. No move in either direction touches a file of a shot that's pinned when the steps end, and in the other lines here those files count as kept. It's only tested that the statement is carried out, that no `companions` or second `pin` can follow it, which values the condition sees, and that no other shot is pinned.
 - The function that makes every path from text accepts none that's absolute or has an empty, `.` or `..` part. So no path leaves the shoot, or is a second spelling of another, except through a link.
 - The function that orders shots for counters and collisions puts them in order of their times, with ties in their earlier order and those with no time last.
 
@@ -65,13 +112,15 @@ Only `path` is required, and it starts from the shoot's top folder. A time may h
 - Paths are compared by a key. For ASCII, it's proved to ignore case and nothing else. That it ignores other letters' case and how accents are encoded is only tested, one character at a time and on drawn text. Real disks have their own tables.
 - They don't say that the chosen name and folder are those that the script asks for, or that unrelated files are never joined into a shot.
 
-**Checked on every run,** with a refusal that the proofs rely on: that the listed paths all differ, that none is a folder of another or of an `into`, and that the new paths within a shot differ.
+**Checked on every run,** with a refusal that the proofs rely on: that the listed paths all differ, that none is a folder of another or of an `into`, and that the new paths within a shot differ. Each slot is also checked against the pinned names that bound it, though nothing is proved of that.
 
 **Only tested:**
 - Reading the listing and the script, including where a stem ends and that the default companions are by folder and stem; clock corrections, pauses, groups and counters.
 - That `==`, `!=` and `replace` ignore how accents are encoded, on drawn words.
 - Which name and folder each file gets, when a script is refused, and that the order of the rows doesn't matter. Drawn shoots are compared with a separate model, src/model.tests. They have sidecars such as `a.CR3.xmp`, companions in other folders, hidden files, accents, and names that are also folders'.
+- `home` and `slot`, which are compared with another model in src/runs.tests, and that pinned names and slots sort in the order that the shots were taken, over six drawn cards in a row.
+- That scripts from before `pin` give the same plans, even with a column or a variable called `pin`.
 - That planning finishes, with one temporary name for each cycle, and the printed and saved forms of the plan.
-- The shell scripts, including the check of the listed journals. They're run on real files, for one fixed plan with a failure at each move, for 60 drawn plans with kills at drawn moments, with their records lost, copied and damaged, for plans that are made at drawn moments and run on one shoot in drawn orders, and with a pretend power cut at each step.
+- The shell scripts, including the check of the listed journals. They're run on real files, for the late card above, for one fixed plan with a failure at each move, for 60 drawn plans with kills at drawn moments, with their records lost, copied and damaged, for plans that are made at drawn moments and run on one shoot in drawn orders, and with a pretend power cut at each step.
 
 **Neither proved nor in the tests:** the shell scripts on a disk that ignores case, or after a real power cut, which depends on the disk honoring `sync`, and on `mv` if a move is between two disks. They know files only by name, so they can't tell if something else has swapped two since the listing was made.

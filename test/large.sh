@@ -25,6 +25,13 @@ expect_totals 'group all name "{50001 - all.index}"' '100,000 of 100,000 files i
 # The raw files make one long cycle, and their sidecars another.
 expect_totals 'group all name "{all.index % 50000 + 1}"' '100,000 of 100,000 files in 100,002 moves'
 
+# Every other shot of the first half is pinned, which leaves many short runs and one long one.
+echo 'pin if number(stem) % 2 == 0 and number(stem) <= 25000  group all  name all.slot' > script
+"$PROGRAM" script listing.csv > plan 2> totals || { cat totals; exit 1; }
+printf 'Pinned files: 25,000.\nThe plan renames 75,000 of 100,000 files in 75,000 moves.\n' |
+  diff - totals
+grep -q ' 50000.xmp  *->  25000_25000.xmp$' plan
+
 # The same shoot is from a Mac, with a hidden twin for each raw file and a rating in some sidecars.
 awk -F, -v accent="$(printf '\314\201')" 'NR == 1 { print $0 ",rating"; next }
 /cr3/ { print "._" $1 ",,"; print "cafe" accent $0 ",0"; next }
