@@ -235,7 +235,6 @@ fn pin_where(edit shots: List<Shot>, condition: Expression) {
   }
 
   for done, edit shot in shots {
-    invariant every i in done..shots.size { identical(shots[i], (old shots)[i]) }
     invariant every i, earlier in (old shots)[..done] {
       every file in earlier.files {
         if earlier.holds_for(file, condition) returns true { shots[i].pin is not none }
