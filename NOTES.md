@@ -17,6 +17,8 @@ None.
 11. No plan moves any file of a pinned shot.
 12. If a group's pinned names sort in the order that the shots were taken, each after the one before, its pinned names and slots together do too.
 13. Every script that worked before there was a `pin` gives the same plan, even one with a column or a variable called `pin`.
+14. No extension changes unless an `extension` statement lists it.
+15. Within a shot, a sidecar that spelled out its photo's whole name still does.
 
 ## Other rules
 LANGUAGE.md gives the script's rules. These are in neither it nor README.md.
@@ -27,6 +29,8 @@ LANGUAGE.md gives the script's rules. These are in neither it nor README.md.
 - A zone after a time is ignored, since names use what the clock showed. Exif's `0000:00:00 00:00:00` is no time, even with a fraction or a zone.
 - Headings and variables ignore case. So do the keys after `by`, but `==` doesn't. Cells are trimmed, except for the path.
 - A suffix is the last extension. It takes in an earlier one too if the rest is another listed file's name, as `a.CR3.xmp` does when `a.CR3` is listed. `a.CR3.out.pp3` is a shot of its own.
+- A sidecar spells out its photo's name if it adds one extension to it. In `a.JPEG.out.pp3`, or in `a.JPEG.xmp` with no `a.JPEG` listed, `JPEG` is part of the stem, so `extension` doesn't respell it.
+- `extension`, like `pin`, can be the name of a variable or a group.
 - Shots with the same time go by path, with numbers compared by value. Shots with no time come last, and are an error for a group with `split after`.
 - Names that differ only in leading zeros aren't equal for `slot`. As paths do, they then go by their characters, so `x-01` is before `x-1` and no slot fits between them.
 - A shot's files are in the order that `companions` joined them, which decides the first that meets a `pin`. So a sidecar is after the files that it was joined with, but may be before those that a later `companions` adds.
@@ -36,10 +40,10 @@ LANGUAGE.md gives the script's rules. These are in neither it nor README.md.
 - A missing key makes no companions, but in a group the shots that lack it go together.
 - Under `companions … split after`, a file with no time joins the only shot that has its keys. If there are several, that's an error.
 - There's a warning if files with the same folder and stem get different base names.
-- Two companions with the same suffix can't go to one folder.
+- Two companions with the same new suffix can't go to one folder. So if `jpeg` is respelled as `jpg`, a shot with both `a.jpeg` and `a.jpg` gets the script refused, unless `into` parts them or they're kept.
 - A missing value is an error in `name`, `into` or the amount of a `shift`. A fallback that needs one is skipped.
 - A fallback gives up when a name comes up twice. Shots that start from the same fallback name in the same folders share one count of `attempt`.
-- A new name can't be empty, `.` or `..`, have a slash or a control character, or be over the 255 bytes that disks allow.
+- A new name can't be empty, `.` or `..`, have a slash or a control character, or be over the 255 bytes that disks allow, with its suffix as it's respelled.
 - A folder's name may begin with a dot, in the listing or in `into`. The files in it are renamed like any others.
 - A name that a folder has is a collision. A new folder can't have the path of a listed file, even one that moves away.
 - A change of case goes through a temporary name, as a swap does. That's `shootname-N.tmp`, beside the file.
