@@ -7,9 +7,16 @@ import ./expressions { Expression, Scope }
 import ./groups { GroupField, Grouping }
 import ./partition { Division }
 import ./shots { folder_and_stem, is_built_in, starting_scope }
+import ./spellings { Extension, Spellings }
 import ./values { Kind }
 
-pub data Script { steps: List<Step>, into: Rule?, name: Rule, fallbacks: List<Rule> }
+pub data Script {
+  steps: List<Step>,
+  into: Rule?,
+  spellings: Spellings,
+  name: Rule,
+  fallbacks: List<Rule>,
+}
 
 pub fn Script.has_pin(self) -> Bool { @steps.any(step => step.action is :pin(_)) }
 
@@ -35,8 +42,9 @@ table Statement | reaches: Int | last_stage: Int {
   pin           | 3            | 2
   group         | 4            | 4
   into          | 5            | 4
-  name          | 6            | 5
-  fallback      | 7            | 7
+  extension     | 6            | 6
+  name          | 7            | 6
+  fallback      | 8            | 8
 }
 
 type Parser {
@@ -45,6 +53,7 @@ type Parser {
   seen: List<Statement> = [],
   steps: List<Step> = [],
   into: Rule? = none,
+  spellings: Spellings = Spellings.new(),
   name: Rule? = none,
   fallbacks: List<Rule> = [],
 }
@@ -64,7 +73,13 @@ pub fn parse_script(text: Str, columns: [Text]) -> Script {
   }
 
   name = parser.name else fail parser.input.error("the script needs a `name` statement")
-  Script { steps: parser.steps, into: parser.into, name, fallbacks: parser.fallbacks }
+  Script {
+    steps: parser.steps,
+    into: parser.into,
+    spellings: parser.spellings,
+    name,
+    fallbacks: parser.fallbacks,
+  }
 }
 
 fn Parser.parse_statement(edit self, line: Int) {
@@ -76,6 +91,7 @@ fn Parser.parse_statement(edit self, line: Int) {
     :pin => @steps.push(Step { line, action: :pin(@parse_if()) })
     :group => @steps.push(Step { line, action: :group(@parse_grouping()) })
     :into => @into = Rule { line, expression: @parse(:text) }
+    :extension => @parse_spellings()
     :name => {
       @name = Rule { line, expression: @parse(:text) }
       @scope.declare("name", :text)
@@ -176,6 +192,55 @@ fn Parser.parse_division(edit self) -> Division {
   Division { keys, longest_pause }
 }
 
+fn Parser.parse_spellings(edit self) {
+  spelling = @parse_new_extension()
+  @spellings.add(spelling, spelling)
+  var has_more = @eat("for")
+  while has_more {
+    extension = @parse_new_extension()
+    @spellings.add(extension, spelling)
+    has_more = @input.eat_token(",")
+  }
+}
+
+fn Parser.parse_new_extension(edit self) -> Extension {
+  start = next_token_offset(edit @input)
+  if @input.eat("\"") { skip_quoted(edit @input) } else { @input.skip_while(word_bytes) }
+  source = @input.text_since(start)
+  if source.is_empty() { fail @input.error("expected an extension, in quotes") }
+  extension = extension_in(source) else {
+    message = "an extension is only ASCII letters and digits, in quotes, but this is {source}"
+    fail @input.error_at(start, message)
+  }
+
+  if @spellings.lists(extension) {
+    fail @input.error_at(start, "the extension {source} is listed twice, if case is ignored")
+  }
+
+  extension
+}
+
+// Skips what follows an opening quote, up to the end of the line if nothing closes it. It takes in
+// escapes and braces, so that a message can show all of a text that has them.
+fn skip_quoted(edit input: Scanner) {
+  var depth = 0
+  while input.peek() is some(char) and char is not '\r' | '\n' {
+    _ = input.next()
+    match char {
+      '"' if depth <= 0 => return
+      '\\' => _ = input.next()
+      '{' => depth += 1
+      '}' => depth -= 1
+      else => {}
+    }
+  }
+}
+
+fn extension_in(source: Str) -> Extension? {
+  rest = try source.strip_prefix("\"")
+  Extension.of(try rest.strip_suffix("\""))
+}
+
 const keywords = ["if", "then", "else", "and", "or", "not"]
 
 fn Parser.parse_new_name(edit self) -> Text {
@@ -185,8 +250,8 @@ fn Parser.parse_new_name(edit self) -> Text {
     fail @input.error_at(start, "expected a name, of letters, digits and _")
   }
 
-  // Scripts could use `pin` as a name before it was a statement, and they still have to work.
-  is_reserved = Statement.from_name(name) is some(statement) and statement != :pin
+  // Scripts could use these two as names before they were statements, and they still have to work.
+  is_reserved = Statement.from_name(name) is some(statement) and statement is not :pin | :extension
   if is_built_in(name) or keywords.has(name) or is_reserved {
     fail @input.error_at(start, "{name} already has a meaning, so choose another name")
   }

@@ -38,8 +38,58 @@ test "a script has one `pin`, in the second stage and before any group" {
   expect mistake("{pin}\ncompanions by stem") == "2:1: `companions` has to come before `pin`"
 }
 
-test "`pin` can still be a name, unlike the other statements' words" {
+test "`pin` and `extension` can still be names, unlike the other statements' words" {
   expect mistake(`let pin = 1h  shift pin if pin > 0s  pin if pin > 0s  name stem`) == "none"
   expect mistake(`group Pin  group b in pin  name "{pin.index}"`) == "none"
+  expect mistake(`let extension = ext  into extension  extension "a"  name extension`) == "none"
+  expect mistake(`group extension by ext  name "{extension.index}"`) == "none"
   expect mistake("let keep = 1") == "1:5: keep already has a meaning, so choose another name"
+}
+
+test "any number of `extension` statements come after `into` and before `name`" {
+  jpg = `extension "jpg"`
+  expect mistake("into ext {jpg} for \"jpeg\", # Rare.\n\"jpe\" extension \"3FR\" name stem")
+    == "none"
+  expect mistake("{jpg}\ninto ext") == "2:1: `into` has to come before `extension`"
+  expect mistake("{jpg}\nlet a = 1") == "2:1: `let` has to come before `extension`"
+  expect mistake("{jpg}\ngroup a") == "2:1: `group` has to come before `extension`"
+  expect mistake("name stem\n{jpg}") == "2:1: `extension` has to come before `name`"
+  expect mistake(jpg) == "1:16: the script needs a `name` statement"
+}
+
+test "an extension that isn't plain is refused, and shown as it was written" {
+  source = each(
+    `""`,
+    `".jpg"`,
+    `"tar.gz"`,
+    `"a b"`,
+    `"a_b"`,
+    `"a/b"`,
+    `"é"`,
+    `"{ext}"`,
+    `"{unknown}"`,
+    `"{"jpg"}"`,
+    `"\{a"`,
+    `"a}"`,
+    `"a\"b"`,
+    `"a\\"`,
+    `jpg`,
+    `3`,
+  )
+  message = "an extension is only ASCII letters and digits, in quotes, but this is {source}"
+  expect mistake("extension {source} name \"x\"") == "1:11: {message}"
+  expect mistake("extension \"x\" for \"y\", {source} name \"x\"") == "1:24: {message}"
+}
+
+test "an `extension` statement can't be left unfinished" {
+  expect mistake("extension") == "1:10: expected an extension, in quotes"
+  expect mistake(`extension "a" for`) == "1:18: expected an extension, in quotes"
+  expect mistake(`extension "a" for "b", name stem`).ends_with("but this is name")
+  expect mistake("extension \"jpg\r\nname \"x\"").ends_with(`but this is "jpg`)
+}
+
+test "an extension is listed only once, in any case" {
+  first = each(`"jpg" for`, `"x" for "jpg",`, `"jpg" extension`, `"x" for "jpg" extension "y" for`)
+  expect mistake("extension {first}\n\"JPG\" name stem")
+    == `2:1: the extension "JPG" is listed twice, if case is ignored`
 }
