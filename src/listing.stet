@@ -4,7 +4,8 @@ import unicode
 import ./camera_time { is_unset, read_time }
 import ./file_path { FilePath, covers, key_of, natural_order }
 
-// A file's name is its stem and then its suffix, which a rename leaves alone.
+// A file's name is its stem and then its suffix, which a rename keeps, unless the script respells
+// it.
 pub data File { path: FilePath, stem: Text, suffix: Text, time: Moment?, cells: List<Text> }
 
 // The last extension, in lower case and without its dot.

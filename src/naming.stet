@@ -9,6 +9,7 @@ import ./registry { Registry, are_apart, look_like_companions }
 import ./script { Rule, Script }
 import ./shoot { RunError, Shoot, on_line }
 import ./shots { Shot, are_together, count_in }
+import ./spellings { Spellings }
 
 // `base` is the new name without the file's suffix. `time` is the corrected one, which a file whose
 // rule is `kept` doesn't have.
@@ -45,14 +46,15 @@ pub spec fn is_well_formed(shoot: Shoot) -> Bool {
   }
 }
 
-// The file keeps its suffix, and if it's kept, its whole path. If not, it doesn't become hidden.
-pub spec fn Rename.suits(self, file: File, shoot: Shoot) -> Bool {
+// A kept file keeps its whole path. Any other has its own suffix, respelled, and isn't hidden.
+pub spec fn Rename.suits(self, file: File, shoot: Shoot, spellings: Spellings) -> Bool {
   @from == file.path
-    and @to.has_name(@base, file.suffix)
     and if shoot.kept.has(file) {
-      @to == file.path and @base == file.stem
+      @to == file.path and @base == file.stem and @to.has_name(@base, file.suffix)
     } else {
-      not @to.is_hidden()
+      spellings.respelled(file.suffix) returns _
+        and @to.has_name(@base, spellings.respelled(file.suffix))
+        and not @to.is_hidden()
     }
 }
 
@@ -83,10 +85,10 @@ pub spec fn is_outside(first: Rename, second: Rename) -> Bool {
 }
 
 // Those three rules hold of every rename, and of every two.
-pub spec fn are_sound(renames: [Rename], shoot: Shoot) -> Bool {
+pub spec fn are_sound(renames: [Rename], shoot: Shoot, spellings: Spellings) -> Bool {
   every first in renames {
     (every a: File {
-      if shoot.has(a) and a.path.key == first.from.key { first.suits(a, shoot) }
+      if shoot.has(a) and a.path.key == first.from.key { first.suits(a, shoot, spellings) }
     })
       and every second in renames {
         is_outside(first, second) and every a: File {
@@ -103,11 +105,11 @@ pub spec fn are_sound(renames: [Rename], shoot: Shoot) -> Bool {
 // Returns a Rename for every file: the shots' in time order, and then those that stay.
 pub fn name_files(script: Script, shoot: Shoot) -> List<Rename> {
   proved require is_well_formed(shoot)
-  claim if succeeds { are_sound(result, shoot) }
+  claim if succeeds { are_sound(result, shoot, script.spellings) }
 
   applicants = settle_names(script, shoot)
   renames = renames_of(applicants, shoot.kept, shoot.pinned)
-  proof settled_are_sound(shoot, applicants, renames)
+  proof settled_are_sound(shoot, applicants, renames, script.spellings)
   renames
 }
 
@@ -196,8 +198,10 @@ fn Applicant.new(take shot: Shot, script: Script) -> Applicant {
 
   claim if succeeds and script.into is none { result.stays_in_its_folders() }
 
-  placements =
-    on_line(script.into?.line else script.name.line, () => place(shot, script.into?.expression))
+  placements = on_line(script.into?.line else script.name.line, () => {
+    place(shot, script.into?.expression, script.spellings)
+  })
+
   wanted = on_line(script.name.line, () => {
     value = shot.evaluate(script.name.expression)
     if value is :missing(name) { fail shot.missing_error(name) }

@@ -104,3 +104,42 @@ test "a fallback's slot is worked out only for a shot that needs it" {
   expect names(source, "a x0") == "y x0"
   expect names(source, "a b x0") == `2: for "b", there's no room for a slot before the pinned "x0"`
 }
+
+const jpeg_as_jpg = `extension "jpg" for "jpeg"`
+
+test "companions that respelling would give one path are refused, unless `into` parts them" {
+  expect names("{jpeg_as_jpg} name stem", "a.jpeg a.JPG")
+    == `1: for "a.jpeg", the companions "a.jpeg" and "a.JPG" would get the same path`
+  expect names("into ext {jpeg_as_jpg} name stem", "a.jpeg a.JPG") == "jpeg/a.jpg jpg/a.jpg"
+  expect names("keep if stem == \"a\" {jpeg_as_jpg} name stem", "a.jpeg a.JPG") == "a.jpeg a.JPG"
+}
+
+test "it's the respelled name that has to be free" {
+  source = "keep if ext == \"xmp\" {jpeg_as_jpg} name stem fallback \"x\""
+  expect names(source, "a.jpeg a.jpg/b.xmp") == "x.jpg a.jpg/b.xmp"
+  expect names(source, "a.jpeg a.jpg.xmp") == "x.jpg a.jpg.xmp"
+  expect names(source, "b.jpeg x.jpeg/b.xmp b.JPG/c.xmp") == "x.jpg b.JPG/c.xmp x.jpeg/b.xmp"
+}
+
+test "and that has to suit a disk" {
+  stem = "x".repeat(251)
+  expect names("{jpeg_as_jpg} name \"{stem}\"", "a.jpeg") == "{stem}.jpg"
+  expect names(`extension "jpeg" for "jpg"  name stem`, "{stem}.jpg")
+    .ends_with("255 bytes that disks allow")
+}
+
+test "a base name isn't respelled, even if it looks like a whole name" {
+  expect names("{jpeg_as_jpg} name \"x.jpeg\"", "a.jpeg") == "x.jpeg.jpg"
+  expect names("{jpeg_as_jpg} name stem", "a.JPEG.xmp b.JPEG b.JPEG.out.pp3 jpeg")
+    == "a.JPEG.xmp b.jpg b.JPEG.out.pp3 jpeg"
+}
+
+test "a sidecar follows its photo's spelling, wherever the listing takes two cases as the same" {
+  (photo, sidecar) = (each("TIF", "TİF", "tıf"), each("tif", "TI\u{307}F"))
+  expect names(`extension "tiff" for "tif"  name "x"`, "a.{photo} a.{sidecar}.xmp")
+    == "x.tiff x.tiff.xmp"
+}
+
+test "a column can be called extension" {
+  expect names_for("{jpeg_as_jpg} name extension", "path,extension\na.jpeg,x") == "x.jpg"
+}

@@ -1,13 +1,15 @@
-// Builds the new paths of a shot's files, from a folder for each and one base name for all.
+// Builds the new paths of a shot's files, from a folder and a suffix for each and one base name for
+// all.
 import ./expressions { Expression }
 import ./file_path { FilePath, join, key_of, max_name_bytes }
 import ./listing { File }
 import ./shots { Shot }
+import ./spellings { Spellings }
 
-pub data Placement { file: File, folder: Text }
+pub data Placement { file: File, folder: Text, suffix: Text }
 
 // With no `into`, each file stays in its own folder.
-pub fn place(shot: Shot, into: read Expression?) -> List<Placement> {
+pub fn place(shot: Shot, into: read Expression?, spellings: Spellings) -> List<Placement> {
   claim if succeeds { result.map(placement => placement.file) == shot.files }
   claim if succeeds and into is none {
     every placement in result { placement.folder == placement.file.path.folder() }
@@ -21,11 +23,12 @@ pub fn place(shot: Shot, into: read Expression?) -> List<Placement> {
       file.path.folder()
     }
 
-    if twins.put((key_of(folder), key_of(file.suffix)), file.path.text) is some(twin) {
+    suffix = spellings.respelled(file.suffix)
+    if twins.put((key_of(folder), key_of(suffix)), file.path.text) is some(twin) {
       fail shot.error("the companions \"{twin}\" and \"{file.path.text}\" would get the same path")
     }
 
-    placements.push(Placement { file, folder })
+    placements.push(Placement { file, folder, suffix })
   }
 
   placements
@@ -70,13 +73,13 @@ pub type NamedShot {
   // Companions have a common base name.
   claim @targets.size == @placements.size
     and every i, placement in @placements { is_named(@targets[i], placement, @base) }
-  claim every i, target in @targets { target.has_name(@base, @placements[i].file.suffix) }
+  claim every i, target in @targets { target.has_name(@base, @placements[i].suffix) }
   claim every i, target in @targets { target.folder() == @placements[i].folder }
   claim @targets.all_distinct(target => target.key)
   claim every target in @targets { not target.is_hidden() }
 
 spec fn is_named(target: FilePath, placement: Placement, base: Str) -> Bool {
-  name = base.bytes + placement.file.suffix.bytes
+  name = base.bytes + placement.suffix.bytes
   target.text.bytes
     == if placement.folder == "" { name } else { placement.folder.bytes + ['/'] + name }
 }
@@ -94,7 +97,7 @@ pub fn NamedShot.new(shot: Shot, placements: [Placement], base: Str) -> NamedSho
     invariant every target in targets { keys.has(target.key) }
     invariant targets.all_distinct(target => target.key)
 
-    name = "{base}{placement.file.suffix}"
+    name = "{base}{placement.suffix}"
     refuse_bad_name(shot, name)
     target = FilePath.read(join(placement.folder, name)) else panic("each part was checked")
 

@@ -8,7 +8,7 @@ fn outcome(
   shoot = shoot_after("companions by stem", rows)
   shot = shoot.shots[0]
   rule = into.map(folder => Expression.constant(:text(folder)))
-  named = NamedShot(shot, place(shot, rule), base) catch e { return e.message }
+  named = NamedShot(shot, place(shot, rule, Spellings.new()), base) catch e { return e.message }
   named.targets.map(target => target.text).join(" ")
 }
 

@@ -7,6 +7,7 @@ import ./naming { Rename, go_with_each_other, is_outside, is_well_formed, name_f
 import ./planner { Plan, avoid_hidden_names, leave_alone, plan }
 import ./script { Script }
 import ./shoot { Shoot, joins_by_folder_and_stem, run_steps }
+import ./spellings { Spellings }
 
 // There's a Rename for each file, in the listing's order.
 pub data Renaming { renames: List<Rename>, plan: Plan }
@@ -37,16 +38,17 @@ pub fn work_out(script: Script, listing: Listing) -> Renaming {
   // No move takes a hidden file or makes one, even for a moment.
   claim if succeeds { avoid_hidden_names(result.plan.moves + result.plan.undo) }
 
-  // Each new name is a base name and then the file's own suffix.
+  // Each new name is a base name and then the file's own suffix, respelled if the file moves.
   claim if succeeds {
     every i, file in listing.files {
-      result.renames[i].to.has_name(result.renames[i].base, file.suffix)
+      result.renames[i].to.has_name(result.renames[i].base, script.spellings.respelled(file.suffix))
+        or (result.renames[i].to == file.path and result.renames[i].base == file.stem)
     }
   }
 
   // Kept files stay, companions get one base name, and other files in a folder don't share one.
   claim if succeeds and run_steps(script.steps, listing) returns shoot {
-    follow_the_rules(result.renames, listing.files, shoot)
+    follow_the_rules(result.renames, listing.files, shoot, script.spellings)
   }
 
   // No move, in either direction, takes a file of a pinned shot or lands on one.
@@ -78,16 +80,24 @@ pub fn work_out(script: Script, listing: Listing) -> Renaming {
   Renaming { plan: plan(sources, renames.map(rename => rename.to)), renames }
 }
 
-spec fn follow_the_rules(renames: [Rename], files: [File], shoot: Shoot) -> Bool {
+spec fn follow_the_rules(
+  renames: [Rename],
+  files: [File],
+  shoot: Shoot,
+  spellings: Spellings,
+) -> Bool {
   renames.size == files.size and every i, a in files {
-    renames[i].suits(a, shoot)
+    renames[i].suits(a, shoot, spellings)
       and every j, b in files { go_with_each_other(shoot, a, renames[i], b, renames[j]) }
   }
 }
 
 fn renames_for(script: Script, listing: Listing, shoot: Shoot) -> List<Rename> {
   proved require every file: File { shoot.count_of(file) == listing.files.count_of(file) }
-  claim if succeeds { follow_the_rules(result, listing.files, shoot) }
+  claim if succeeds {
+    follow_the_rules(result, listing.files, shoot, script.spellings)
+  }
+
   claim if succeeds {
     every first in result {
       every second in result { is_outside(first, second) }

@@ -17,3 +17,13 @@ pub fn Spellings.add(edit self, extension: Extension, spelling: Extension) {
 
   @by_key[key_of(extension)] = spelling
 }
+
+// A suffix is empty or begins with a dot, so each of its parts but the first is an extension.
+pub fn Spellings.respelled(self, suffix: Str) -> Text {
+  if @by_key.is_empty() { return suffix }
+  suffix.split('.').map(extension => @spelling_of(extension)).join(".")
+}
+
+fn Spellings.spelling_of(self, extension: Str) -> Text {
+  @by_key.get(key_of(extension)) else extension
+}

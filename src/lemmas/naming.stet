@@ -116,10 +116,16 @@ proof fn only_one_file_fits(shoot: Shoot, applicants: [Applicant], file: File, r
   claim is_settled(applicants, shoot.kept, file, rename)
 }
 
-proof fn settled_suits(shoot: Shoot, applicants: [Applicant], file: File, rename: Rename) {
+proof fn settled_suits(
+  shoot: Shoot,
+  applicants: [Applicant],
+  file: File,
+  rename: Rename,
+  spellings: Spellings,
+) {
   require is_well_formed(shoot), stand_for(applicants, shoot.shots)
   require is_settled(applicants, shoot.kept, file, rename)
-  claim rename.suits(file, shoot)
+  claim rename.suits(file, shoot, spellings)
 }
 
 proof fn settled_go_together(
@@ -179,7 +185,12 @@ proof fn settled_are_outside(shoot: Shoot, applicants: [Applicant], first: Renam
   claim is_outside(first, second)
 }
 
-proof fn settled_are_sound(shoot: Shoot, applicants: [Applicant], renames: [Rename]) {
+proof fn settled_are_sound(
+  shoot: Shoot,
+  applicants: [Applicant],
+  renames: [Rename],
+  spellings: Spellings,
+) {
   require is_well_formed(shoot), stand_for(applicants, shoot.shots)
   require are_all_apart(applicants), avoid(applicants, shoot.kept)
   require any keys: Set<Text> {
@@ -190,7 +201,7 @@ proof fn settled_are_sound(shoot: Shoot, applicants: [Applicant], renames: [Rena
     any file: File { is_settled(applicants, shoot.kept, file, rename) }
   }
 
-  claim are_sound(renames, shoot)
+  claim are_sound(renames, shoot, spellings)
 
   prove every first in renames {
     every second in renames { is_outside(first, second) }
@@ -210,10 +221,10 @@ proof fn settled_are_sound(shoot: Shoot, applicants: [Applicant], renames: [Rena
 
   prove every rename in renames {
     every file: File {
-      if is_settled(applicants, shoot.kept, file, rename) { rename.suits(file, shoot) }
+      if is_settled(applicants, shoot.kept, file, rename) { rename.suits(file, shoot, spellings) }
     }
   } by {
-    settled_suits(shoot, applicants, file, rename)
+    settled_suits(shoot, applicants, file, rename, spellings)
   }
 
   prove every first in renames {
