@@ -42,6 +42,14 @@ pub table Into | source: Str {
   by_type      | `into if ext == "jpg" then "É" else folder`
 }
 
+pub table Respelling | source: Str {
+  as_listed          | ""
+  of_case            | `extension "jpg"  extension "XMP"`
+  of_raw             | `extension "Raw" for "nef", "cr3"`
+  merging            | `extension "jpg" for "Cr3"`
+  to_temporary       | `extension "tmp" for "jpg"`
+}
+
 pub table Name | source: Str {
   counted      | `name "{all.index}"`
   backward     | `name "{all.size + 1 - all.index}"`
@@ -53,7 +61,14 @@ pub table Name | source: Str {
 // One file, or with `has_sidecar` two.
 pub data Sample { folder: u8, stem: u8, suffix: u8, second: u8, is_late: Bool, has_sidecar: Bool }
 
-pub data Job { samples: List<Sample>, companions: Companions, pin: Pin, into: Into, name: Name }
+pub data Job {
+  samples: List<Sample>,
+  companions: Companions,
+  pin: Pin,
+  into: Into,
+  respelling: Respelling,
+  name: Name,
+}
 
 pub fn Job.source(self) -> Text {
   """
@@ -63,6 +78,7 @@ pub fn Job.source(self) -> Text {
     keep if ext == "tmp" and folder == "."
     group all
     {@into.source}
+    {@respelling.source}
     {@name.source}
     fallback "\{name}-\{attempt}"
     """
@@ -185,6 +201,17 @@ fn Job.folder_for(self, photo: Photo) -> Text {
   }
 }
 
+fn Job.suffix_for(self, photo: Photo) -> Text {
+  suffix = photo.suffix
+  match @respelling {
+    :as_listed => suffix
+    :of_case => suffix.replace(".JPG", ".jpg").replace(".xmp", ".XMP")
+    :of_raw => suffix.replace(".CR3", ".Raw")
+    :merging => suffix.replace(".JPG", ".jpg").replace(".CR3", ".jpg")
+    :to_temporary => suffix.replace(".JPG", ".tmp").replace(".jpg", ".tmp")
+  }
+}
+
 fn Job.name_for(self, shot: Family, index: Int, size: Int) -> Text {
   match @name {
     :counted => "{index}"
@@ -196,7 +223,12 @@ fn Job.name_for(self, shot: Family, index: Int, size: Int) -> Text {
 }
 
 fn Job.renamed(self, shot: Family, base: Str) -> List<Photo> {
-  shot.photos.map(photo => Photo { ..photo, folder: @folder_for(photo), stem: base })
+  shot.photos.map(photo => Photo {
+    ..photo,
+    folder: @folder_for(photo),
+    stem: base,
+    suffix: @suffix_for(photo),
+  })
 }
 
 fn Photo.names(self) -> List<Text> { [plain(@path()), plain(@folder + @stem)] }

@@ -1,7 +1,7 @@
 import random
 import ./helpers { path, played }
 import ./listing { read_listing }
-import ./model { Companions, Into, Job, Name, Outcome, Pin }
+import ./model { Companions, Into, Job, Name, Outcome, Pin, Respelling }
 import ./script { parse_script }
 import ./shoot { RunError }
 
@@ -112,7 +112,7 @@ fn crowded_job(edit rng: random.Rng, companions: Companions, into: Into, name: N
     })
   }
 
-  Job { samples, companions, pin: :nothing, into, name }
+  Job { samples, companions, pin: :nothing, into, respelling: :as_listed, name }
 }
 
 test "so does every script on crowded shoots, and many of them get a plan" {
@@ -140,4 +140,65 @@ test "and so does every script with a `pin`" {
   }
 
   expect planned >= 30
+}
+
+test "and every script with an `extension`, pinned or not" {
+  (companions, respelling) = (each(Companions.all), each(Respelling.all[1..]))
+  var rng = random.new(10 * Int(companions) + Int(respelling)), planned = 0
+  for round in 0..100 {
+    (into, name) = (Into.all[round / 20], Name.all[round % Name.all.size])
+    pin = Pin.all[round % Pin.all.size]
+    job = Job { ..crowded_job(edit rng, companions, into, name), pin, respelling }
+    outcome = job.outcome()
+    expect (job, outcome_of(job)) == (job, outcome)
+    if outcome is :renamed(_) { planned += 1 }
+  }
+
+  expect planned >= 30
+}
+
+// Each name is an earlier one and one more extension, so there are sidecars of sidecars. Some of
+// the earlier ones are then left out.
+fn chained_names(edit rng: random.Rng) -> List<Text> {
+  extensions = ["JPEG", "jpe", "Jpg", "jpegs", "XMP", "NEF", "TİF", "tıf", "é", ""]
+  var names: List<Text> = ["a", "jpeg"]
+  for _ in 0..8 {
+    name = "{names[rng.below(names.size)]}.{extensions[rng.below(extensions.size)]}"
+    if names.all(other => key_of(other) != key_of(name)) { names.push(name) }
+  }
+
+  names.filter(_ => rng.below(4) > 0)
+}
+
+test "only listed extensions change, and a sidecar still spells out its photo's name" {
+  rest = `name "x.jpe"  fallback "x{attempt}.jpe"`
+  statements = `extension "jpg" for "jpeg", "jpe"  extension "xmp"  extension "tiff" for "tif"`
+  listed = ["JPEG", "jpe", "Jpg", "XMP", "TİF", "tıf"]
+  var rng = random.new(1), sidecars = 0
+  for _ in 0..300 {
+    rows = chained_names(edit rng).map(name => "{name},")
+    renaming = renaming_for("{statements} {rest}", rows) catch RunError(e) {
+      expect e.message.ends_with("would get the same path")
+      continue
+    }
+
+    unspelled = renaming_for(rest, rows)
+    for at, photo in renaming.renames {
+      before = unspelled.renames[at].to.text.split('.').list()
+      after = photo.to.text.split('.').list()
+      expect before.size == after.size
+      for i, part in before {
+        if i < 2 or not listed.has(part) { expect after[i] == part }
+      }
+
+      for sidecar in renaming.renames {
+        if sidecar.from.text.cut_last('.') is (name, some(_)) and name == photo.from.text {
+          expect sidecar.to.text.cut_last('.').0 == photo.to.text
+          sidecars += 1
+        }
+      }
+    }
+  }
+
+  expect sidecars >= 500
 }
