@@ -4,7 +4,7 @@ part lemmas/naming
 import ./file_path { FilePath, covers, folder_keys_of, key_of }
 import ./listing { File }
 import ./partition { in_time_order }
-import ./placement { NamedShot, Placement, place }
+import ./placement { NamedShot, Placement, are_respelled, place }
 import ./registry { Registry, are_apart, look_like_companions }
 import ./script { Rule, Script }
 import ./shoot { RunError, Shoot, on_line }
@@ -140,6 +140,7 @@ fn settle_names(script: Script, shoot: Shoot) -> List<Applicant> {
 
   claim if succeeds { are_all_apart(result) and avoid(result, shoot.kept) }
   claim if succeeds { stand_for(result, shoot.shots) }
+  claim if succeeds { follow_spellings(result, script.spellings) }
 
   order = in_time_order(shoot.shots)
   var applicants = order.map(at => Applicant(shoot.shots[at], script))
@@ -154,6 +155,7 @@ fn settle_names(script: Script, shoot: Shoot) -> List<Applicant> {
   for rule in [script.name] + script.fallbacks {
     invariant are_registered(applicants, registry) and are_all_apart(applicants)
     invariant avoid(applicants, shoot.kept)
+    invariant follow_spellings(applicants, script.spellings)
     invariant identical(registry.folder_keys, folders)
     invariant are_the_folders(folders, shoot, applicants) and avoid_folders(applicants, folders)
     invariant applicants.size == waiting.size and every i, applicant in applicants {
@@ -197,6 +199,7 @@ fn Applicant.new(take shot: Shot, script: Script) -> Applicant {
   }
 
   claim if succeeds and script.into is none { result.stays_in_its_folders() }
+  claim if succeeds { are_respelled(result.placements, script.spellings) }
 
   placements = on_line(script.into?.line else script.name.line, () => {
     place(shot, script.into?.expression, script.spellings)

@@ -8,12 +8,21 @@ import ./spellings { Spellings }
 
 pub data Placement { file: File, folder: Text, suffix: Text }
 
+pub spec fn are_respelled(placements: [Placement], spellings: Spellings) -> Bool {
+  every placement in placements {
+    spellings.respelled(placement.file.suffix) returns _
+      and placement.suffix == spellings.respelled(placement.file.suffix)
+  }
+}
+
 // With no `into`, each file stays in its own folder.
 pub fn place(shot: Shot, into: read Expression?, spellings: Spellings) -> List<Placement> {
   claim if succeeds { result.map(placement => placement.file) == shot.files }
   claim if succeeds and into is none {
     every placement in result { placement.folder == placement.file.path.folder() }
   }
+
+  claim if succeeds { are_respelled(result, spellings) }
 
   var placements = List<Placement>(), twins = Map<(Text, Text), Text>()
   for file in shot.files {

@@ -7,7 +7,8 @@ import ./naming { Rename, go_with_each_other, is_outside, is_well_formed, name_f
 import ./planner { Plan, avoid_hidden_names, leave_alone, plan }
 import ./script { Script }
 import ./shoot { Shoot, joins_by_folder_and_stem, run_steps }
-import ./spellings { Spellings }
+import ./shots { are_together }
+import ./spellings { Spellings, sidecar_follows, spells_out }
 
 // There's a Rename for each file, in the listing's order.
 pub data Renaming { renames: List<Rename>, plan: Plan }
@@ -44,6 +45,21 @@ pub fn work_out(script: Script, listing: Listing) -> Renaming {
       result.renames[i].to.has_name(result.renames[i].base, script.spellings.respelled(file.suffix))
         or (result.renames[i].to == file.path and result.renames[i].base == file.stem)
     }
+  }
+
+  // No extension changes unless the script lists it.
+  claim if succeeds {
+    every i, file in listing.files {
+      any suffix: Str {
+        result.renames[i].to.has_name(result.renames[i].base, suffix)
+          and script.spellings.keeps_unlisted(file.suffix, suffix)
+      }
+    }
+  }
+
+  // If a companion's suffix spells out another's, its new name spells out the other's new name.
+  claim if succeeds and run_steps(script.steps, listing) returns shoot {
+    sidecars_follow_photos(result.renames, listing.files, shoot)
   }
 
   // Kept files stay, companions get one base name, and other files in a folder don't share one.
@@ -92,12 +108,47 @@ spec fn follow_the_rules(
   }
 }
 
+spec fn sidecars_follow_photos(renames: [Rename], files: [File], shoot: Shoot) -> Bool {
+  renames.size == files.size and every i, photo in files {
+    every j, sidecar in files {
+      if are_together(shoot.shots, photo, sidecar) and spells_out(sidecar.suffix, photo.suffix) {
+        spells_out(renames[j].to.name(), renames[i].to.name())
+      }
+    }
+  }
+}
+
+proof fn the_rules_keep_sidecars(
+  renames: [Rename],
+  files: [File],
+  shoot: Shoot,
+  spellings: Spellings,
+) {
+  require is_well_formed(shoot), follow_the_rules(renames, files, shoot, spellings)
+  claim sidecars_follow_photos(renames, files, shoot)
+
+  prove every i, photo in files {
+    every j, sidecar in files {
+      if are_together(shoot.shots, photo, sidecar) and spells_out(sidecar.suffix, photo.suffix) {
+        spells_out(renames[j].to.name(), renames[i].to.name())
+      }
+    }
+  } by {
+    if are_together(shoot.shots, photo, sidecar) and spells_out(sidecar.suffix, photo.suffix) {
+      prove not shoot.kept.has(photo) and not shoot.kept.has(sidecar)
+      prove renames[i].base == renames[j].base
+      sidecar_follows(spellings, photo.suffix, sidecar.suffix)
+    }
+  }
+}
+
 fn renames_for(script: Script, listing: Listing, shoot: Shoot) -> List<Rename> {
   proved require every file: File { shoot.count_of(file) == listing.files.count_of(file) }
   claim if succeeds {
     follow_the_rules(result, listing.files, shoot, script.spellings)
   }
 
+  claim if succeeds { sidecars_follow_photos(result, listing.files, shoot) }
   claim if succeeds {
     every first in result {
       every second in result { is_outside(first, second) }
@@ -106,7 +157,9 @@ fn renames_for(script: Script, listing: Listing, shoot: Shoot) -> List<Rename> {
 
   proof listed_files_are_well_formed(listing, shoot)
   by_source = Map.of(name_files(script, shoot), rename => (rename.from.key, rename))
-  listing.files.map(file => by_source[file.path.key])
+  renames = listing.files.map(file => by_source[file.path.key])
+  proof the_rules_keep_sidecars(renames, listing.files, shoot, script.spellings)
+  renames
 }
 
 proof fn listed_files_are_well_formed(listing: Listing, shoot: Shoot) {

@@ -116,6 +116,10 @@ proof fn only_one_file_fits(shoot: Shoot, applicants: [Applicant], file: File, r
   claim is_settled(applicants, shoot.kept, file, rename)
 }
 
+spec fn follow_spellings(applicants: [Applicant], spellings: Spellings) -> Bool {
+  every applicant in applicants { are_respelled(applicant.placements, spellings) }
+}
+
 proof fn settled_suits(
   shoot: Shoot,
   applicants: [Applicant],
@@ -125,6 +129,7 @@ proof fn settled_suits(
 ) {
   require is_well_formed(shoot), stand_for(applicants, shoot.shots)
   require is_settled(applicants, shoot.kept, file, rename)
+  require follow_spellings(applicants, spellings)
   claim rename.suits(file, shoot, spellings)
 }
 
@@ -193,6 +198,7 @@ proof fn settled_are_sound(
 ) {
   require is_well_formed(shoot), stand_for(applicants, shoot.shots)
   require are_all_apart(applicants), avoid(applicants, shoot.kept)
+  require follow_spellings(applicants, spellings)
   require any keys: Set<Text> {
     are_the_folders(keys, shoot, applicants) and avoid_folders(applicants, keys)
   }
