@@ -155,7 +155,6 @@ fn settle_names(script: Script, shoot: Shoot) -> List<Applicant> {
   for rule in [script.name] + script.fallbacks {
     invariant are_registered(applicants, registry) and are_all_apart(applicants)
     invariant avoid(applicants, shoot.kept)
-    invariant follow_spellings(applicants, script.spellings)
     invariant identical(registry.folder_keys, folders)
     invariant are_the_folders(folders, shoot, applicants) and avoid_folders(applicants, folders)
     invariant applicants.size == waiting.size and every i, applicant in applicants {

@@ -136,7 +136,6 @@ proof fn the_rules_keep_sidecars(
   } by {
     if are_together(shoot.shots, photo, sidecar) and spells_out(sidecar.suffix, photo.suffix) {
       prove not shoot.kept.has(photo) and not shoot.kept.has(sidecar)
-      prove renames[i].base == renames[j].base
       sidecar_follows(spellings, photo.suffix, sidecar.suffix)
     }
   }

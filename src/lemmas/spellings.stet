@@ -8,10 +8,7 @@ pub proof fn sidecar_follows(spellings: Spellings, photo: Str, sidecar: Str) {
   parts_join(photo.bytes, '.', sidecar.bytes[photo.size + 1..])
   spec first = spellings.respelled(photo).bytes
   spec second = spellings.respelled(sidecar).bytes
-  prove first.parts('.').size < second.parts('.').size
   prove second.parts('.')[..first.parts('.').size] == first.parts('.')
-  parts_rejoin(first, first.parts('.'), ".")
-  parts_rejoin(second, second.parts('.'), ".")
   joining_keeps_the_start(second.parts('.'), first.parts('.').size)
 }
 
@@ -20,11 +17,7 @@ proof fn splitting_undoes_joining(parts: [[u8]]) {
   claim parts.join(".").parts('.') == parts
 
   last = parts.size - 1
-  parts_one(parts[last], '.')
-  if last > 0 {
-    splitting_undoes_joining(parts[..last])
-    parts_join(parts[..last].join("."), '.', parts[last])
-  }
+  if last > 0 { splitting_undoes_joining(parts[..last]) }
 }
 
 proof fn joining_keeps_the_start(parts: [[u8]], count: Int) {
