@@ -63,7 +63,14 @@ If neither prefix fits, working out that shot's `slot` refuses the script, namin
 
 `into TEXT` gives each file's folder, from the shoot's top. Without it, files stay in their folders.
 
-`name TEXT` gives the shot's base name, and every script needs one. Each file keeps its own suffix, such as `.JPG` or `.CR3.xmp`. A base name can't begin with a dot, even from a fallback, since that would hide the photo.
+`extension NEW [for OLD, …]` spells an extension exactly as NEW, if it equals NEW or any OLD, ignoring case. There may be any number, after any `into` and before `name`.
+
+    extension "jpg" for "jpeg", "jpe"   # .JPG, .jpeg and .JPE become .jpg
+    extension "cr3"                     # .CR3 becomes .cr3
+
+It applies to every extension in the suffix of each file that the script names, so the sidecar of `a.JPEG` goes from `.JPEG.xmp` to `.jpg.xmp`. Nothing in a base name is respelled, and `ext` is still the listed extension everywhere. NEW and each OLD are plain quoted texts of ASCII letters and digits, and each may appear only once among these statements, ignoring case.
+
+`name TEXT` gives the shot's base name, and every script needs one. Each file keeps its own suffix, such as `.JPG` or `.CR3.xmp`, apart from what `extension` respells. A base name can't begin with a dot, even from a fallback, since that would hide the photo.
 
 `fallback TEXT` is for the shots whose names collided, and there may be any number. Two names in one folder collide if they're equal apart from case and suffix. The earliest shot gets the name, and the others try the next fallback. In a fallback, `name` is the name that the shot first wanted, and `attempt` counts up from 2 until the result is free.
 

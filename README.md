@@ -44,6 +44,19 @@ Only `path` is required, and it starts from the shoot's top folder. A time may h
 
 [LANGUAGE.md](LANGUAGE.md) describes the language, and [example/wedding.shoot](example/wedding.shoot) uses most of it.
 
+## Spelling extensions
+
+If your lab takes only `.jpg`, say so in the script, after any `into` and before `name`:
+
+    group all
+    extension "jpg" for "jpeg", "jpe"
+    extension "cr3"
+    name "smith-{all.index:4}"
+
+`.JPG`, `.jpeg` and `.JPE` become `.jpg`, `.CR3` becomes `.cr3`, and `.NEF` stays as it is. Sidecars follow, so `a.JPEG` and `a.JPEG.xmp` become `smith-0001.jpg` and `smith-0001.jpg.xmp`. Kept, pinned and hidden files aren't respelled, and `undo.sh` restores the old spellings. If two files of a shot would get one path, as `a.jpeg` and `a.jpg` would, the script is refused.
+
+**It only changes names, and doesn't convert a photo.** With `extension "jpg" for "heic"`, you'd have a HEIC file that's called `.jpg`.
+
 ## A late card
 
 One script can number a shoot, and later fit more photos in without renaming those that you've delivered. Save this as `smith.shoot`, outside the shoot's folder:
@@ -96,7 +109,8 @@ There are some limits:
 - No move goes to a path that a listed file has at that moment, and no two files get the same new path.
 - No move, in either direction, lands on a folder that the listing or the plan uses, or goes through a file as if it were a folder. That includes temporary names, and folders that have been emptied.
 - The moves end with each file at the path that was chosen for it. The reverse then restores every original path, with its exact spelling, and overwrites nothing either.
-- Each new name is a base name and then the file's own suffix. The files of a shot all get the same base name, and no move in either direction touches a kept file, or any other whose path doesn't change.
+- The new name of each file that isn't kept is a base name and then the file's own suffix, in which each extension that the script lists has the script's spelling, and no other changes. The files of a shot all get the same base name, and no move in either direction touches a kept file, or any other whose path doesn't change.
+- If one file's suffix is another's and then more extensions, as `.JPEG.xmp` is to `.JPEG`, and they're in one shot, its new name spells out the other's whole new name. That a sidecar which is named after its photo has such a suffix is only tested.
 - A listed file whose own name begins with a dot is kept. No move in either direction takes such a file or gives such a name, even a temporary one.
 - Files of different shots don't get the same base name in one folder, and nor do a shot and a kept file.
 - The script's steps put each listed file in exactly one shot, or keep it.
@@ -115,12 +129,12 @@ There are some limits:
 **Checked on every run,** with a refusal that the proofs rely on: that the listed paths all differ, that none is a folder of another or of an `into`, and that the new paths within a shot differ. Each slot is also checked against the pinned names that bound it, though nothing is proved of that.
 
 **Only tested:**
-- Reading the listing and the script, including where a stem ends and that the default companions are by folder and stem; clock corrections, pauses, groups and counters.
+- Reading the listing and the script, including where a stem ends, which spellings the `extension` statements list, and that the default companions are by folder and stem; clock corrections, pauses, groups and counters.
 - That `==`, `!=` and `replace` ignore how accents are encoded, on drawn words.
-- Which name and folder each file gets, when a script is refused, and that the order of the rows doesn't matter. Drawn shoots are compared with a separate model, src/model.tests. They have sidecars such as `a.CR3.xmp`, companions in other folders, hidden files, accents, and names that are also folders'.
+- Which name and folder each file gets, when a script is refused, and that the order of the rows doesn't matter. Drawn shoots are compared with a separate model, src/model.tests. They have sidecars such as `a.CR3.xmp`, companions in other folders, hidden files, accents, respelled extensions, and names that are also folders'.
 - `home` and `slot`, which are compared with another model in src/runs.tests, and that pinned names and slots sort in the order that the shots were taken, over six drawn cards in a row.
-- That scripts from before `pin` give the same plans, even with a column or a variable called `pin`.
+- That scripts from before `pin` give the same plans, even with a column or a variable called `pin` or `extension`.
 - That planning finishes, with one temporary name for each cycle, and the printed and saved forms of the plan.
-- The shell scripts, including the check of the listed journals. They're run on real files, for the late card above, for one fixed plan with a failure at each move, for 60 drawn plans with kills at drawn moments, with their records lost, copied and damaged, for plans that are made at drawn moments and run on one shoot in drawn orders, and with a pretend power cut at each step.
+- The shell scripts, including the check of the listed journals. They're run on real files, for the extensions and the late card above, for one fixed plan with a failure at each move, for 60 drawn plans with kills at drawn moments, with their records lost, copied and damaged, for plans that are made at drawn moments and run on one shoot in drawn orders, and with a pretend power cut at each step.
 
 **Neither proved nor in the tests:** the shell scripts on a disk that ignores case, or after a real power cut, which depends on the disk honoring `sync`, and on `mv` if a move is between two disks. They know files only by name, so they can't tell if something else has swapped two since the listing was made.

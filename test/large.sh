@@ -25,6 +25,11 @@ expect_totals 'group all name "{50001 - all.index}"' '100,000 of 100,000 files i
 # The raw files make one long cycle, and their sidecars another.
 expect_totals 'group all name "{all.index % 50000 + 1}"' '100,000 of 100,000 files in 100,002 moves'
 
+# Only the extensions change. The sidecars' change just in case, so each needs a temporary name.
+expect_totals 'extension "raw" for "CR3"  extension "XMP"  name stem' \
+  '100,000 of 100,000 files in 150,000 moves'
+grep -q ' 50000.cr3  *->  50000.raw$' plan
+
 # Every other shot of the first half is pinned, which leaves many short runs and one long one.
 echo 'pin if number(stem) % 2 == 0 and number(stem) <= 25000  group all  name all.slot' > script
 "$PROGRAM" script listing.csv > plan 2> totals || { cat totals; exit 1; }
