@@ -15,7 +15,7 @@ pub fn Spellings.new() -> Spellings { Spellings {} }
 pub fn Spellings.lists(self, extension: Str) -> Bool { @by_key.has(key_of(extension)) }
 
 pub fn Spellings.add(edit self, extension: Extension, spelling: Extension) {
-  require not @lists(extension)
+  proved require not @lists(extension)
 
   @by_key[key_of(extension)] = spelling
 }
