@@ -29,7 +29,7 @@ LANGUAGE.md gives the script's rules. These are in neither it nor README.md.
 - A zone after a time is ignored, since names use what the clock showed. Exif's `0000:00:00 00:00:00` is no time, even with a fraction or a zone.
 - Headings and variables ignore case. So do the keys after `by`, but `==` doesn't. Cells are trimmed, except for the path.
 - A suffix is the last extension. It takes in an earlier one too if the rest is another listed file's name, as `a.CR3.xmp` does when `a.CR3` is listed. `a.CR3.out.pp3` is a shot of its own.
-- A sidecar spells out its photo's name if it adds one extension to it. In `a.JPEG.out.pp3`, or in `a.JPEG.xmp` with no `a.JPEG` listed, `JPEG` is part of the stem, so `extension` doesn't respell it.
+- A sidecar spells out its photo's name if it adds one extension to it. In `a.JPEG.out.pp3`, or in `a.JPEG.xmp` with no `a.JPEG` listed, `JPEG` is part of the stem, so `extension` doesn't respell it. If `companions` joins such a file to a photo's shot, that whole stem is replaced, as rule 13 needs.
 - `extension`, like `pin`, can be the name of a variable or a group.
 - Shots with the same time go by path, with numbers compared by value. Shots with no time come last, and are an error for a group with `split after`.
 - Names that differ only in leading zeros aren't equal for `slot`. As paths do, they then go by their characters, so `x-01` is before `x-1` and no slot fits between them.

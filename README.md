@@ -110,7 +110,7 @@ There are some limits:
 - No move, in either direction, lands on a folder that the listing or the plan uses, or goes through a file as if it were a folder. That includes temporary names, and folders that have been emptied.
 - The moves end with each file at the path that was chosen for it. The reverse then restores every original path, with its exact spelling, and overwrites nothing either.
 - The new name of each file that isn't kept is a base name and then the file's own suffix, in which each extension that the script lists has the script's spelling, and no other changes. The files of a shot all get the same base name, and no move in either direction touches a kept file, or any other whose path doesn't change.
-- If one file's suffix is another's and then more extensions, as `.JPEG.xmp` is to `.JPEG`, and they're in one shot, its new name spells out the other's whole new name. That a sidecar which is named after its photo has such a suffix is only tested.
+- If one file's suffix is another's and then more extensions, as `.JPEG.xmp` is to `.JPEG`, and they're in one shot that isn't kept, its new name spells out the other's whole new name. That a sidecar which is named after its photo has such a suffix is only tested.
 - A listed file whose own name begins with a dot is kept. No move in either direction takes such a file or gives such a name, even a temporary one.
 - Files of different shots don't get the same base name in one folder, and nor do a shot and a kept file.
 - The script's steps put each listed file in exactly one shot, or keep it.
