@@ -105,31 +105,45 @@ There are some limits:
 
 ## What's proved, and what's tested
 
-**Proved** of every plan that's made, from the listing and the script as they were read to the two lists of moves, except where a line names one function:
-- No move goes to a path that a listed file has at that moment, and no two files get the same new path.
-- No move, in either direction, lands on a folder that the listing or the plan uses, or goes through a file as if it were a folder. That includes temporary names, and folders that have been emptied.
-- The moves end with each file at the path that was chosen for it. The reverse then restores every original path, with its exact spelling, and overwrites nothing either.
-- The new name of each file that isn't kept is a base name and then the file's own suffix, in which each extension that the script lists has the script's spelling, and no other changes. The files of a shot all get the same base name, and no move in either direction touches a kept file, or any other whose path doesn't change.
-- If one file's suffix is another's and then more extensions, as `.JPEG.xmp` is to `.JPEG`, and they're in one shot that isn't kept, its new name spells out the other's whole new name. That a sidecar which is named after its photo has such a suffix is only tested.
-- A listed file whose own name begins with a dot is kept. No move in either direction takes such a file or gives such a name, even a temporary one.
-- Files of different shots don't get the same base name in one folder, and nor do a shot and a kept file.
-- The script's steps put each listed file in exactly one shot, or keep it.
-- If the first `companions` statement is `companions by folder, stem`, files with the same folder and stem get one base name, or all stay as they are. That a hidden file never has the stem of one that isn't hidden is only tested.
-- The function that carries out a `companions` without `split after` joins the shots whose keys are equal and not missing, and no single step parts a shot. For keys other than those two, it's only tested that the statement is carried out, and what the keys' values are.
-- The function that carries out a `keep` keeps all of a shot's files if the condition holds for any one, and no later step takes a kept file back. It's only tested that the statement is carried out, which values the condition sees, and that no other shot is kept.
-- The function that carries out a `pin` pins a whole shot if the condition holds for any one of its files, and no kind of step that may follow a `pin` undoes that. No move in either direction touches a file of a shot that's pinned when the steps end, and in the other lines here those files count as kept. It's only tested that the statement is carried out, that no `companions` or second `pin` can follow it, which values the condition sees, and that no other shot is pinned.
-- The function that makes every path from text accepts none that's absolute or has an empty, `.` or `..` part. So no path leaves the shoot, or is a second spelling of another, except through a link.
-- The function that orders shots for counters and collisions puts them in order of their times, with ties in their earlier order and those with no time last.
+The proofs begin once the listing and the script have been read, and end at the two lists of moves. Here, a file *stays* if it's kept or pinned. Its *suffix* is what follows its base name, such as `.JPG` or `.CR3.xmp`.
+
+**Proved of every plan:**
+- No move overwrites a listed file, and no two files get the same new path.
+- The moves leave each file at the path that was chosen for it. The reverse restores every original path, with its exact spelling, and overwrites nothing either.
+- No move, in either direction, takes a folder for a file or a file for a folder. That includes temporary names, and folders that have been emptied.
+- No move, in either direction, touches a file that stays, or any other whose path doesn't change.
+- A listed file whose own name begins with a dot is kept. No move gives a file such a name, even for a moment.
+- Each listed file either stays or is in exactly one shot that the script names.
+- The files of such a shot all get one base name. No other file in the same folder ends up with that base name, even one that stays.
+- Each of those files keeps its own suffix. The extensions in it that the script lists get the script's spelling, and no other changes.
+- Within such a shot, a sidecar's new name spells out its photo's, if its suffix extends the photo's, as `.JPEG.xmp` does `.JPEG`.
+- If the first `companions` statement is `companions by folder, stem`, files with the same folder and stem get one base name, or all stay. That leaves out a hidden file with the stem of a visible one, which is only tested never to occur.
+
+**Proved of single steps:**
+- `companions` without `split after` joins the shots whose keys are equal and not missing. No step parts a shot.
+- `keep` keeps a whole shot if its condition holds for any one of the files, and no later step undoes that.
+- `pin` pins a whole shot in the same way, and no later `let`, `keep` or `group` undoes that.
+- Sorting shots, for counters and collisions, puts them in order of their times. Ties keep their order, and shots with no time come last.
+- The one function that makes paths accepts none that's absolute or has an empty, `.` or `..` part. So no path leaves the shoot, except through a link.
+
+It's only tested that a script runs these steps as it's written, that its keys and conditions get the right values, and that no other shots are joined, kept or pinned.
 
 **Where the proofs stop:**
+- They don't say that the chosen name and folder are those that the script asks for.
+- Where a file's suffix begins is only tested, and the rules on companions, extensions and sidecars all rest on that. `a.JPEG.xmp` has the suffix `.JPEG.xmp` only if `a.JPEG` is listed. `a.JPEG.out.pp3` has just `.pp3`, so it doesn't follow that photo.
 - They know only the listed files, and say nothing of a run that's refused or never ends.
-- Paths are compared by a key. For ASCII, it's proved to ignore case and nothing else. That it ignores other letters' case and how accents are encoded is only tested, one character at a time and on drawn text. Real disks have their own tables.
-- They don't say that the chosen name and folder are those that the script asks for, or that unrelated files are never joined into a shot.
+- Comparing ASCII paths is proved to ignore case and nothing else. That it also ignores other letters' case, and how accents are encoded, is only tested. Real disks have their own tables.
 
-**Checked on every run,** with a refusal that the proofs rely on: that the listed paths all differ, that none is a folder of another or of an `into`, and that the new paths within a shot differ. Each slot is also checked against the pinned names that bound it, though nothing is proved of that.
+**Checked on every run,** which gives no plan if a check fails. The proofs rely on these:
+- The listed paths all differ, and none is a folder of another or of an `into`.
+- The new paths within a shot differ, and no new name begins with a dot.
+- No listed file is left out when the names are gathered.
+
+Each slot is also checked against the pinned names on either side, though nothing is proved of that.
 
 **Only tested:**
-- Reading the listing and the script, including where a stem ends, which spellings the `extension` statements list, and that the default companions are by folder and stem; clock corrections, pauses, groups and counters.
+- Reading the listing and the script. That includes which spellings the `extension` statements list, that the default companions are by folder and stem, and that no `companions` or second `pin` can follow a `pin`.
+- Operators, functions, clock corrections, pauses, groups and counters.
 - That `==`, `!=` and `replace` ignore how accents are encoded, on drawn words.
 - Which name and folder each file gets, when a script is refused, and that the order of the rows doesn't matter. Drawn shoots are compared with a separate model, src/model.tests. They have sidecars such as `a.CR3.xmp`, companions in other folders, hidden files, accents, respelled extensions, and names that are also folders'.
 - `home` and `slot`, which are compared with another model in src/runs.tests, and that pinned names and slots sort in the order that the shots were taken, over six drawn cards in a row.
