@@ -60,3 +60,63 @@ These follow from limits that README.md, LANGUAGE.md or NOTES.md give. I tried e
 6. **Running a script again can shuffle shots with the same time.** With `name "x" fallback "{name}-{attempt}"`, the files `x.jpg`, `x-2.jpg` and `x-3.jpg` all change names, since `x-2.jpg` is first by path. So a burst's first frame becomes its last.
 7. **A deleted slot's name goes to another photo.** With only `smith-0001.CR3` still listed, the next late shot is `smith-0001_001`, even if a photo was once delivered under that name.
 8. **A fallback such as `"{number(name) + attempt}"` is slow,** as NOTES.md says. It took 10 s for 6,000 shots.
+
+## 2027-01-08, at 25d7cc1
+
+A second look at the same code, where the review above didn't look. I found two more bugs. Neither overwrote or lost a file.
+
+**What I tried,** with the built program:
+- 1,000 drawn shoots with shifts, nested groups and a `keep` between groups, against a model written from LANGUAGE.md. Every counter agreed.
+- 1,000 drawn series of four cards, with many tied times. All 500 with README.md's script stayed in order. Of the 500 with `into camera`, 81 went out of order and 32 were refused (bug 2).
+- On real files: three stacked plans, a shoot or a plan inside another shoot, linked files and folders, a plan cut short, and two plans' scripts started at once, over and over.
+- Odd templates, formats, patterns and headings, and `slug` on other alphabets.
+- Large shoots: 300,000 files (4 s), and 20,000 pins, non-ASCII paths, files in one shot or moves in one cycle (each under 1 s).
+
+I didn't try a disk that ignores case, moves between disks, or a power cut either.
+
+### Bugs
+
+**1. Following the advice to remove a journal's first line frees every earlier plan, and one then gives photos each other's names.**
+
+Input: `day2/a.jpg` is photo A and `day2/b.jpg` is photo B. Every plan uses `group all name "s-{all.index}"`, and lists one folder and the journals so far.
+1. Apply `p1`, for `day1/x.jpg`.
+2. Apply `p2`, with A at 12:00 and B at 13:00.
+3. Apply `p3`, with `day2/s-1.jpg` at 14:00 and `day2/s-2.jpg` at 13:00, which swaps the two.
+4. Run `p1/undo.sh`. It stops for `p2` and for `p3`, and says of each: "If the two plans have no file or name in common, you can remove that journal's first line instead." `p1` has nothing in common with either, so do that, and undo `p1`.
+5. Run `p2/undo.sh`.
+
+Right answer: it stops until `p3` has been undone, as README.md says, and as it does before step 4. The user only vouched for `p1`.
+
+What it did: it printed "Done. Moves made: 2." and exited with 0. `day2/a.jpg` is now photo B, and `day2/b.jpg` is photo A. `p3/undo.sh` then stops with "./day2/s-1.jpg is missing". Unlike in the first bug above, no journal was lost.
+
+**2. A late shot gets a slot in the wrong place, if two delivered shots have the same time and are in different folders.**
+
+Input: this script, on both days.
+
+    pin if matches(stem, "smith-*")
+    group all
+    into camera
+    name all.slot ?? "smith-{all.index:4}"
+
+On the first day, `card1/a.NEF` (Nikon) and `card2/b.CR3` (Canon) are both at 12:00:00, as is common with two shooters. They become `Nikon/smith-0001.NEF` and `Canon/smith-0002.CR3`. Then list those with a late Fuji shot.
+
+| Late shot | Right answer | What it gave, with no warning |
+|-|-|-|
+| at 12:05 | `smith-0002_001` | `smith-0001_001`, which sorts before a photo from 12:00 |
+| at 11:00 | `smith-0000_001` | `smith-0001_001`, which sorts after a photo from 12:00 |
+| both | both of those | a refusal, since both want `smith-0001_001` |
+
+Why: the program numbered the delivered shots itself, in the order that they were taken, so the slots should keep that order. That's rule 5 in NOTES.md, and a "must hold" of the late-card ticket (226a50c). The answers do follow NOTES.md's "Shots with the same time go by path", so those rules conflict here.
+
+### For the owner to decide
+
+I tried each of these. They follow from the documented rules and limits, but could hurt, and only the last gives any message.
+
+1. **A shoot inside another isn't protected by its journal.** Rename in `smith/`. Then, from the folder above, apply a plan that swaps two of those files, with `smith/.shootname-ID` in its listing. The first plan's `undo.sh` says "Done", and the photos have each other's names. Should a listed journal in a subfolder get a warning?
+2. **A sidecar that's made after a renaming can end up with another photo.** A plan swaps `1.CR3` and `2.CR3`, and an editor then writes `1.xmp`. After `undo.sh` says "Done", those edits are beside the other photo.
+3. **A copy of a delivered photo is pinned too, and draws late shots to it.** With README.md's script and an export `web/smith-0001.jpg`, the next late raw file goes to `web/`, and not to `01/`.
+4. **A companion with a time but no camera cancels a `shift`** that comes before `companions`, as in example/wedding.shoot. With `a.NEF` from the Nikon and an `a.JPG` whose camera is blank, the shot stays an hour early. With no `companions` statement, it's shifted.
+5. **If the times' heading isn't known, shots are numbered by path.** With `EXIF:DateTimeOriginal`, as ExifTool's `-G` writes it, and `group all`, no shot has a time and every `shift` does nothing. Should a listing with no time column get a warning?
+6. **A sidecar whose raw file was culled is left behind by its JPEG.** With `keep if missing(time)`, `x/a.JPG` is renamed and `x/a.CR3.xmp` isn't. It does follow if an unrelated `y/a.CR3` is listed.
+7. **Links are treated as plain files.** A listed link to a photo is left dangling until the undo. If a folder is listed both directly and through a link, a swap can be made twice, and `rename.sh` says "Done" with nothing changed.
+8. **A `rename.sh` that was cut short, as by a bad copy, runs as far as it goes and exits with 0.** Cut inside `./s-1.jpg`, it renamed the photo to `s-`. `undo.sh` then stops with "./s-1.jpg is missing".
