@@ -1,0 +1,94 @@
+#!/bin/sh
+# Stacks plans, and does what their scripts advise when they stop. Each file holds its first name.
+set -e
+
+top=$PWD
+echo 'group all name "s-{all.index}"' > script
+
+new_shoot() {
+  echo "$1"
+  rm -rf "$top/scene"
+  mkdir -p "$top/scene/shoot"
+  cd "$top/scene/shoot"
+  history=
+}
+
+fail() { echo "after$history: $1"; cat ../output; exit 1; }
+
+# apply PLAN PATH... The files were taken in that order. PLAN.copy is made before it's applied.
+apply() {
+  history="$history $1/new"
+  new=$1 minute=10
+  shift
+  {
+    echo path,time
+    ls -A | sed -n 's/^\.shootname-.*/&,/p'
+    for path; do echo "$path,2026-06-20 12:$((minute += 1)):00"; done
+  } | "$PROGRAM" "$top/script" - --out "../$new" 2> ../output || fail "there's no plan"
+  cp -R "../$new" "../$new.copy"
+  sh "../$new/rename.sh" > ../output 2>&1 || fail "$new wasn't applied"
+}
+
+journal_of() { awk '/^begin [^(]/ { print "./.shootname-" $2 }' "../$1/undo.sh"; }
+photos() { grep -r '' */ | LC_ALL=C sort | tr '\n' ' '; }
+
+# run COMMAND...
+run() { history="$history [$*]"; mv ../output ../said; "$@" > ../output 2>&1; }
+
+# expect_stop MESSAGE COMMAND...
+expect_stop() {
+  message=$1 before=$(photos)
+  shift
+  if run "$@"; then fail "it should have stopped"; fi
+  grep -qF "$message" ../output || fail "it should have said: $message"
+  [ "$(photos)" = "$before" ] || fail "a photo was moved"
+}
+
+# Does what the last script advised, to get past the later plan that it named. $1 is that script.
+vouch() {
+  later=$(sed -n 's/.*Its journal is \(.*\)\.$/\1/p' ../said)
+  tail -n +2 "$later" > ../rest
+  mv ../rest "$later"
+  sh "$1"
+}
+
+# Does what the last script advised, to bring back a lost journal.
+restore() {
+  advice=$(sed -n -e 's/.*restore the record with: //p' \
+    -e 's/.* copy \(.*\) to that name\.$/cp \1 "$lost"/p' ../output)
+  [ -n "$advice" ] || fail "there's no advice"
+  history="$history [$advice]"
+  eval "$advice"
+}
+
+lose_journal() { history="$history $1/lost" lost=$(journal_of "$1"); rm "$lost"; }
+
+stack_three_plans() {
+  mkdir day1 day2
+  for path in day1/x.jpg day2/a.jpg day2/b.jpg; do echo "${path#*/}" > $path; done
+  apply p1 day1/x.jpg
+  apply p2 day2/a.jpg day2/b.jpg
+  apply p3 day2/s-2.jpg day2/s-1.jpg
+}
+
+expect_p2_to_wait() {
+  expect_stop "Its journal is $(journal_of p3)" sh ../p2/undo.sh
+  run sh ../p3/undo.sh || fail "p3 wasn't undone"
+  run sh ../p2/undo.sh || fail "p2 wasn't undone"
+  [ "$(cat day2/a.jpg day2/b.jpg | tr '\n' ' ')" = 'a.jpg b.jpg ' ] || fail "the names are wrong"
+}
+
+new_shoot 'Vouching for the first of three plans leaves the second waiting.'
+stack_three_plans
+expect_stop 'a later plan' sh ../p1/undo.sh
+expect_stop 'a later plan' vouch ../p1/undo.sh
+run vouch ../p1/undo.sh || fail "p1 wasn't undone"
+[ -f day1/x.jpg ] || fail "x.jpg isn't back"
+expect_p2_to_wait
+
+new_shoot 'A journal that was restored with no record at all is still waited for.'
+stack_three_plans
+lose_journal p3
+expect_stop 'no record' sh ../p3.copy/undo.sh
+restore
+expect_p2_to_wait
