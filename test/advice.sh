@@ -92,3 +92,98 @@ lose_journal p3
 expect_stop 'no record' sh ../p3.copy/undo.sh
 restore
 expect_p2_to_wait
+
+new_shoot "So is a plan that was made while the earlier one's journal was lost."
+mkdir day2
+for name in a.jpg b.jpg; do echo $name > day2/$name; done
+apply p2 day2/a.jpg day2/b.jpg
+lose_journal p2
+apply p3 day2/s-2.jpg day2/s-1.jpg
+expect_stop 'is missing' sh ../p2/undo.sh
+restore
+expect_stop "Its journal is $(journal_of p3)" sh ../p2/undo.sh
+
+# Nothing shows which of the two came first, so p3 may need my word for it.
+run sh ../p3/undo.sh || run vouch ../p3/undo.sh || fail "p3 wasn't undone"
+run sh ../p2/undo.sh || fail "p2 wasn't undone"
+[ "$(photos)" = 'day2/a.jpg:a.jpg day2/b.jpg:b.jpg ' ] || fail "the names are wrong"
+
+# The rest draws the plans, and the advice that's followed. Each plan rotates the names in one
+# folder, so a script that runs out of turn finds every file that it expects. Whatever was done
+# before, a script has to stop for each later plan that's in effect, until I vouch for that pair.
+
+# Sets `drawn` to one of the arguments.
+draw() {
+  random=$(((random * 1103515245 + 12345) % 2147483648))
+  shift $((random / 65536 % $#))
+  drawn=$1
+}
+
+# A plan's name is its folder, and then a number.
+stack_a_plan() {
+  draw a b c
+  plan=$drawn$((count += 1))
+  cat $drawn/* > "../$plan.before"
+  apply $plan $drawn/s-2.jpg $drawn/s-3.jpg $drawn/s-1.jpg
+  stack="$stack $plan"
+}
+
+# The advice depends on what the copy of the plan has recorded: all, nothing, or only the end.
+lose_and_restore() {
+  rm -rf ../spare
+  cp -R "../$1.copy" ../spare
+  draw all nothing end
+  case $drawn in
+    all) cp "../$1/progress" ../spare ;;
+    end) run sh ../spare/rename.sh || true ;;
+  esac
+  lose_journal "$1"
+  expect_stop stopped: sh ../spare/undo.sh
+  if grep -q 'a later plan' ../output; then cp "../$1/progress" "$lost"; else restore; fi
+}
+
+# Vouches for each later plan that's named, unless it has the same folder.
+try_to_undo() {
+  plan=$1
+  waiting=$(echo "$stack " | sed "s/.* $plan //")
+  set -- sh
+  while [ -n "$waiting" ]; do
+    expect_stop 'a later plan' "$1" "../$plan/undo.sh"
+    named=
+    for each in $waiting; do
+      if grep -qF "Its journal is $(journal_of $each)" ../output; then named=$each; fi
+    done
+    [ -n "$named" ] || fail "it named none of: $waiting"
+    case $named in "${plan%%[0-9]*}"*) return ;; esac
+    waiting=$(echo $waiting | tr ' ' '\n' | grep -vx $named || true)
+    set -- vouch
+  done
+
+  run "$1" "../$plan/undo.sh" || fail "$plan wasn't undone"
+  cat "${plan%%[0-9]*}"/* | cmp -s - "../$plan.before" || fail "the names are wrong"
+  stack=$(echo "$stack " | sed -e "s/ $plan / /" -e 's/ $//')
+}
+
+for seed in $(seq 12); do
+  new_shoot "Drawn advice, with the seed $seed."
+  random=$((seed * 7919)) stack= count=0
+  for folder in a b c; do
+    mkdir $folder
+    for number in 1 2 3; do echo $number > $folder/s-$number.jpg; done
+  done
+
+  for _ in 1 2 3 4; do
+    stack_a_plan
+    stack_a_plan
+    draw $stack
+    lose_and_restore $drawn
+    draw $stack
+    try_to_undo $drawn
+  done
+
+  while [ -n "$stack" ]; do
+    draw $stack "${stack##* }"
+    try_to_undo $drawn
+  done
+  [ "$(echo $(ls -A) $(cat */*))" = 'a b c 1 2 3 1 2 3 1 2 3' ] || fail "the shoot isn't restored"
+done
