@@ -19,6 +19,7 @@ None.
 13. Every script that worked before there was a `pin` gives the same plan, even one with a column or a variable called `pin`.
 14. No extension changes unless an `extension` statement lists it.
 15. Within a shot, a sidecar that spelled out its photo's whole name still does.
+16. Following a script's advice never frees an earlier plan that I didn't vouch for.
 
 ## Other rules
 LANGUAGE.md gives the script's rules. These are in neither it nor README.md.
@@ -54,7 +55,10 @@ LANGUAGE.md gives the script's rules. These are in neither it nor README.md.
 - If the journal is missing and the plan's `progress` says that moves are in effect, both scripts stop. If both files are missing, `rename.sh` starts from the beginning, so a plan that only swaps names is applied again.
 - Any file in the top folder whose name begins with `.shootname-` counts as a journal. One in another folder is only a hidden file.
 - Each `--out` makes a plan with a journal of its own, even from the same script and listing.
-- Only one shell script runs in a shoot at a time, whichever plan it's from. A plan waits for a later one even if they share no file, and says how to override that.
+- Only one shell script runs in a shoot at a time, whichever plan it's from.
+- A plan that's in effect waits for every journal that its listing didn't show, unless that file is empty.
+- If a journal is restored after a later plan was made without it, nothing shows which came first, so each waits for the other. Undo the later one first, with `--despite`.
+- The shell scripts stop with 1 at an option that they don't know.
 - A fallback tries one `attempt` at a time. If thousands of shots start from different names and pass over the same taken ones, as with `number(name) + attempt`, planning takes time by the square: some 15 s for 6,000.
 - The shell scripts call `sync` before and after each move, to survive a power cut. On Linux that takes a few seconds for each thousand moves, and it may be much more on a hard disk or on macOS.
 - On a disk that ignores case, a folder that exists keeps its spelling, whatever `into` gives.

@@ -14,7 +14,11 @@ That folder has `rename.sh` and `undo.sh`, and the same moves as CSV. From the s
 
 While any of a plan's moves is in effect, the shoot's top folder has a hidden journal, `.shootname-ID`, which every copy of the plan follows. Keep it with the photos for as long as you may want the old names back. `undo.sh` removes it. If it's lost, the scripts that did the renaming stop and say how to restore it, but another copy's `rename.sh` would start again.
 
-You can apply a second plan on top of the first, if it was made from a new listing. The first one's scripts then stop until the second has been undone.
+You can apply a second plan on top of the first, if it was made from a new listing. The first one's scripts then stop until the second has been undone. If the two have no file or name in common, you can vouch for that, by the command that the script shows:
+
+    sh PLAN/undo.sh --despite ./.shootname-ID
+
+That lets just this run go past just that journal, and every other plan still waits. **A journal that's lost and not restored can't be waited for.** An earlier plan's `undo.sh` would then go ahead, and could give photos each other's names, so restore the journal first.
 
 A listing shows which renamings it follows by listing their journals. Unless it's carrying on from its own journal, `rename.sh` first checks that the top folder's `.shootname-*` files are exactly those in its listing. If they aren't, it names the ones that differ, changes nothing and exits with 1. That goes by the journals' names alone, so it can't notice:
 - files that you or another program renamed, even by following `rename.csv`
@@ -149,6 +153,6 @@ Each slot is also checked against the pinned names on either side, though nothin
 - `home` and `slot`, which are compared with another model in src/runs.tests, and that pinned names and slots sort in the order that the shots were taken, over six drawn cards in a row.
 - That scripts from before `pin` give the same plans, even with a column or a variable called `pin` or `extension`.
 - That planning finishes, with one temporary name for each cycle, and the printed and saved forms of the plan.
-- The shell scripts, including the check of the listed journals. They're run on real files, for the extensions and the late card above, for one fixed plan with a failure at each move, for 60 drawn plans with kills at drawn moments, with their records lost, copied and damaged, for plans that are made at drawn moments and run on one shoot in drawn orders, and with a pretend power cut at each step.
+- The shell scripts, including the check of the listed journals. They're run on real files, for the extensions and the late card above, for one fixed plan with a failure at each move, for 60 drawn plans with kills at drawn moments, with their records lost, copied and damaged, for plans that are made at drawn moments and run on one shoot in drawn orders, with their advice followed in drawn orders, and with a pretend power cut at each step.
 
 **Neither proved nor in the tests:** the shell scripts on a disk that ignores case, or after a real power cut, which depends on the disk honoring `sync`, and on `mv` if a move is between two disks. They know files only by name, so they can't tell if something else has swapped two since the listing was made.

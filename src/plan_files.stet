@@ -10,19 +10,22 @@ const preamble: Str = embed "preamble.sh"
 // Returns each file's name and contents. The scripts name their journal by `id`, so it has to be
 // new for each plan, even one with the same moves as an earlier one.
 pub fn files_for(plan: Plan, listed: [FilePath], id: Size) -> List<(Text, Text)> {
-  opening = "{preamble}begin {id.hex(14)}\n"
+  opening = "{preamble}begin {id.hex(14)} \"$@\"\n"
+  journals = journal_words(listed)
+  check = "expect_journals{journals}\n"
+  wait = "come_after{journals}\n"
   [
-    ("rename.sh", opening + journal_check(listed) + shell_moves(plan.moves, start: 0, step: 1)),
-    ("undo.sh", opening + shell_moves(plan.undo, start: plan.moves.size, step: -1)),
+    ("rename.sh", opening + check + wait + shell_moves(plan.moves, start: 0, step: 1)),
+    ("undo.sh", opening + wait + shell_moves(plan.undo, start: plan.moves.size, step: -1)),
     ("rename.csv", csv_table(plan.moves)),
     ("undo.csv", csv_table(plan.undo)),
   ]
 }
 
 // The journals are the paths that the preamble's `./.shootname-*` can match.
-fn journal_check(listed: [FilePath]) -> Text {
+fn journal_words(listed: [FilePath]) -> Text {
   journals = listed.filter(path => path.folder() == "" and path.name().starts_with(".shootname-"))
-  "expect_journals{journals.map(path => " {shell_word(path)}").join("")}\n"
+  journals.map(path => " {shell_word(path)}").join("")
 }
 
 // The scripts' state is how many of the plan's moves are in effect, so the reverse counts down.

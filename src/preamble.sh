@@ -6,26 +6,53 @@
 # top folder. Its last line says how many are, or reads "4 to 5" during a move. So rename.sh and
 # undo.sh, in any copy of the plan, can carry on from wherever one of them stopped, and running one
 # twice does nothing more. Its first line names the journals of the plans that were already in
-# effect, whose scripts have to wait until this one is undone.
+# effect, since scripts from older versions of shootname only wait for a journal that names theirs.
 #
 # The file "progress", beside this script, gets the same lines. It shows if the journal is lost.
+#
+# --despite JOURNAL  doesn't wait for the later plan that has this journal
 set -eu
 
 stop() { printf '%s: stopped: %s\n' "$0" "$1" >&2; exit 1; }
 exists() { [ -e "$1" ] || [ -L "$1" ]; }
-record() { echo "$1" >> "$journal"; echo "$1" >> "$progress"; state=$1; }
 is_other_journal() { [ -f "$1" ] && [ "$1" != "$journal" ]; }
 
-# begin PLAN_ID
+# Prints $1 as one word of a command that can be pasted.
+quoted() {
+  case $1 in
+    *[!A-Za-z0-9./_-]*) printf "'%s'" "$(printf %s "$1" | sed "s/'/'\\\\''/g")" ;;
+    *) printf %s "$1" ;;
+  esac
+}
+
+# begin PLAN_ID OPTION...
 begin() {
   plan=$(dirname -- "$0")
   [ -f "$plan/undo.sh" ] || stop "run this by its path, as in: sh plan/rename.sh"
   progress=$plan/progress
   journal=./.shootname-$1
+  shift
+  read_options "$@"
   lock=./.shootname.running
   mkdir "$lock" || stop "if no other script is running, remove $lock"
   trap 'rmdir "$lock"' EXIT
   trap 'exit 1' HUP INT TERM
+}
+
+read_options() {
+  this_command="sh $(quoted "$0")"
+  for word; do this_command="$this_command $(quoted "$word")"; done
+  vouched_for=/
+  while [ $# != 0 ]; do
+    case $1 in
+      --despite)
+        [ $# != 1 ] || stop "--despite needs a journal"
+        vouched_for=$vouched_for${2##*/}/
+        shift ;;
+      *) stop "$1 isn't an option of this script" ;;
+    esac
+    shift
+  done
 }
 
 # expect_journals LISTED_JOURNAL...
@@ -49,9 +76,26 @@ expect_journals() {
 To rename these files, plan from a new listing that includes hidden files."
 }
 
+# come_after LISTED_JOURNAL...
+# The plan started with just these, so any other is a later plan's. What that journal says plays no
+# part, since it may have been edited or restored by hand.
+come_after() {
+  first_line="after${1+ $*}"
+  [ -s "$journal" ] || return 0
+  for other in ./.shootname-*; do
+    is_other_journal "$other" && [ -s "$other" ] || continue
+    for listed; do
+      if [ "$listed" = "$other" ]; then continue 2; fi
+    done
+    case $vouched_for in *"${other#.}/"*) continue ;; esac
+    stop "a later plan is in effect, so undo that first. Its journal is $other.
+If the two plans have no file or name in common, or that one was really applied first,
+go on with: $this_command --despite $(quoted "$other")"
+  done
+}
+
 # find_state STATE_BEFORE_THE_FIRST_MOVE
 find_state() {
-  look_for_other_plans
   state=0
   made=0
   first_state=$1
@@ -65,23 +109,19 @@ If these are the files that it renamed, copy $progress to that name.
 If they all have their original names, remove $progress."
   elif [ "$first_state" != 0 ]; then
     stop "there's no record that rename.sh has run in this folder, so nothing was moved.
-If it has, and it finished, restore the record with: echo $first_state > $journal"
+If it has, and it finished,
+restore the record with: printf '%s\\n' $(quoted "$first_line") $first_state > $journal"
   fi
 }
 
-look_for_other_plans() {
-  earlier_journals=
-  for other in ./.shootname-*; do
-    is_other_journal "$other" || continue
-    case $(head -n 1 "$other") in
-      *"$journal"*) stop "a later plan is in effect, so undo that first. Its journal is $other.
-If the two plans have no file or name in common, you can remove that journal's first line instead." ;;
-    esac
-    earlier_journals="$earlier_journals $other"
-  done
-}
+start_journal() { printf '%s\n0\n' "$first_line" | tee "$journal" > "$progress"; }
 
-start_journal() { printf 'after%s\n0\n' "$earlier_journals" | tee "$journal" > "$progress"; }
+record() {
+  echo "$1" >> "$journal"
+  [ -s "$progress" ] || printf '%s\n' "$first_line" > "$progress"
+  echo "$1" >> "$progress"
+  state=$1
+}
 
 # refuse_half_move FROM TO. Between two disks, mv copies, so it can be stopped with both there.
 refuse_half_move() {

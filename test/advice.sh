@@ -44,13 +44,8 @@ expect_stop() {
   [ "$(photos)" = "$before" ] || fail "a photo was moved"
 }
 
-# Does what the last script advised, to get past the later plan that it named. $1 is that script.
-vouch() {
-  later=$(sed -n 's/.*Its journal is \(.*\)\.$/\1/p' ../said)
-  tail -n +2 "$later" > ../rest
-  mv ../rest "$later"
-  sh "$1"
-}
+# Does what the last script advised, to get past the later plan that it named.
+vouch() { eval "$(sed -n 's/^go on with: //p' ../said)"; }
 
 # Does what the last script advised, to bring back a lost journal.
 restore() {
@@ -81,8 +76,8 @@ expect_p2_to_wait() {
 new_shoot 'Vouching for the first of three plans leaves the second waiting.'
 stack_three_plans
 expect_stop 'a later plan' sh ../p1/undo.sh
-expect_stop 'a later plan' vouch ../p1/undo.sh
-run vouch ../p1/undo.sh || fail "p1 wasn't undone"
+expect_stop 'a later plan' vouch
+run vouch || fail "p1 wasn't undone"
 [ -f day1/x.jpg ] || fail "x.jpg isn't back"
 expect_p2_to_wait
 
@@ -103,10 +98,23 @@ expect_stop 'is missing' sh ../p2/undo.sh
 restore
 expect_stop "Its journal is $(journal_of p3)" sh ../p2/undo.sh
 
-# Nothing shows which of the two came first, so p3 may need my word for it.
-run sh ../p3/undo.sh || run vouch ../p3/undo.sh || fail "p3 wasn't undone"
+# Nothing shows which of the two came first, so p3 needs my word for it.
+expect_stop 'really applied first' sh ../p3/undo.sh
+run vouch || fail "p3 wasn't undone"
 run sh ../p2/undo.sh || fail "p2 wasn't undone"
 [ "$(photos)" = 'day2/a.jpg:a.jpg day2/b.jpg:b.jpg ' ] || fail "the names are wrong"
+
+new_shoot 'A later journal is waited for whatever is left in it, and the advice quotes odd names.'
+stack_three_plans
+odd="./.shootname-\$(exit) it's *"
+echo 3 > "$odd"
+rm "$(journal_of p2)" "$(journal_of p3)"
+mv ../p1 "../Zoë's \\new plan"
+expect_stop "Its journal is $odd" sh "../Zoë's \\new plan/undo.sh"
+expect_stop "Its journal is $odd" sh "../Zoë's \\new plan/rename.sh"
+run vouch || fail "the advice doesn't work"
+expect_stop 'needs a journal' sh "../Zoë's \\new plan/undo.sh" --despite
+expect_stop "isn't an option" sh "../Zoë's \\new plan/undo.sh" --despise "$odd"
 
 # The rest draws the plans, and the advice that's followed. Each plan rotates the names in one
 # folder, so a script that runs out of turn finds every file that it expects. Whatever was done
@@ -135,20 +143,24 @@ lose_and_restore() {
   draw all nothing end
   case $drawn in
     all) cp "../$1/progress" ../spare ;;
-    end) run sh ../spare/rename.sh || true ;;
+    end) run sh ../spare/rename.sh || grep -q 'a later plan' ../output || fail 'it stopped' ;;
   esac
   lose_journal "$1"
   expect_stop stopped: sh ../spare/undo.sh
-  if grep -q 'a later plan' ../output; then cp "../$1/progress" "$lost"; else restore; fi
+  restore
+
+  # Scripts from older versions go by the first line.
+  head -n 1 "../$1/progress" > ../first_line
+  head -n 1 "$lost" | cmp -s - ../first_line || fail "the first line isn't restored"
 }
 
 # Vouches for each later plan that's named, unless it has the same folder.
 try_to_undo() {
   plan=$1
   waiting=$(echo "$stack " | sed "s/.* $plan //")
-  set -- sh
+  set -- sh "../$plan/undo.sh"
   while [ -n "$waiting" ]; do
-    expect_stop 'a later plan' "$1" "../$plan/undo.sh"
+    expect_stop 'a later plan' "$@"
     named=
     for each in $waiting; do
       if grep -qF "Its journal is $(journal_of $each)" ../output; then named=$each; fi
@@ -159,7 +171,7 @@ try_to_undo() {
     set -- vouch
   done
 
-  run "$1" "../$plan/undo.sh" || fail "$plan wasn't undone"
+  run "$@" || fail "$plan wasn't undone"
   cat "${plan%%[0-9]*}"/* | cmp -s - "../$plan.before" || fail "the names are wrong"
   stack=$(echo "$stack " | sed -e "s/ $plan / /" -e 's/ $//')
 }

@@ -25,11 +25,13 @@ plan_again() { { echo path; ls -Ap | grep -v /; } | "$PROGRAM" "../$1" - --out "
 
 expect_order() { [ "$(cat 1.jpg 2.jpg 3.jpg)" = "$1" ] || { echo "the order isn't $1"; exit 1; }; }
 
-# expect_done SCRIPT MOVES ORDER
+# expect_done SCRIPT MOVES ORDER OPTION...
 expect_done() {
-  sh "../$1" > ../output
-  echo "Done. Moves made: $2." | diff - ../output
-  expect_order "$3"
+  path=../$1 moves=$2 expected=$3
+  shift 3
+  sh "$path" "$@" > ../output
+  echo "Done. Moves made: $moves." | diff - ../output
+  expect_order "$expected"
 }
 
 # expect_stop SCRIPT MESSAGE ORDER
@@ -63,8 +65,8 @@ expect_done plan/undo.sh 3 123
 scene "The reverse doesn't guess if both records are lost, and the advice for that works."
 expect_done plan/rename.sh 3 321
 rm "$journal"
-expect_stop copy/undo.sh "echo 3 > ./$journal" 321
-echo 3 > "$journal"
+expect_stop copy/undo.sh "printf '%s\\n' after 3 > ./$journal" 321
+printf '%s\n' after 3 > "$journal"
 expect_done copy/undo.sh 3 123
 
 scene "A copy that was undone earlier doesn't vouch for the names, and its advice works."
@@ -111,11 +113,9 @@ expect_done unrelated/rename.sh 1 123
 earlier=$(echo .shootname-*)
 plan_again script on_top
 expect_done on_top/rename.sh 3 321
-expect_stop unrelated/undo.sh 'a later plan' 321
 later=$(grep -lF "$earlier" .shootname-*)
-tail -n +2 "$later" > ../rest
-mv ../rest "$later"
-expect_done unrelated/undo.sh 1 321
+expect_stop unrelated/undo.sh "sh ../unrelated/undo.sh --despite ./$later" 321
+expect_done unrelated/undo.sh 1 321 --despite "./$later"
 expect_done on_top/rename.sh 0 321
 expect_done on_top/undo.sh 3 123
 
