@@ -86,6 +86,8 @@ test "a slot that isn't worked out refuses nothing" {
 // The rest compares whole plans with a slow model, which is written from LANGUAGE.md.
 type Photo { folder: Text, stem: Text, second: Int, camera: Int, is_pinned: Bool }
 
+const no_time = 3600  // A photo with this `second` has a blank time.
+
 fn Photo.path(self) -> Text { "{@folder}/{@stem}.jpg" }
 
 // Returns the photos under their new names, in the same order.
@@ -93,7 +95,8 @@ fn planned(statements: Str, photos: [Photo]) -> List<Photo> {
   var rows = "path,time,camera,pin"
   for photo in photos {
     time = "2026-06-20 10:{(photo.second / 60).zero_pad(2)}:{(photo.second % 60).zero_pad(2)}"
-    rows += "\n{photo.path()},{time},{photo.camera},{photo.is_pinned}"
+    cell = if photo.second == no_time { "" } else { time }
+    rows += "\n{photo.path()},{cell},{photo.camera},{photo.is_pinned}"
   }
 
   listing = read_listing(rows)
@@ -152,10 +155,16 @@ fn is_within(slot: Str, a: Photo?, b: Photo?) -> Bool {
   }
 }
 
-// `photos` are in the order that they were taken, and each camera's are a group.
+// `photos` are in the order of their paths, and each camera's are a group.
+fn group_of(photo: Photo, photos: [Photo]) -> List<Photo> {
+  mates = photos.filter(other => other.camera == photo.camera)
+  pinned = mates.filter(mate => mate.is_pinned).sorted_by(mate => sortable(mate.stem))
+  (pinned + mates.filter(mate => not mate.is_pinned)).sorted_by(mate => mate.second)
+}
+
 fn expected_for(photo: Photo, photos: [Photo]) -> Expected {
   if photo.is_pinned { return :stays }
-  group = photos.filter(other => other.camera == photo.camera)
+  group = group_of(photo, photos)
   (a, b) = neighbors(group, photo)
   home = a?.folder else b?.folder else return :alone
   run = group.filter(
@@ -179,12 +188,12 @@ const heads = ["x", "X", "x-", "x_"]
 const numbers = ["", "0", "1", "01", "2", "9", "10"]
 const tails = ["", "", "_001", "_002", "_3", "_000_001", "a", "-b"]
 
-// Each has a folder of its own, and those put any that were taken together in the list's order.
+// Each has a folder of its own, so the list is in order of both their paths and their times.
 fn drawn_photos(edit rng: random.Rng) -> List<Photo> {
   var photos = List<Photo>(), second = 0
   (head, number) = (rng.below(heads.size), rng.below(numbers.size))
   for at in 0..rng.below(12) {
-    second += rng.below(2)
+    second = if second == no_time or rng.below(20) == 0 { no_time } else { second + rng.below(2) }
     stem = heads[(head + rng.below(2)) % heads.size]
       + numbers[(number + rng.below(3)) % numbers.size]
       + tails[rng.below(tails.size)]
@@ -227,6 +236,18 @@ test "each shot gets the home and the slot that the model gives, or the script i
   expect 10 <= refusals <= 150
 }
 
+test "counters follow the model's order, in which pinned shots lead a tie" {
+  var rng = random.new(1)
+  for _ in 0..300 {
+    photos = drawn_photos(edit rng)
+    for at, renamed in planned(`group g by camera  name "{g.index}"`, photos) {
+      if renamed.is_pinned { continue }
+      place = group_of(photos[at], photos).find(photos[at]) else panic("it's in its group")
+      expect (photos, renamed.stem) == (photos, "{place + 1}")
+    }
+  }
+}
+
 test "however many cards come late, the names stay in the order that the shots were taken" {
   statements = `group all  into "out"  name all.slot ?? "s-{all.index:4}"`
   var rng = random.new(each(0..40)), photos = List<Photo>()
@@ -246,6 +267,22 @@ test "however many cards come late, the names stay in the order that the shots w
     photos = planned(statements, photos).map(photo => Photo { ..photo, is_pinned: true })
     expect photos[..delivered.size] == delivered
     expect photos.sorted_by(photo => sortable(photo.stem)).map(photo => photo.second).is_sorted()
+  }
+}
+
+test "they also stay in order when times are often tied, whatever folders the shots are in" {
+  statements = `group all  name all.slot ?? "s-{all.index}"`
+  var rng = random.new(each(0..40)), photos = List<Photo>()
+  for card in 0..5 {
+    for frame in 0..1 + rng.below(12) {
+      second = if rng.below(6) == 0 { no_time } else { rng.below(6) }
+      photos.push(Photo { folder: "", stem: "{card}-{frame}", second, camera: 0, is_pinned: false })
+    }
+
+    for edit photo in photos { photo.folder = "f{rng.below(4)}" }
+    photos = planned(statements, photos).map(photo => Photo { ..photo, is_pinned: true })
+    expect photos.sorted_by(photo => sortable(photo.stem)).map(photo => photo.second).is_sorted()
+    expect Set.of(photos.map(photo => photo.stem)).size == photos.size
   }
 }
 
