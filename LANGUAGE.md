@@ -35,7 +35,7 @@ A shot takes each of its values from the first of the joined shots, by path, tha
     group session split after 20m
     group burst in session by camera split after 1s
 
-Counters start at 1, and follow the corrected times.
+Counters start at 1, and follow the corrected times. Among shots with the same time, or with none, the pinned ones come first, in the order of their names, as names sort for `slot`. Other ties go by path.
 
 | After `group burst in session` | Is |
 |-|-|

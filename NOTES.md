@@ -15,7 +15,7 @@ None.
 9. No plan moves a file whose name begins with a dot, or gives a file such a name.
 10. `rename.sh` never starts while the names of the shoot's journals differ from those that my listing showed. It compares only their names, with the limits that README.md gives.
 11. No plan moves any file of a pinned shot.
-12. If a group's pinned names sort in the order that the shots were taken, each after the one before, its pinned names and slots together do too.
+12. If a group's pinned names all differ, and never sort against their corrected times, its pinned names and slots together don't either, whatever their folders.
 13. Every script that worked before there was a `pin` gives the same plan, even one with a column or a variable called `pin`.
 14. No extension changes unless an `extension` statement lists it.
 15. Within a shot, a sidecar that spelled out its photo's whole name still does.
@@ -32,7 +32,7 @@ LANGUAGE.md gives the script's rules. These are in neither it nor README.md.
 - A suffix is the last extension. It takes in an earlier one too if the rest is another listed file's name, as `a.CR3.xmp` does when `a.CR3` is listed. `a.CR3.out.pp3` is a shot of its own.
 - A sidecar spells out its photo's name if it adds one extension to it. In `a.JPEG.out.pp3`, or in `a.JPEG.xmp` with no `a.JPEG` listed, `JPEG` is part of the stem, so `extension` doesn't respell it. If `companions` joins such a file to a photo's shot, that whole stem is replaced, as rule 13 needs.
 - `extension`, like `pin`, can be the name of a variable or a group.
-- Shots with the same time go by path, with numbers compared by value. Shots with no time come last, and are an error for a group with `split after`.
+- Where ties go by path, numbers are compared by value. In `--names` all ties do, even those of pinned shots. Shots with no time come last, and are an error for a group with `split after`.
 - Names that differ only in leading zeros aren't equal for `slot`. As paths do, they then go by their characters, so `x-01` is before `x-1` and no slot fits between them.
 - A shot's files are in the order that `companions` joined them, which decides the first that meets a `pin`. So a sidecar is after the files that it was joined with, but may be before those that a later `companions` adds.
 - A pinned shot that a later `keep` holds for is kept. It has the rule `kept`, isn't among the `Pinned files`, and gives no `home` or `slot` in the groups after that `keep`.

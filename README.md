@@ -127,7 +127,7 @@ The proofs begin once the listing and the script have been read, and end at the 
 - `companions` without `split after` joins the shots whose keys are equal and not missing. No step parts a shot.
 - `keep` keeps a whole shot if its condition holds for any one of the files, and no later step undoes that.
 - `pin` pins a whole shot in the same way, and no later `let`, `keep` or `group` undoes that.
-- Sorting shots, for counters and collisions, puts them in order of their times. Ties keep their order, and shots with no time come last.
+- Sorting shots, for counters and collisions, puts them in order of their times. Shots with no time come last. In a tie, pinned shots come first, by name, and other ties keep their order. Which file gives a pinned shot its name, and how two names compare, are only tested.
 - The one function that makes paths accepts none that's absolute or has an empty, `.` or `..` part. So no path leaves the shoot, except through a link.
 
 It's only tested that a script runs these steps as it's written, that its keys and conditions get the right values, and that no other shots are joined, kept or pinned.
@@ -150,7 +150,7 @@ Each slot is also checked against the pinned names on either side, though nothin
 - Operators, functions, clock corrections, pauses, groups and counters.
 - That `==`, `!=` and `replace` ignore how accents are encoded, on drawn words.
 - Which name and folder each file gets, when a script is refused, and that the order of the rows doesn't matter. Drawn shoots are compared with a separate model, src/model.tests. They have sidecars such as `a.CR3.xmp`, companions in other folders, hidden files, accents, respelled extensions, and names that are also folders'.
-- `home` and `slot`, which are compared with another model in src/runs.tests, and that pinned names and slots sort in the order that the shots were taken, over six drawn cards in a row.
+- `home` and `slot`, which are compared with another model in src/runs.tests, and that pinned names and slots sort in the order that the shots were taken, over several drawn cards in a row, with tied times and in any folders.
 - That scripts from before `pin` give the same plans, even with a column or a variable called `pin` or `extension`.
 - That planning finishes, with one temporary name for each cycle, and the printed and saved forms of the plan.
 - The shell scripts, including the check of the listed journals. They're run on real files, for the extensions and the late card above, for one fixed plan with a failure at each move, for 60 drawn plans with kills at drawn moments, with their records lost, copied and damaged, for plans that are made at drawn moments and run on one shoot in drawn orders, with their advice followed in drawn orders, and with a pretend power cut at each step.

@@ -30,8 +30,10 @@ pub proof fn ascii_case_is_ignored(a: Str, b: Str) {
   claim (key_of(a) == key_of(b)) == a.bytes.equals_no_case_ascii(b.bytes)
 }
 
+pub type NaturalOrder = (List<(Text, Int, Text)>, Text)
+
 // Compares runs of digits by their value, so that IMG_9 comes before IMG_10.
-pub fn natural_order(key: Str) -> (List<(Text, Int, Text)>, Text) {
+pub fn natural_order(key: Str) -> NaturalOrder {
   digits = ascii_set("0123456789")
   var runs = List<(Text, Int, Text)>(), rest = key
   while not rest.is_empty() {
@@ -44,6 +46,9 @@ pub fn natural_order(key: Str) -> (List<(Text, Int, Text)>, Text) {
 
   (runs, key)
 }
+
+// How pinned names and slots sort.
+pub fn name_order(name: Str) -> NaturalOrder { natural_order(key_of(name)) }
 
 // A path below the shoot's top folder, with no `.`, `..` or empty part to give it a second
 // spelling.

@@ -182,14 +182,18 @@ fn Family.is_kept(self) -> Bool {
   @photos.any(photo => photo.suffix == ".tmp" and photo.folder == "")
 }
 
-fn Job.pins(self, shot: Family) -> Bool {
-  shot.photos.any(photo => match @pin {
+fn Job.pinned_name(self, shot: Family) -> Text? {
+  first = try shot.photos.first_where(photo => match @pin {
     :nothing => false
     :raw => photo.suffix == ".CR3"
     :sidecar => photo.suffix.ends_with(".xmp")
     :top => photo.folder == ""
   })
+
+  plain(first.stem)
 }
+
+fn Job.pins(self, shot: Family) -> Bool { @pinned_name(shot) is not none }
 
 fn Job.folder_for(self, photo: Photo) -> Text {
   match @into {
@@ -239,7 +243,8 @@ pub fn Job.outcome(self) -> Outcome {
   families = @families()
   shots = families
     .filter(family => not family.is_kept())
-    .sorted_by(shot => (shot.time() is none, shot.time() else 0, shot.first_path()))
+    .sorted_by(shot => (not @pins(shot), @pinned_name(shot) else "", shot.first_path()))
+    .sorted_by(shot => (shot.time() is none, shot.time() else 0))
   moving = shots.filter(shot => not @pins(shot))
   for shot in moving {
     paths = @renamed(shot, "any").map(photo => plain(photo.path()))

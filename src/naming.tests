@@ -92,7 +92,7 @@ test "a column can be called pin" {
 }
 
 test "a group's home and slot hide a column only if the script has a `pin`" {
-  rows = "path,Card.Home,card.slot\nold/a2.jpg,x,-sd\nb.jpg,y,-cf"
+  rows = "path,Card.Home,card.slot,time\nold/a2.jpg,x,-sd,\nb.jpg,y,-cf,2026-06-20 10:00:00"
   rest = `group card  let last = "{card.index}"  name "{card.home}{last}{card.slot}"`
   expect names_for(rest, rows) == "y1-cf.jpg old/x2-sd.jpg"
   expect names_for("pin if stem == \"a2\"  {rest}", rows) == "old1a1_001.jpg old/a2.jpg"
@@ -101,8 +101,10 @@ test "a group's home and slot hide a column only if the script has a `pin`" {
 
 test "a fallback's slot is worked out only for a shot that needs it" {
   source = "pin if stem == \"x0\"  group all  name \"y\"\nfallback all.slot"
-  expect names(source, "a x0") == "y x0"
-  expect names(source, "a b x0") == `2: for "b", there's no room for a slot before the pinned "x0"`
+  rows = "path,time\nx0,2026-06-20 11:00:00\na,2026-06-20 10:00:00"
+  expect names_for(source, rows) == "y x0"
+  expect names_for(source, "{rows}\nb,2026-06-20 10:00:00")
+    == `2: for "b", there's no room for a slot before the pinned "x0"`
 }
 
 const jpeg_as_jpg = `extension "jpg" for "jpeg"`

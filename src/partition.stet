@@ -11,14 +11,26 @@ pub data Division { keys: List<Expression>, longest_pause: Duration? }
 // The members are positions in the list of shots, in time order.
 pub data Part { key: List<Value>, members: List<Size> }
 
-// Ties stay in their order, which is by path. Shots with no time come last.
+// Shots with no time come last.
 spec fn is_earlier(shots: [Shot], a: Int, b: Int) -> Bool {
   0 <= a < shots.size and 0 <= b < shots.size and match (shots[a].time(), shots[b].time()) {
-    (some(first), some(second)) => first < second or (first == second and a < b)
+    (some(first), some(second)) => first < second or (first == second and wins_tie(shots, a, b))
     (some(_), none) => true
     (none, some(_)) => false
-    (none, none) => a < b
+    (none, none) => wins_tie(shots, a, b)
   }
+}
+
+// Pinned shots come first, by name. Other ties stay in their order, which is by path.
+spec fn wins_tie(shots: [Shot], a: Int, b: Int) -> Bool {
+  0 <= a < shots.size
+    and 0 <= b < shots.size
+    and match (shots[a].pinned_name_order(), shots[b].pinned_name_order()) {
+      (some(first), some(second)) => (first, a) < (second, b)
+      (some(_), none) => true
+      (none, some(_)) => false
+      (none, none) => a < b
+    }
 }
 
 pub fn in_time_order(shots: [Shot]) -> List<Size> {
@@ -27,23 +39,58 @@ pub fn in_time_order(shots: [Shot]) -> List<Size> {
     every j in 0..i { is_earlier(shots, result[j], result[i]) }
   }
 
-  var timed = List<(Moment, Size)>(), untimed = List<Size>()
-  for position, shot in shots {
-    invariant is_permutation(timed.map(((_, at)) => at) + untimed, range_list(0, position))
-    invariant every (moment, at) in timed { at < position and shots[at].time() == moment }
-    invariant every at in untimed { at < position and shots[at].time() is none }
-    invariant every i in 0..untimed.size {
-      every j in 0..i { untimed[j] < untimed[i] }
-    }
+  by_name = sorted_positions(shots.map(shot => shot.pinned_name_order()))
+  sorted_positions(by_name.map(at => shots[at].time())).map(place => by_name[place])
+}
 
-    if shot.time() is some(moment) {
-      timed.push((moment, position))
-    } else {
-      untimed.push(position)
-    }
+// Ties keep their order, and missing keys come last.
+spec fn is_before<K: Ordered + Equal + Copy>(keys: [K?], a: Int, b: Int) -> Bool {
+  0 <= a < keys.size and 0 <= b < keys.size and match (keys[a], keys[b]) {
+    (some(first), some(second)) => (first, a) < (second, b)
+    (some(_), none) => true
+    (none, some(_)) => false
+    (none, none) => a < b
+  }
+}
+
+fn sorted_positions<K: Ordered + Equal + Copy>(keys: [K?]) -> List<Size> {
+  claim is_permutation(result, range_list(0, keys.size))
+  claim every i in 0..result.size {
+    every j in 0..i { is_before(keys, result[j], result[i]) }
   }
 
-  timed.sorted().map(((_, position)) => position) + untimed
+  var present = List<(K, Size)>(), missing = List<Size>()
+  for position, key in keys {
+    invariant is_permutation(present.map(((_, at)) => at) + missing, range_list(0, position))
+    invariant every (value, at) in present { at < position and identical(keys[at], some(value)) }
+    invariant present.all_distinct(((_, at)) => at)
+    invariant every at in missing { at < position and keys[at] is none }
+    invariant every i in 0..missing.size {
+      every j in 0..i { missing[j] < missing[i] }
+    }
+
+    if key is some(value) { present.push((value, position)) } else { missing.push(position) }
+  }
+
+  ranked = present.sorted()
+  prove every (value, at) in ranked { at < keys.size and identical(keys[at], some(value)) }
+  prove every i in 0..ranked.size {
+    every j in 0..i { ranked[j].1 != ranked[i].1 }
+  }
+
+  prove every i in 0..ranked.size {
+    every j in 0..i { not (ranked[i] < ranked[j]) }
+  }
+
+  prove every i in 0..ranked.size {
+    every j in 0..i { ranked[j] < ranked[i] }
+  }
+
+  prove every i in 0..ranked.size {
+    every j in 0..i { is_before(keys, ranked[j].1, ranked[i].1) }
+  }
+
+  ranked.map(((_, position)) => position) + missing
 }
 
 // Returns the parts in the order that they start. If pauses matter, the shots of one key that have

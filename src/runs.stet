@@ -1,5 +1,5 @@
 // Fits a group's other shots in among its pinned ones.
-import ./file_path { key_of, natural_order }
+import ./file_path { name_order }
 import ./functions { last_digits }
 import ./listing { File }
 import ./shots { Shot, folder_text }
@@ -57,7 +57,7 @@ fn Run.has_room_for(self, slot: Str) -> Bool {
     or (@previous is some(previous) and not sorts_before(previous.stem, next.stem))
 }
 
-fn sorts_before(a: Str, b: Str) -> Bool { natural_order(key_of(a)) < natural_order(key_of(b)) }
+fn sorts_before(a: Str, b: Str) -> Bool { name_order(a) < name_order(b) }
 
 // Takes one from the last run of digits, at the same width. The run may be too long for an Int.
 fn lowered(name: Str) -> Text? {

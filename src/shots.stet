@@ -1,5 +1,6 @@
 // A shot is a file and its companions. It's what a script counts and names.
 import ./expressions { Expression, Scope }
+import ./file_path { NaturalOrder, name_order }
 import ./listing { File }
 import ./values { EvaluationError, Value }
 
@@ -97,6 +98,8 @@ pub fn folder_text(file: File) -> Str {
 pub fn Shot.time(self) -> Moment? {
   if @slots[time_slot] is :time(moment) { moment } else { none }
 }
+
+pub fn Shot.pinned_name_order(self) -> NaturalOrder? { name_order(@files[try @pin].stem) }
 
 pub fn Shot.evaluate(self, expression: Expression) -> Value {
   expression.evaluate(@slots) catch e { fail @error(e.message) }
