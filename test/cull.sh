@@ -66,3 +66,140 @@ expect_stop './s-3.jpg is missing' sh ../plan/undo.sh
 take_advice
 expect_done 1 eval "$advice"
 expect_only a.jpg b.jpg d.jpg
+
+# A second undo has nothing to move, and no advice to give.
+expect_stop './c.jpg is missing' sh ../plan/undo.sh
+! grep -q 'go on with' ../output || fail "there's nothing to go on with"
+eval "$advice" | grep -q '^Nothing was moved' || fail "it should have found no journal"
+
+new_shoot 'rename.sh still stops, and undo.sh can go on from there'
+make_plan plan a.jpg b.jpg c.jpg
+rm b.jpg
+expect_stop './b.jpg is missing' sh ../plan/rename.sh
+! grep -q 'go on with' ../output || fail "rename.sh offers to go on"
+expect_stop "isn't an option" sh ../plan/rename.sh --skip-missing
+expect_stop './b.jpg is missing' sh ../plan/undo.sh
+take_advice
+expect_done 1 eval "$advice"
+expect_only a.jpg c.jpg
+
+new_shoot "A new file is never overwritten, and one with a deleted photo's name is left alone"
+apply plan a.jpg b.jpg c.jpg
+rm s-3.jpg
+echo new > b.jpg
+echo c.jpg > c.jpg
+expect_stop './b.jpg is in the way' sh ../plan/undo.sh --skip-missing
+[ "$(cat b.jpg)" = new ] || fail "it was overwritten"
+rm b.jpg
+expect_done 1 sh ../plan/undo.sh --skip-missing
+expect_only a.jpg b.jpg c.jpg
+
+new_shoot "A new file with a temporary name isn't taken for the deleted photo"
+apply plan s-2.jpg s-1.jpg
+rm s-1.jpg s-2.jpg
+echo new > shootname-1.tmp
+expect_stop './shootname-1.tmp is in the way' sh ../plan/undo.sh --skip-missing
+rm shootname-1.tmp
+expect_done 2 sh ../plan/undo.sh --skip-missing
+expect_only
+
+new_shoot 'Going on waits for a later plan, and each plan can go on in its turn'
+apply first a.jpg b.jpg c.jpg
+apply second s-3.jpg s-2.jpg s-1.jpg
+rm s-1.jpg
+expect_stop 'a later plan' sh ../first/undo.sh --skip-missing
+expect_done 1 sh ../second/undo.sh --skip-missing
+expect_done 1 sh ../first/undo.sh --skip-missing
+expect_only a.jpg b.jpg
+
+new_shoot 'Each piece of advice keeps the one before'
+apply first a.jpg b.jpg
+mkdir day2
+apply second day2/x.jpg
+rm s-2.jpg
+expect_stop 'a later plan' sh ../first/undo.sh
+take_advice
+expect_stop './s-2.jpg is missing' eval "$advice"
+take_advice
+expect_done 1 eval "$advice"
+[ "$(echo *.jpg day2/*)" = 'a.jpg day2/s-1.jpg' ] || fail "the names are wrong"
+
+# This mv fails on one chosen call, either before or after it has moved the file.
+mkdir "$top/bin"
+cat > "$top/bin/mv" <<END
+#!/bin/sh
+read -r calls moment < ../fault
+echo "\$((calls - 1)) \$moment" > ../fault
+if [ "\$calls" != 1 ]; then exec $(command -v mv) "\$@"; fi
+if [ "\$moment" = after ]; then $(command -v mv) "\$@"; fi
+exit 1
+END
+chmod +x "$top/bin/mv"
+
+# Sets `drawn` to one of the arguments.
+draw() {
+  random=$(((random * 1103515245 + 12345) % 2147483648))
+  shift $((random / 65536 % $#))
+  drawn=$1
+}
+
+# interrupt SCRIPT OPTION... It may also finish, or stop at a missing file.
+interrupt() {
+  draw 1 2 3 4 5
+  call=$drawn
+  draw before after
+  echo "$call $drawn" > ../fault
+  PATH="$top/bin:$PATH" $shell "$@" > ../output 2>&1 || true
+}
+
+# Deletes each photo by chance, whatever it's called by now.
+cull() {
+  for name in $(ls); do
+    draw keep keep keep keep delete
+    if [ $drawn = delete ]; then rm $name; fi
+  done
+}
+
+# The drawn plans have swaps, longer cycles, chains and changes of case. Photos are deleted after
+# the renaming, and between interrupted runs, even while they have temporary names.
+for seed in $(seq 100); do
+  new_shoot "Seed $seed"
+  random=$((seed * 7919)) shell=sh names=
+  if [ $((seed % 2)) = 0 ] && command -v bash > /dev/null; then shell=bash; fi
+  for number in 1 2 3 4 5 6; do
+    draw s s s s S x
+    name=$drawn-$number.jpg
+    draw "$name $names" "$names $name"
+    names=$drawn
+  done
+
+  apply plan $names
+  moved=$(sed '1d; s/,.*//' ../plan/rename.csv | grep -v '\.tmp$' || true)
+  cull
+  for _ in 1 2 3; do
+    draw 'undo.sh --skip-missing' 'undo.sh --skip-missing' undo.sh rename.sh
+    photos=$(find . -type f ! -name '.*' -exec cat {} + | LC_ALL=C sort)
+    interrupt ../plan/$drawn
+    [ "$(find . -type f ! -name '.*' -exec cat {} + | LC_ALL=C sort)" = "$photos" ] ||
+      fail "a file is lost, or was added"
+    [ -e .shootname-* ] || break
+    cull
+  done
+
+  photos=$(find . -type f ! -name '.*' -exec cat {} + | LC_ALL=C sort)
+  missing=$(echo "$moved" | grep -cvxF "$photos" || true)
+  if [ -e .shootname-* ]; then expect_done $missing $shell ../plan/undo.sh --skip-missing; fi
+  expect_only $photos
+done
+
+new_shoot 'Thousands are deleted, and one step goes on without them'
+{ echo path; seq -f %g.jpg 3000; } > ../listing.csv
+"$PROGRAM" "$top/script" ../listing.csv --out ../plan 2> ../output
+
+# This is how rename.sh would have left the shoot, but for the cull.
+for number in 1 1500 3000; do echo $number.jpg > s-$number.jpg; done
+echo 3000 > "$(awk '/^begin [^(]/ { print ".shootname-" $2 }' ../plan/undo.sh)"
+expect_stop './s-2999.jpg is missing' sh ../plan/undo.sh
+take_advice
+expect_done 2997 eval "$advice"
+expect_only 1.jpg 1500.jpg 3000.jpg
