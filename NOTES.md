@@ -20,6 +20,7 @@ None.
 14. No extension changes unless an `extension` statement lists it.
 15. Within a shot, a sidecar that spelled out its photo's whole name still does.
 16. Following a script's advice never frees an earlier plan that I didn't vouch for.
+17. Going on without deleted photos gives every remaining photo its own original name.
 
 ## Other rules
 LANGUAGE.md gives the script's rules. These are in neither it nor README.md.
@@ -50,7 +51,9 @@ LANGUAGE.md gives the script's rules. These are in neither it nor README.md.
 - A change of case goes through a temporary name, as a swap does. That's `shootname-N.tmp`, beside the file.
 - `undo.sh` stops with 1 if nothing records that `rename.sh` has run, since names alone can't show whether a swap was made.
 - A second `undo.sh` exits with 0, but says "Nothing was moved" and not "Done", since another copy may have renamed the files and lost its journal.
-- A shell script only says "Done" if every path that its moves end at exists, even if it had none left to make.
+- A shell script only says "Done" if every path that its moves end at exists, even if it had none left to make. With `--skip-missing`, it counts those that don't.
+- With `--skip-missing`, a new file that has a deleted photo's original name is left alone, and the photo counts as missing. One that has its temporary name is in the way.
+- After an undo without deleted photos, a second `undo.sh` stops at one of them, unless it too has `--skip-missing`.
 - If a move was interrupted and both of its paths exist, the scripts stop and say which may be the unfinished copy. They never remove it.
 - If the journal is missing and the plan's `progress` says that moves are in effect, both scripts stop. If both files are missing, `rename.sh` starts from the beginning, so a plan that only swaps names is applied again.
 - Any file in the top folder whose name begins with `.shootname-` counts as a journal. One in another folder is only a hidden file.

@@ -28,6 +28,16 @@ A listing shows which renamings it follows by listing their journals. Unless it'
 
 The exit code is 1 for a mistake in the script or the listing, 2 for a wrong option or unreadable input, and 3 if the output couldn't be written.
 
+## Undoing after a cull
+
+If you've deleted photos since the renaming, `undo.sh` stops with 1 at the first that it misses. One command goes on without all of them:
+
+    sh PLAN/undo.sh --skip-missing      # Done. Moves made: 3. Files missing: 1.
+
+Every other file gets its original name, and the journal is removed. It still overwrites nothing and waits for later plans. If it's interrupted, run the same command again. The count is of the plan's files that are gone, over all those runs.
+
+Any file that isn't where the plan left it is taken as deleted. So first put back those that you only moved or renamed, and connect any disk that has part of the shoot. `rename.sh` has no such option, and nor do plans that an older version saved.
+
 ## The listing
 
 It's a CSV file, or `-` for standard input. List every file in the folders concerned, including those that stay, and the hidden journals in the top folder. Many tools leave hidden files out unless they're asked.
@@ -153,6 +163,6 @@ Each slot is also checked against the pinned names on either side, though nothin
 - `home` and `slot`, which are compared with another model in src/runs.tests, and that pinned names and slots sort in the order that the shots were taken, over several drawn cards in a row, with tied times and in any folders.
 - That scripts from before `pin` give the same plans, even with a column or a variable called `pin` or `extension`.
 - That planning finishes, with one temporary name for each cycle, and the printed and saved forms of the plan.
-- The shell scripts, including the check of the listed journals. They're run on real files, for the extensions and the late card above, for one fixed plan with a failure at each move, for 60 drawn plans with kills at drawn moments, with their records lost, copied and damaged, for plans that are made at drawn moments and run on one shoot in drawn orders, with their advice followed in drawn orders, and with a pretend power cut at each step.
+- The shell scripts, including the check of the listed journals. They're run on real files, for the extensions and the late card above, for one fixed plan with a failure at each move, for 60 drawn plans with kills at drawn moments, with their records lost, copied and damaged, for plans that are made at drawn moments and run on one shoot in drawn orders, with their advice followed in drawn orders, for 100 drawn plans with photos deleted between interrupted runs, and with a pretend power cut at each step.
 
 **Neither proved nor in the tests:** the shell scripts on a disk that ignores case, or after a real power cut, which depends on the disk honoring `sync`, and on `mv` if a move is between two disks. They know files only by name, so they can't tell if something else has swapped two since the listing was made.

@@ -10,17 +10,18 @@ const preamble: Str = embed "preamble.sh"
 // Returns each file's name and contents. The scripts name their journal by `id`, so it has to be
 // new for each plan, even one with the same moves as an earlier one.
 pub fn files_for(plan: Plan, listed: [FilePath], id: Size) -> List<(Text, Text)> {
-  opening = "{preamble}begin {id.hex(14)} \"$@\"\n"
   journals = journal_words(listed)
-  check = "expect_journals{journals}\n"
-  wait = "come_after{journals}\n"
+  rename = opening(id, "rename") + "expect_journals{journals}\ncome_after{journals}\n"
+  undo = opening(id, "undo") + "come_after{journals}\n"
   [
-    ("rename.sh", opening + check + wait + shell_moves(plan.moves, start: 0, step: 1)),
-    ("undo.sh", opening + wait + shell_moves(plan.undo, start: plan.moves.size, step: -1)),
+    ("rename.sh", rename + shell_moves(plan.moves, start: 0, step: 1)),
+    ("undo.sh", undo + shell_moves(plan.undo, start: plan.moves.size, step: -1)),
     ("rename.csv", csv_table(plan.moves)),
     ("undo.csv", csv_table(plan.undo)),
   ]
 }
+
+fn opening(id: Size, script: Str) -> Text { "{preamble}begin {id.hex(14)} {script} \"$@\"\n" }
 
 // The journals are the paths that the preamble's `./.shootname-*` can match.
 fn journal_words(listed: [FilePath]) -> Text {

@@ -11,6 +11,7 @@
 # The file "progress", beside this script, gets the same lines. It shows if the journal is lost.
 #
 # --despite JOURNAL  doesn't wait for the later plan that has this journal
+# --skip-missing     has undo.sh go on without the files that have been deleted
 set -eu
 
 stop() { printf '%s: stopped: %s\n' "$0" "$1" >&2; exit 1; }
@@ -25,13 +26,14 @@ quoted() {
   esac
 }
 
-# begin PLAN_ID OPTION...
+# begin PLAN_ID SCRIPT OPTION...
 begin() {
   plan=$(dirname -- "$0")
   [ -f "$plan/undo.sh" ] || stop "run this by its path, as in: sh plan/rename.sh"
   progress=$plan/progress
   journal=./.shootname-$1
-  shift
+  script=$2
+  shift 2
   read_options "$@"
   lock=./.shootname.running
   mkdir "$lock" || stop "if no other script is running, remove $lock"
@@ -43,9 +45,11 @@ read_options() {
   this_command="sh $(quoted "$0")"
   for word; do this_command="$this_command $(quoted "$word")"; done
   vouched_for=/
+  skips_missing=false
   while [ $# != 0 ]; do
-    case $1 in
-      --despite)
+    case "$script $1" in
+      "undo --skip-missing") skips_missing=true ;;
+      "$script --despite")
         [ $# != 1 ] || stop "--despite needs a journal"
         vouched_for=$vouched_for${2##*/}/
         shift ;;
@@ -98,11 +102,13 @@ go on with: $this_command --despite $(quoted "$other")"
 find_state() {
   state=0
   made=0
+  missing=0
   first_state=$1
   if [ -s "$journal" ]; then
     # A full disk can cut "31 to 32" down to "3".
     [ -z "$(tail -c 1 "$journal")" ] || stop "$journal ends in an unfinished line; remove that line"
     state=$(tail -n 1 "$journal")
+    state=${state% replaced}
   elif [ -s "$progress" ]; then
     [ "$(tail -n 1 < "$progress")" = 0 ] || stop "this plan was started, but $journal is missing.
 If these are the files that it renamed, copy $progress to that name.
@@ -130,6 +136,27 @@ refuse_half_move() {
   fi
 }
 
+# stop_unless_skipping MESSAGE
+stop_unless_skipping() {
+  if $skips_missing; then return; fi
+  [ "$script" = undo ] && [ -s "$journal" ] || stop "$1"
+  stop "$1.
+If you've deleted it, and any others that are missing,
+go on with: $this_command --skip-missing"
+}
+
+# skip STATE_AFTER TO
+# The move counts as made, so a deleted file's later moves are skipped too, and `arrived` counts it.
+# If a new file would hide it from that count, the journal says so.
+skip() {
+  if ! exists "$2"; then record "$1"; return; fi
+
+  # A new file with a temporary name would be moved on, as if it were the deleted one.
+  case ${2##*/} in shootname-*.tmp) stop "$2 is in the way" ;; esac
+  record "$1 replaced"
+  state=$1
+}
+
 # move STATE_BEFORE STATE_AFTER FROM TO
 move() {
   case $state in
@@ -141,8 +168,13 @@ move() {
 
   if [ "$state" != "$1" ] && ! exists "$3" && exists "$4"; then record "$2"; return; fi
 
+  if ! exists "$3"; then
+    stop_unless_skipping "$3 is missing"
+    skip "$2" "$4"
+    return
+  fi
+
   # The plan is safe for the files that were listed, but the disk may have others.
-  exists "$3" || stop "$3 is missing"
   if exists "$4"; then stop "$4 is in the way"; fi
   [ -d "${4%/*}" ] || mkdir -p "${4%/*}"
   [ -s "$journal" ] || start_journal
@@ -161,7 +193,11 @@ move() {
 reached() { [ "$state" = "$1" ] || stop "$journal is damaged"; }
 
 # Moves were skipped on the journal's word, so look for each file before saying that all is done.
-arrived() { exists "$1" || stop "no move is left to make, but $1 is missing"; }
+arrived() {
+  if exists "$1"; then return; fi
+  stop_unless_skipping "no move is left to make, but $1 is missing"
+  missing=$((missing + 1))
+}
 
 finish() {
   if [ ! -s "$journal" ] && [ "$first_state" != 0 ]; then
@@ -171,7 +207,13 @@ If another copy has renamed the files since, copy its progress to $journal."
   fi
 
   record "$state"
+  totals="Moves made: $made."
+  if $skips_missing; then
+    replaced=$(grep -c ' replaced$' "$journal" || true)
+    totals="$totals Files missing: $((missing + replaced))."
+  fi
+
   if [ "$state" = 0 ]; then rm -f "$journal"; fi
-  echo "Done. Moves made: $made."
+  echo "Done. $totals"
 }
 

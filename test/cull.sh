@@ -88,7 +88,7 @@ apply plan a.jpg b.jpg c.jpg
 rm s-3.jpg
 echo new > b.jpg
 echo c.jpg > c.jpg
-expect_stop './b.jpg is in the way' sh ../plan/undo.sh --skip-missing
+for _ in 1 2; do expect_stop './b.jpg is in the way' sh ../plan/undo.sh --skip-missing; done
 [ "$(cat b.jpg)" = new ] || fail "it was overwritten"
 rm b.jpg
 expect_done 1 sh ../plan/undo.sh --skip-missing
