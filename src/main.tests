@@ -834,6 +834,38 @@ test "an extension that's repeated, has a dot or comes after `name` is refused" 
   })
 }
 
+test "a slug has no part of an emoji" with scenarios {
+  script = """
+    name slug(title)
+    """
+  listing = """
+    path,title
+    a.jpg,Rings ❤\u{fe0f}
+    b.jpg,Ann ❤\u{fe0f} Bob
+    c.jpg,Table 1\u{fe0f}\u{20e3}
+    d.jpg,Bride 👰\u{200d}♀\u{fe0f} in
+    e.jpg,Café☀\u{fe0f}
+    f.jpg,शादी ❤\u{fe0f}
+    """
+  stdout = """
+    Time  Old name  New name      Rule
+    -     a.jpg     rings.jpg     line 1
+    -     b.jpg     ann-bob.jpg   line 1
+    -     c.jpg     table-1.jpg   line 1
+    -     d.jpg     bride-in.jpg  line 1
+    -     e.jpg     café.jpg      line 1
+    -     f.jpg     शादी.jpg      line 1
+
+    """
+  with_inputs(script, listing, () => expect_output("script list --names", stdout))
+}
+
+test "a title that's only an emoji is refused as an empty name" with scenarios {
+  with_inputs("name slug(title)\n", "path,title\na.jpg,Cake\nb.jpg,❤\u{fe0f}\n", () => {
+    expect run_command("script list") == refused(1, `script:1: for "b.jpg", "" can't be a name`)
+  })
+}
+
 test "both plans are saved, and an earlier plan is never replaced" with scenarios {
   with_swap(() => {
     expect run_command("script list --out plan")
