@@ -11,6 +11,51 @@ test "a slug has only words and hyphens" {
   expect slug("शादी") == "शादी"
 }
 
+// The property is one of Unicode's, as a regular expression names it.
+fn chars_with(property: Str) -> List<Char> {
+  ranges = unicode.property_ranges(property) else panic("Unicode has that property")
+  var chars = List<Char>()
+  for range in ranges.chunks(2) {
+    for code in range[0]..=range[1] { chars.push(Char.of(u32(code)) else continue) }
+  }
+
+  chars
+}
+
+test "no invisible character is left in a slug" {
+  for char in chars_with("Default_Ignorable_Code_Point") {
+    expect slug("{char}") == "" and slug("{char}a {char} b{char}") == "a-b"
+  }
+}
+
+test "an emoji only parts words, whatever styles it or is joined to it" {
+  ending = each(
+    "",
+    "\u{fe0e}",
+    "\u{fe0f}",
+    "\u{fe0f}\u{20e3}",
+    "\u{20e3}",
+    "\u{1f3fd}\u{200d}\u{2640}\u{fe0f}",
+    "\u{e0067}\u{e0062}\u{e007f}",
+  )
+  for emoji in chars_with("Emoji") {
+    is_word = emoji is '0'..='9' | 'ℹ'
+    expected: Text = if is_word { "ann-{emoji}-bob" } else { "ann-bob" }
+    expect slug("Ann {emoji}{ending} Bob") == expected
+  }
+}
+
+test "a keycap is its digit, and doesn't part a number" {
+  expect slug("Table 1\u{fe0f}\u{20e3}0\u{fe0f}\u{20e3}") == "table-10"
+}
+
+test "a slug keeps every visible letter, number, accent and vowel sign" {
+  for char in chars_with(each("L", "N", "Mn", "Mc")) {
+    if unicode.is_default_ignorable(char) { continue }
+    expect slug("a{char}b") == unicode.lower("a{char}b")
+  }
+}
+
 test "digits are the last run of them" {
   expect Function.digits.apply([:text("5D4_0042-é")]) == :text("0042")
   expect Function.digits.apply([:text("é7")]) == :text("7")
