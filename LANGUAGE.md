@@ -104,7 +104,7 @@ A blank cell is *missing*, and so is anything that's worked out from it. `a ?? b
 | `missing(value)` | whether it's missing |
 | `matches(text, "dsc*")` | whether it fits a pattern with `*` and `?`, ignoring case |
 | `lower(text)`, `upper(text)` | the text in that case |
-| `slug(text)` | its words in lower case, joined by hyphens |
+| `slug(text)` | its words in lower case, joined by hyphens, without emoji or invisible characters |
 | `replace(text, from, to)` | the text with each `from` replaced |
 | `digits(text)` | its last run of digits, such as a frame number |
 | `number(text)` | the whole number that it spells, or else a missing value |

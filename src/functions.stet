@@ -78,10 +78,18 @@ fn slug(text: Str) -> Text {
   var spaced = ""
   for char in unicode.lower(text).chars {
     is_in_word = unicode.is_printable(char) and not unicode.is_punctuation_or_symbol(char)
+    if is_in_word and is_invisible_or_frame(char) { continue }
     spaced.push_char(if is_in_word { char } else { ' ' })
   }
 
   spaced.words().list().join("-")
+}
+
+const keycap_frame: Char = '\u{20e3}'
+
+// Unicode has these among the marks and letters, though they're invisible or part of an emoji.
+fn is_invisible_or_frame(char: Char) -> Bool {
+  unicode.is_default_ignorable(char) or char == keycap_frame
 }
 
 // Returns where the last run of digits starts and ends.
