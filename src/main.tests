@@ -866,6 +866,37 @@ test "a title that's only an emoji is refused as an empty name" with scenarios {
   })
 }
 
+test "Exif's blank time is no time, but a partly blank one is refused" with scenarios {
+  blank = "    :  :     :  :  "
+  listing = """
+    SourceFile,DateTimeOriginal
+    a.jpg,{blank}
+    b.CR3,{blank}
+    b.JPG,2026:06:20 13:00:00
+    c.jpg,2026:06:20 12:00:00
+    """
+  stdout = """
+    Plan:
+    1  a.jpg  ->  s-3.jpg
+    2  b.CR3  ->  s-2.CR3
+    3  b.JPG  ->  s-2.JPG
+    4  c.jpg  ->  s-1.jpg
+
+    Reverse:
+    1  s-1.jpg  ->  c.jpg
+    2  s-2.JPG  ->  b.JPG
+    3  s-2.CR3  ->  b.CR3
+    4  s-3.jpg  ->  a.jpg
+
+    """
+  with_inputs(`group all  name "s-{all.index}"`, listing, () => {
+    expect_output("script list", stdout)
+    write_file("list", "SourceFile,DateTimeOriginal\na.jpg,{blank}\nb.jpg,2026:06:20   :  :  \n")
+    expect run_command("script list")
+      == refused(1, `list:3: "2026:06:20   :  :" isn't a time such as 2026-06-20 14:03:22`)
+  })
+}
+
 test "both plans are saved, and an earlier plan is never replaced" with scenarios {
   with_swap(() => {
     expect run_command("script list --out plan")
