@@ -39,6 +39,32 @@ test "zeros are no time in just the forms that a real time can have" {
   }
 }
 
+test "a time is unknown if all of its fields are blank, and refused if only some are" {
+  fields = [
+    each("    ", "2026"),
+    each("  ", "06"),
+    each("  ", "20"),
+    each("  ", "12"),
+    each("  ", "30"),
+    each("  ", "59"),
+  ]
+  rows = "path,time\na,{fields[..3].join(":")} {fields[3..].join(":")}"
+  match fields.count(field => field.is_blank()) {
+    0 => expect read_listing(rows).files[0].time == read_time("2026-06-20 12:30:59")
+    6 => expect read_listing(rows).files[0].time is none
+    else => expect refusal(rows).contains("isn't a time")
+  }
+}
+
+test "any spaces and colons leave the time to the next column, and nothing else does" (
+  are_colons: List<Bool>,
+) {
+  blank = are_colons.map(is_colon => if is_colon { ":" } else { " " }).join("")
+  rows = "path,DateTimeOriginal,SubSecDateTimeOriginal\na,2026:06:20 10:00:00,{blank}"
+  expect read_listing(rows).files[0].time == read_time("2026-06-20 10:00:00")
+  for rest in ["0", ".00", "+02:00", "-"] { expect refusal(rows + rest).contains("isn't a time") }
+}
+
 test "a name is split into a stem and a suffix" {
   listing = read_listing("path\n.hidden\na.CR3\nb/a.cr3.xmp\nnotes\nnotes.txt\nv1.2.jpg")
   expect listing.files.map(file => "{file.stem}|{file.suffix}")
