@@ -29,7 +29,7 @@ LANGUAGE.md gives the script's rules. These are in neither it nor README.md.
 - Wherever case is ignored, so is the encoding of accents, and `i`, `I`, `ı` and `İ` are one letter.
 - `replace` doesn't find an accent without its letter, `ê` inside `ệ`, or part of a Korean syllable.
 - `slug` keeps a keycap's digit, and the letter in `ℹ️`. It drops every variation selector, even one after a letter, without parting the word.
-- A zone after a time is ignored, since names use what the clock showed. Exif's `0000:00:00 00:00:00` is no time, even with a fraction or a zone.
+- A zone after a time is ignored, since names use what the clock showed. Exif's `0000:00:00 00:00:00` is no time, even with a fraction or a zone. So is a cell of only spaces and colons, but a partly blank time is refused.
 - Headings and variables ignore case. So do the keys after `by`, but `==` doesn't. Cells are trimmed, except for the path.
 - A suffix is the last extension. It takes in an earlier one too if the rest is another listed file's name, as `a.CR3.xmp` does when `a.CR3` is listed. `a.CR3.out.pp3` is a shot of its own.
 - A sidecar spells out its photo's name if it adds one extension to it. In `a.JPEG.out.pp3`, or in `a.JPEG.xmp` with no `a.JPEG` listed, `JPEG` is part of the stem, so `extension` doesn't respell it. If `companions` joins such a file to a photo's shot, that whole stem is replaced, as rule 13 needs.

@@ -12,8 +12,10 @@ pub fn read_time(text: Str) -> Moment? {
   time.parse("{date}T{rest[..zone_start]}Z")
 }
 
-// Exif has zeros in place of a time if the clock was never set. A fraction or a zone may follow.
+// Exif has spaces between the colons if the time is unknown, or zeros if the clock was never set. A
+// fraction or a zone may follow the zeros.
 pub fn is_unset(text: Str) -> Bool {
+  if text.bytes.all(byte => byte is ' ' | ':') { return true }
   rest = (text.strip_prefix("0000:00:00") else text.strip_prefix("0000-00-00")) else return false
   read_time("1970-01-01{rest}") is some(moment) and moment.seconds() == 0
 }

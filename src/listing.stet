@@ -68,7 +68,7 @@ fn path_in(cell: Str, line: Int) -> FilePath {
 }
 
 fn first_time_in(cells: [Str], line: Int) -> Moment? {
-  cell = try cells.first_where(cell => not cell.is_empty() and not is_unset(cell))
+  cell = try cells.first_where(cell => not is_unset(cell))
   read_time(cell)
     else fail ListingError { line, message: "\"{cell}\" isn't a time such as 2026-06-20 14:03:22" }
 }
