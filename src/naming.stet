@@ -223,7 +223,6 @@ fn all_folder_keys(shoot: Shoot, applicants: [Applicant], script: Script) -> Set
   claim if succeeds { are_the_folders(result, shoot, applicants) }
 
   files = shoot.shots.flat_map(shot => shot.files) + shoot.kept
-  proof shots_are_not_kept(shoot)
   prove every file in files { shoot.has(file) }
   prove every shot in shoot.shots {
     every file in shot.files { files.has(file) }
@@ -231,7 +230,6 @@ fn all_folder_keys(shoot: Shoot, applicants: [Applicant], script: Script) -> Set
 
   var keys = Set.of(files.flat_map(file => file.path.folder_keys()))
   prove every file in files { covers(keys, file.path.folder()) }
-  prove every file in files { not keys.has(file.path.key) }
   into = script.into else return keys
   for done, applicant in applicants {
     invariant every file in files { covers(keys, file.path.folder()) }
@@ -239,13 +237,10 @@ fn all_folder_keys(shoot: Shoot, applicants: [Applicant], script: Script) -> Set
       every placement in earlier.placements { covers(keys, placement.folder) }
     }
 
-    for placed, placement in applicant.placements {
-      invariant every file in files { covers(keys, file.path.folder()) }
+    for placement in applicant.placements {
       invariant every earlier in applicants[..done] {
         every other in earlier.placements { covers(keys, other.folder) }
       }
-
-      invariant every other in applicant.placements[..placed] { covers(keys, other.folder) }
 
       keys.extend(folder_keys_of(placement.folder))
     }

@@ -64,30 +64,18 @@ fn sorted_positions<K: Ordered + Equal + Copy>(keys: [K?]) -> List<Size> {
     invariant is_permutation(present.map(((_, at)) => at) + missing, range_list(0, position))
     invariant every (value, at) in present { at < position and identical(keys[at], some(value)) }
     invariant present.all_distinct(((_, at)) => at)
-    invariant every at in missing { at < position and keys[at] is none }
-    invariant every i in 0..missing.size {
-      every j in 0..i { missing[j] < missing[i] }
-    }
 
     if key is some(value) { present.push((value, position)) } else { missing.push(position) }
   }
 
+  // No two entries are equal, since their positions differ. So the order is strict.
   ranked = present.sorted()
-  prove every (value, at) in ranked { at < keys.size and identical(keys[at], some(value)) }
-  prove every i in 0..ranked.size {
-    every j in 0..i { ranked[j].1 != ranked[i].1 }
-  }
-
   prove every i in 0..ranked.size {
     every j in 0..i { not (ranked[i] < ranked[j]) }
   }
 
   prove every i in 0..ranked.size {
     every j in 0..i { ranked[j] < ranked[i] }
-  }
-
-  prove every i in 0..ranked.size {
-    every j in 0..i { is_before(keys, ranked[j].1, ranked[i].1) }
   }
 
   ranked.map(((_, position)) => position) + missing

@@ -78,9 +78,6 @@ proof fn reordered_shots(applicants: [Applicant], shots: [Shot], order: [Size]) 
   }
 
   claim stand_for(applicants, shots)
-
-  permutation_has_same_items(order, range_list(0, shots.size))
-  prove every at in 0..shots.size { range_list(0, shots.size)[at] == at and order.has(at) }
 }
 
 spec fn Applicant.gives(self, file: File, rename: Rename) -> Bool {
@@ -107,13 +104,6 @@ proof fn shots_are_not_kept(shoot: Shoot) {
   }
 
   claim every file in shoot.kept { shoot.has(file) }
-}
-
-proof fn only_one_file_fits(shoot: Shoot, applicants: [Applicant], file: File, rename: Rename) {
-  require is_well_formed(shoot), stand_for(applicants, shoot.shots)
-  require shoot.has(file), file.path.key == rename.from.key
-  require any other: File { is_settled(applicants, shoot.kept, other, rename) }
-  claim is_settled(applicants, shoot.kept, file, rename)
 }
 
 spec fn follow_spellings(applicants: [Applicant], spellings: Spellings) -> Bool {
@@ -221,8 +211,6 @@ proof fn settled_are_sound(
         is_settled(applicants, shoot.kept, file, rename)
       }
     }
-  } by {
-    only_one_file_fits(shoot, applicants, file, rename)
   }
 
   prove every rename in renames {
