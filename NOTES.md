@@ -16,7 +16,7 @@ None.
 10. `rename.sh` never starts while the names of the shoot's journals differ from those that my listing showed. It compares only their names, with the limits that README.md gives.
 11. No plan moves any file of a pinned shot.
 12. If a group's pinned names all differ, and never sort against their corrected times, its pinned names and slots together don't either, whatever their folders.
-13. Every script that worked before there was a `pin` gives the same plan, even one with a column or a variable called `pin`.
+13. Every script that worked before there was a `pin` gives the same plan, even one with a column or a variable called `pin`, unless its slugs had invisible characters or keycaps.
 14. No extension changes unless an `extension` statement lists it.
 15. Within a shot, a sidecar that spelled out its photo's whole name still does.
 16. Following a script's advice never frees an earlier plan that I didn't vouch for.

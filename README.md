@@ -161,7 +161,7 @@ Each slot is also checked against the pinned names on either side, though nothin
 - That `==`, `!=` and `replace` ignore how accents are encoded, on drawn words.
 - Which name and folder each file gets, when a script is refused, and that the order of the rows doesn't matter. Drawn shoots are compared with a separate model, src/model.tests. They have sidecars such as `a.CR3.xmp`, companions in other folders, hidden files, accents, respelled extensions, and names that are also folders'.
 - `home` and `slot`, which are compared with another model in src/runs.tests, and that pinned names and slots sort in the order that the shots were taken, over several drawn cards in a row, with tied times and in any folders.
-- That scripts from before `pin` give the same plans, even with a column or a variable called `pin` or `extension`.
+- That scripts from before `pin` give the same plans, even with a column or a variable called `pin` or `extension`. The exception is that `slug` leaves out invisible characters and keycaps' frames, which is tried on every emoji.
 - That planning finishes, with one temporary name for each cycle, and the printed and saved forms of the plan.
 - The shell scripts, including the check of the listed journals. They're run on real files, for the extensions and the late card above, for one fixed plan with a failure at each move, for 60 drawn plans with kills at drawn moments, with their records lost, copied and damaged, for plans that are made at drawn moments and run on one shoot in drawn orders, with their advice followed in drawn orders, for 100 drawn plans with photos deleted between interrupted runs, and with a pretend power cut at each step.
 
