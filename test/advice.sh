@@ -1,62 +1,46 @@
 #!/bin/sh
 # Stacks plans, and does what their scripts advise when they stop. Each file holds its first name.
-set -e
+. "$(dirname "$0")/helpers.sh"
 
-top=$PWD
 echo 'group all name "s-{all.index}"' > script
-
-new_shoot() {
-  echo "$1"
-  rm -rf "$top/scene"
-  mkdir -p "$top/scene/shoot"
-  cd "$top/scene/shoot"
-  history=
-}
-
-fail() { echo "after$history: $1"; cat ../output; exit 1; }
 
 # apply PLAN PATH... The files were taken in that order. PLAN.copy is made before it's applied.
 apply() {
-  history="$history $1/new"
   new=$1 minute=10
   shift
   {
     echo path,time
     ls -A | sed -n 's/^\.shootname-.*/&,/p'
     for path; do echo "$path,2026-06-20 12:$((minute += 1)):00"; done
-  } | "$PROGRAM" "$top/script" - --out "../$new" 2> ../output || fail "there's no plan"
+  } | run "$PROGRAM" "$top/script" - --out "../$new" || fail "there's no plan"
   cp -R "../$new" "../$new.copy"
-  sh "../$new/rename.sh" > ../output 2>&1 || fail "$new wasn't applied"
+  run sh "../$new/rename.sh" || fail "$new wasn't applied"
 }
 
 journal_of() { awk '/^begin [^(]/ { print "./.shootname-" $2 }' "../$1/undo.sh"; }
 photos() { grep -r '' */ | LC_ALL=C sort | tr '\n' ' '; }
 
-# run COMMAND...
-run() { history="$history [$*]"; mv ../output ../said; "$@" > ../output 2>&1; }
-
-# expect_stop MESSAGE COMMAND...
-expect_stop() {
-  message=$1 before=$(photos)
-  shift
-  if run "$@"; then fail "it should have stopped"; fi
-  grep -qF "$message" ../output || fail "it should have said: $message"
+# expect_stop_with_no_move MESSAGE COMMAND...
+expect_stop_with_no_move() {
+  before=$(photos)
+  expect_stop "$@"
   [ "$(photos)" = "$before" ] || fail "a photo was moved"
 }
-
-# Does what the last script advised, to get past the later plan that it named.
-vouch() { eval "$(sed -n 's/^go on with: //p' ../said)"; }
 
 # Does what the last script advised, to bring back a lost journal.
 restore() {
   advice=$(sed -n -e 's/.*restore the record with: //p' \
-    -e 's/.* copy \(.*\) to that name\.$/cp \1 "$lost"/p' ../output)
+    -e 's/.* copy \(.*\) to that name\.$/cp \1 "$lost"/p' ../errors)
   [ -n "$advice" ] || fail "there's no advice"
-  history="$history [$advice]"
+  remember "$advice"
   eval "$advice"
 }
 
-lose_journal() { history="$history $1/lost" lost=$(journal_of "$1"); rm "$lost"; }
+lose_journal() {
+  remember "$1 loses its journal."
+  lost=$(journal_of "$1")
+  rm "$lost"
+}
 
 stack_three_plans() {
   mkdir day1 day2
@@ -67,7 +51,7 @@ stack_three_plans() {
 }
 
 expect_p2_to_wait() {
-  expect_stop "Its journal is $(journal_of p3)" sh ../p2/undo.sh
+  expect_stop_with_no_move "Its journal is $(journal_of p3)" sh ../p2/undo.sh
   run sh ../p3/undo.sh || fail "p3 wasn't undone"
   run sh ../p2/undo.sh || fail "p2 wasn't undone"
   [ "$(cat day2/a.jpg day2/b.jpg | tr '\n' ' ')" = 'a.jpg b.jpg ' ] || fail "the names are wrong"
@@ -75,16 +59,18 @@ expect_p2_to_wait() {
 
 new_shoot 'Vouching for the first of three plans leaves the second waiting.'
 stack_three_plans
-expect_stop 'a later plan' sh ../p1/undo.sh
-expect_stop 'a later plan' vouch
-run vouch || fail "p1 wasn't undone"
+expect_stop_with_no_move 'a later plan' sh ../p1/undo.sh
+take_advice
+expect_stop_with_no_move 'a later plan' eval "$advice"
+take_advice
+run eval "$advice" || fail "p1 wasn't undone"
 [ -f day1/x.jpg ] || fail "x.jpg isn't back"
 expect_p2_to_wait
 
 new_shoot 'A journal that was restored with no record at all is still waited for.'
 stack_three_plans
 lose_journal p3
-expect_stop 'no record' sh ../p3.copy/undo.sh
+expect_stop_with_no_move 'no record' sh ../p3.copy/undo.sh
 restore
 expect_p2_to_wait
 
@@ -94,13 +80,14 @@ for name in a.jpg b.jpg; do echo $name > day2/$name; done
 apply p2 day2/a.jpg day2/b.jpg
 lose_journal p2
 apply p3 day2/s-2.jpg day2/s-1.jpg
-expect_stop 'is missing' sh ../p2/undo.sh
+expect_stop_with_no_move 'is missing' sh ../p2/undo.sh
 restore
-expect_stop "Its journal is $(journal_of p3)" sh ../p2/undo.sh
+expect_stop_with_no_move "Its journal is $(journal_of p3)" sh ../p2/undo.sh
 
 # Nothing shows which of the two came first, so p3 needs my word for it.
-expect_stop 'really applied first' sh ../p3/undo.sh
-run vouch || fail "p3 wasn't undone"
+expect_stop_with_no_move 'really applied first' sh ../p3/undo.sh
+take_advice
+run eval "$advice" || fail "p3 wasn't undone"
 run sh ../p2/undo.sh || fail "p2 wasn't undone"
 [ "$(photos)" = 'day2/a.jpg:a.jpg day2/b.jpg:b.jpg ' ] || fail "the names are wrong"
 
@@ -110,11 +97,12 @@ odd="./.shootname-\$(exit) it's *"
 echo 3 > "$odd"
 rm "$(journal_of p2)" "$(journal_of p3)"
 mv ../p1 "../Zoë's \\new plan"
-expect_stop "Its journal is $odd" sh "../Zoë's \\new plan/undo.sh"
-expect_stop "Its journal is $odd" sh "../Zoë's \\new plan/rename.sh"
-run vouch || fail "the advice doesn't work"
-expect_stop 'needs a journal' sh "../Zoë's \\new plan/undo.sh" --despite
-expect_stop "isn't an option" sh "../Zoë's \\new plan/undo.sh" --despise "$odd"
+expect_stop_with_no_move "Its journal is $odd" sh "../Zoë's \\new plan/undo.sh"
+expect_stop_with_no_move "Its journal is $odd" sh "../Zoë's \\new plan/rename.sh"
+take_advice
+run eval "$advice" || fail "the advice doesn't work"
+expect_stop_with_no_move 'needs a journal' sh "../Zoë's \\new plan/undo.sh" --despite
+expect_stop_with_no_move "isn't an option" sh "../Zoë's \\new plan/undo.sh" --despise "$odd"
 
 # The rest draws the plans, and the advice that's followed. Each plan rotates the names in one
 # folder, so a script that runs out of turn finds every file that it expects. Whatever was done
@@ -143,10 +131,10 @@ lose_and_restore() {
   draw all nothing end
   case $drawn in
     all) cp "../$1/progress" ../spare ;;
-    end) run sh ../spare/rename.sh || grep -q 'a later plan' ../output || fail 'it stopped' ;;
+    end) run sh ../spare/rename.sh || grep -q 'a later plan' ../errors || fail 'it stopped' ;;
   esac
   lose_journal "$1"
-  expect_stop stopped: sh ../spare/undo.sh
+  expect_stop_with_no_move stopped: sh ../spare/undo.sh
   restore
 
   # Scripts from older versions go by the first line.
@@ -160,15 +148,16 @@ try_to_undo() {
   waiting=$(echo "$stack " | sed "s/.* $plan //")
   set -- sh "../$plan/undo.sh"
   while [ -n "$waiting" ]; do
-    expect_stop 'a later plan' "$@"
+    expect_stop_with_no_move 'a later plan' "$@"
     named=
     for each in $waiting; do
-      if grep -qF "Its journal is $(journal_of $each)" ../output; then named=$each; fi
+      if grep -qF "Its journal is $(journal_of $each)" ../errors; then named=$each; fi
     done
     [ -n "$named" ] || fail "it named none of: $waiting"
     case $named in "${plan%%[0-9]*}"*) return ;; esac
     waiting=$(echo $waiting | tr ' ' '\n' | grep -vx $named || true)
-    set -- vouch
+    take_advice
+    set -- eval "$advice"
   done
 
   run "$@" || fail "$plan wasn't undone"

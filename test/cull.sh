@@ -1,18 +1,8 @@
 #!/bin/sh
 # Deletes photos after a renaming, and undoes it without them. Each file holds its first name.
-set -e
+. "$(dirname "$0")/helpers.sh"
 
-top=$PWD
 echo 'group all name "s-{all.index}"' > script
-
-new_shoot() {
-  scene=$1
-  rm -rf "$top/scene"
-  mkdir -p "$top/scene/shoot"
-  cd "$top/scene/shoot"
-}
-
-fail() { echo "$scene: $1"; cat ../output; exit 1; }
 
 # make_plan PLAN PATH... The files were taken in that order. Any that aren't there yet are made.
 make_plan() {
@@ -25,31 +15,16 @@ make_plan() {
       [ -e "$path" ] || echo "$path" > "$path"
       echo "$path,2026-06-20 12:$((minute += 1)):00"
     done
-  } | "$PROGRAM" "$top/script" - --out "../$new" 2> ../output || fail "there's no plan"
+  } | run "$PROGRAM" "$top/script" - --out "../$new" || fail "there's no plan"
 }
 
-apply() { make_plan "$@"; sh "../$1/rename.sh" > ../output 2>&1 || fail "$1 wasn't applied"; }
+apply() { make_plan "$@"; run sh "../$1/rename.sh" || fail "$1 wasn't applied"; }
 
-# expect_stop MESSAGE COMMAND...
-expect_stop() {
-  message=$1 code=0
-  shift
-  "$@" > ../output 2>&1 || code=$?
-  [ $code = 1 ] || fail "it exited with $code"
-  grep -qF -e "$message" ../output || fail "it should have said: $message"
-}
-
-# Sets `advice` to the command that the last script showed.
-take_advice() {
-  advice=$(sed -n 's/^go on with: //p' ../output)
-  [ -n "$advice" ] || fail "it doesn't say how to go on"
-}
-
-# expect_done MISSING COMMAND...
-expect_done() {
+# expect_done_without MISSING COMMAND...
+expect_done_without() {
   count=$1
   shift
-  "$@" > ../output 2>&1 || fail "it stopped"
+  run "$@" || fail "it stopped"
   grep -qx "Done. Moves made: [0-9]*. Files missing: $count." ../output || fail "it miscounts"
 }
 
@@ -64,23 +39,23 @@ apply plan a.jpg b.jpg c.jpg d.jpg
 rm s-3.jpg
 expect_stop './s-3.jpg is missing' sh ../plan/undo.sh
 take_advice
-expect_done 1 eval "$advice"
+expect_done_without 1 eval "$advice"
 expect_only a.jpg b.jpg d.jpg
 
 # A second undo has nothing to move, and no advice to give.
 expect_stop './c.jpg is missing' sh ../plan/undo.sh
-! grep -q 'go on with' ../output || fail "there's nothing to go on with"
+! grep -q 'go on with' ../errors || fail "there's nothing to go on with"
 eval "$advice" | grep -q '^Nothing was moved' || fail "it should have found no journal"
 
 new_shoot 'rename.sh still stops, and undo.sh can go on from there'
 make_plan plan a.jpg b.jpg c.jpg
 rm b.jpg
 expect_stop './b.jpg is missing' sh ../plan/rename.sh
-! grep -q 'go on with' ../output || fail "rename.sh offers to go on"
+! grep -q 'go on with' ../errors || fail "rename.sh offers to go on"
 expect_stop "isn't an option" sh ../plan/rename.sh --skip-missing
 expect_stop './b.jpg is missing' sh ../plan/undo.sh
 take_advice
-expect_done 1 eval "$advice"
+expect_done_without 1 eval "$advice"
 expect_only a.jpg c.jpg
 
 new_shoot "A new file is never overwritten, and one with a deleted photo's name is left alone"
@@ -91,7 +66,7 @@ echo c.jpg > c.jpg
 for _ in 1 2; do expect_stop './b.jpg is in the way' sh ../plan/undo.sh --skip-missing; done
 [ "$(cat b.jpg)" = new ] || fail "it was overwritten"
 rm b.jpg
-expect_done 1 sh ../plan/undo.sh --skip-missing
+expect_done_without 1 sh ../plan/undo.sh --skip-missing
 expect_only a.jpg b.jpg c.jpg
 
 new_shoot "A new file with a temporary name isn't taken for the deleted photo"
@@ -100,7 +75,7 @@ rm s-1.jpg s-2.jpg
 echo new > shootname-1.tmp
 expect_stop './shootname-1.tmp is in the way' sh ../plan/undo.sh --skip-missing
 rm shootname-1.tmp
-expect_done 2 sh ../plan/undo.sh --skip-missing
+expect_done_without 2 sh ../plan/undo.sh --skip-missing
 expect_only
 
 new_shoot 'Going on waits for a later plan, and each plan can go on in its turn'
@@ -108,8 +83,8 @@ apply first a.jpg b.jpg c.jpg
 apply second s-3.jpg s-2.jpg s-1.jpg
 rm s-1.jpg
 expect_stop 'a later plan' sh ../first/undo.sh --skip-missing
-expect_done 1 sh ../second/undo.sh --skip-missing
-expect_done 1 sh ../first/undo.sh --skip-missing
+expect_done_without 1 sh ../second/undo.sh --skip-missing
+expect_done_without 1 sh ../first/undo.sh --skip-missing
 expect_only a.jpg b.jpg
 
 new_shoot 'Each piece of advice keeps the one before'
@@ -121,7 +96,7 @@ expect_stop 'a later plan' sh ../first/undo.sh
 take_advice
 expect_stop './s-2.jpg is missing' eval "$advice"
 take_advice
-expect_done 1 eval "$advice"
+expect_done_without 1 eval "$advice"
 [ "$(echo *.jpg day2/*)" = 'a.jpg day2/s-1.jpg' ] || fail "the names are wrong"
 
 # This mv fails on one chosen call, either before or after it has moved the file.
@@ -149,7 +124,7 @@ interrupt() {
   call=$drawn
   draw before after
   echo "$call $drawn" > ../fault
-  PATH="$top/bin:$PATH" $shell "$@" > ../output 2>&1 || true
+  run env PATH="$top/bin:$PATH" $shell "$@" || true
 }
 
 # Deletes each photo by chance, whatever it's called by now.
@@ -188,18 +163,20 @@ for seed in $(seq 100); do
 
   photos=$(find . -type f ! -name '.*' -exec cat {} + | LC_ALL=C sort)
   missing=$(echo "$moved" | grep -cvxF "$photos" || true)
-  if [ -e .shootname-* ]; then expect_done $missing $shell ../plan/undo.sh --skip-missing; fi
+  if [ -e .shootname-* ]; then
+    expect_done_without $missing $shell ../plan/undo.sh --skip-missing
+  fi
   expect_only $photos
 done
 
 new_shoot 'Thousands are deleted, and one step goes on without them'
 { echo path; seq -f %g.jpg 3000; } > ../listing.csv
-"$PROGRAM" "$top/script" ../listing.csv --out ../plan 2> ../output
+run "$PROGRAM" "$top/script" ../listing.csv --out ../plan
 
 # This is how rename.sh would have left the shoot, but for the cull.
 for number in 1 1500 3000; do echo $number.jpg > s-$number.jpg; done
 echo 3000 > "$(awk '/^begin [^(]/ { print ".shootname-" $2 }' ../plan/undo.sh)"
 expect_stop './s-2999.jpg is missing' sh ../plan/undo.sh
 take_advice
-expect_done 2997 eval "$advice"
+expect_done_without 2997 eval "$advice"
 expect_only 1.jpg 1500.jpg 3000.jpg

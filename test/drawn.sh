@@ -1,9 +1,8 @@
 #!/bin/sh
 # Runs the shell scripts of drawn plans on real files, and kills them at drawn moments. Each file's
 # new path is drawn here and put in the listing, so what to expect doesn't come from the program.
-set -e
+. "$(dirname "$0")/helpers.sh"
 
-top=$PWD
 places=8
 echo 'companions by path  into album  name title' > script
 
@@ -52,29 +51,27 @@ put_file() { mkdir -p "$1/$folder"; echo $file > "$1/$folder/$stem.tmp"; }
 cell() { printf '"%s"' "$(printf %s "$1" | sed 's/"/""/g')"; }
 
 draw_shoot() {
-  mkdir original renamed
-  echo path,album,title > listing.csv
+  mkdir ../original ../renamed
+  echo path,album,title > ../listing.csv
   old_places= new_places=
   draw $places
   count=$((drawn + 1))
   for file in $(seq $count); do
     draw_place "$old_places"
     old_places=$old_places$place
-    put_file original
+    put_file ../original
     path=$folder/$stem.tmp
     draw_place "$new_places"
     new_places=$new_places$place
-    put_file renamed
-    printf '%s,%s,%s\n' "$(cell "$path")" "$(cell "$folder")" "$(cell "$stem")" >> listing.csv
+    put_file ../renamed
+    printf '%s,%s,%s\n' "$(cell "$path")" "$(cell "$folder")" "$(cell "$stem")" >> ../listing.csv
   done
 }
 
-fail() { echo "seed $seed: $1"; cat ../listing.csv ../output; exit 1; }
-
-# run SHELL SCRIPT CALL IS_AFTER
-run() {
+# run_and_check SHELL SCRIPT CALL IS_AFTER
+run_and_check() {
   echo "$3 $4" > ../fault
-  if (PATH="$top/bin:$PATH" "$1" "../plan/$2"; exit) > ../output 2>&1; then
+  if run env PATH="$top/bin:$PATH" "$1" "../plan/$2"; then
     find . -mindepth 1 -type d -empty -delete
     case $2 in
       rename.sh) diff -r -x '.shootname-*' . ../renamed || fail "the new names are wrong" ;;
@@ -91,12 +88,11 @@ run() {
 
 for seed in $(seq 60); do
   random=$((seed * 7919))
-  mkdir "$top/$seed"
-  cd "$top/$seed"
+  new_shoot "Seed $seed"
   draw_shoot
-  "$PROGRAM" ../script listing.csv --out plan 2> output || { cat output; exit 1; }
-  cp -R original shoot
-  cd shoot
+  remember "$(cat ../listing.csv)"
+  run "$PROGRAM" "$top/script" ../listing.csv --out ../plan || fail "there's no plan"
+  cp -R ../original/. .
 
   # On some machines, sh is bash.
   shell=sh
@@ -107,13 +103,13 @@ for seed in $(seq 60); do
     draw $count
     call=$((drawn + 1))
     draw 2
-    run $shell $script $call $drawn
+    run_and_check $shell $script $call $drawn
     draw 3
     if [ $drawn = 0 ] && [ -e .shootname-* ]; then rm ../plan/progress; fi
     draw 2
     if [ $drawn = 0 ]; then script=rename.sh; else script=undo.sh; fi
   done
 
-  run $shell rename.sh 0 0
-  run $shell undo.sh 0 0
+  run_and_check $shell rename.sh 0 0
+  run_and_check $shell undo.sh 0 0
 done

@@ -1,9 +1,8 @@
 #!/bin/sh
 # Cuts the power to a pretend disk, on which only what was synced is sure to survive. The plan swaps
 # names between two folders, so the names can't show whether it has been applied.
-set -e
+. "$(dirname "$0")/helpers.sh"
 
-top=$PWD
 real_mv=$(command -v mv)
 mkdir -p original/a original/b bin
 printf 1 > original/a/x.jpg
@@ -15,7 +14,7 @@ echo 'into album  name stem' > script
 # This sync keeps the journal's lines if it's given the journal, and its name if it's given the top.
 cat > bin/sync <<'END'
 #!/bin/sh
-. ../bin/tick
+. ../../bin/tick
 for path; do
   echo "$path" >> ../disk/synced
   case $path in
@@ -28,7 +27,7 @@ END
 # This mv notes the move, so that it can be lost unless both of its folders are synced afterward.
 cat > bin/mv <<END
 #!/bin/sh
-. ../bin/tick
+. ../../bin/tick
 $real_mv "\$@"
 echo "\$2 \$3" > ../disk/last_move
 : > ../disk/synced
@@ -43,15 +42,14 @@ END
 chmod +x bin/sync bin/mv
 PATH="$top/bin:$PATH"
 
-new_shoot() {
-  cd "$top"
-  rm -rf shoot plan disk
-  cp -R original shoot
-  cp -R fresh plan
-  mkdir disk
-  touch disk/lines disk/name disk/last_move
-  echo 0 > disk/calls
-  cd shoot
+# scene DESCRIPTION
+scene() {
+  new_shoot "$1"
+  cp -R "$top/original/." .
+  cp -R "$top/fresh" ../plan
+  mkdir ../disk
+  touch ../disk/lines ../disk/name ../disk/last_move
+  echo 0 > ../disk/calls
 }
 
 lose_unsynced_records() {
@@ -65,10 +63,9 @@ lose_unsynced_move() {
   "$real_mv" "$to" "$from"
 }
 
-expect_order() { [ "$(cat a/* b/*)" = "$1" ] || { echo "the order isn't $1"; exit 1; }; }
+expect_order() { [ "$(cat a/* b/*)" = "$1" ] || fail "the order isn't $1"; }
 
-echo 'The power fails just after rename.sh has finished.'
-new_shoot
+scene 'The power fails just after rename.sh has finished.'
 sh ../plan/rename.sh
 lose_unsynced_records
 sh ../plan/rename.sh
@@ -78,8 +75,7 @@ expect_order 12
 
 # cut_power SCRIPT CALL LOSS. The last call is one that the script never gets to.
 cut_power() {
-  echo "$1 loses power at call $2, with $3."
-  new_shoot
+  scene "$1 loses power at call $2, with $3."
   if [ "$1" = undo.sh ]; then sh ../plan/rename.sh; fi
   echo "$2" > ../disk/calls
   if sh "../plan/$1"; then was_last=true; fi

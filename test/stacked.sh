@@ -3,9 +3,8 @@
 # swap names, so a script that runs out of turn finds every file that it expects. The model is a
 # stack: a plan can only go on top of just the plans that were there when its listing was made, and
 # can only be run again, either way, while it's the top one.
-set -e
+. "$(dirname "$0")/helpers.sh"
 
-top=$PWD
 echo 'group all name "{4 - all.index}"' > a
 echo 'group all name "{all.index % 3 + 1}"' > b
 echo 'group all name "{if all.index == 3 then 3 else 3 - all.index}"' > c
@@ -16,10 +15,9 @@ make_plan() {
   count=$((count + 1))
   plan=$count$1
   plans="$plans $plan"
-  history="$history $plan/new"
   { echo path; ls -A; } > "../$plan.csv"
   echo "$stack" > "../$plan.stack"
-  "$PROGRAM" "$top/$1" "../$plan.csv" --out "../$plan" 2> ../output || fail "there's no plan"
+  run "$PROGRAM" "$top/$1" "../$plan.csv" --out "../$plan" || fail "there's no plan"
 }
 
 # Prints the files' contents, in order of their names, once the plans in $1 have been applied.
@@ -43,22 +41,19 @@ draw() {
   drawn=$1
 }
 
-fail() { echo "after$history: $1"; cat ../output; exit 1; }
-
 snapshot() { ls -A; find . "../$1" -type f -exec cksum {} + | sort; }
 
 # The message has to name a journal that's only in plan $1's listing, or only in the shoot.
 expect_advice() {
   { echo path; ls -A; cat "../$1.csv"; } | sort | uniq -u > ../differences
-  grep -qFf ../differences ../output || fail "the journal isn't named"
-  grep -q 'new listing that includes hidden files' ../output || fail "there's no advice"
+  grep -qFf ../differences ../errors || fail "the journal isn't named"
+  grep -q 'new listing that includes hidden files' ../errors || fail "there's no advice"
 }
 
-# run PLAN SCRIPT
-run() {
-  history="$history $1/$2"
+# run_and_check PLAN SCRIPT
+run_and_check() {
   before=$(snapshot "$1")
-  if sh "../$1/$2.sh" > ../output 2>&1; then outcome=finished; else outcome="stopped with $?"; fi
+  if run sh "../$1/$2.sh"; then outcome=finished; else outcome="stopped with $?"; fi
   expected='stopped with 1' is_outdated=false
   case "$2:$stack" in
     rename:*" $1") expected=finished ;;
@@ -76,35 +71,35 @@ run() {
   if $is_outdated; then expect_advice "$1"; fi
 }
 
-new_shoot() {
-  mkdir -p "$top/$1/shoot"
-  cd "$top/$1/shoot"
+# scene DESCRIPTION
+scene() {
+  new_shoot "$1"
   for name in 1 2 3; do printf $name > $name.jpg; done
-  stack= history= plans= started= count=0
+  stack= plans= started= count=0
 }
 
 run_any() {
   draw $plans
   plan=$drawn
   draw rename undo
-  run $plan $drawn
+  run_and_check $plan $drawn
 }
 
 for seed in $(seq 12); do
   random=$((seed * 7919))
-  new_shoot $seed
+  scene "Seed $seed"
   for _ in $(seq 6); do
     draw a b c idle
     make_plan $drawn
     draw now now later
-    if [ $drawn = now ]; then run $plan rename; fi
+    if [ $drawn = now ]; then run_and_check $plan rename; fi
     run_any
     run_any
   done
 
   # On the way down, the listings have more and more journals that are gone.
   while [ -n "$stack" ]; do
-    run "${stack##* }" undo
+    run_and_check "${stack##* }" undo
     run_any
   done
   [ "$(ls -A | wc -l)" -eq 3 ] || fail "something is left behind"
@@ -112,11 +107,11 @@ done
 
 # Nor can a plan start in the middle of another, even if its listing has the other's journal. This
 # mv tries that before each move.
-new_shoot together
+scene 'Two plans at once'
 make_plan a
-run 1a rename
+run_and_check 1a rename
 make_plan b
-run 1a undo
+run_and_check 1a undo
 mkdir ../bin
 cat > ../bin/mv <<END
 #!/bin/sh
@@ -126,5 +121,5 @@ exec mv "\$@"
 END
 chmod +x ../bin/mv
 PATH="$PWD/../bin:$PATH"
-run 1a rename
-run 1a undo
+run_and_check 1a rename
+run_and_check 1a undo

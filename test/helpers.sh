@@ -1,0 +1,52 @@
+# What the scripts in test/ share. It has no #! line, so it isn't run as a test itself.
+#
+# A script starts in the folder $top. Each of its scenes is played in $top/scene/shoot, so the plans
+# and other files that are named as ../NAME are beside the shoot, and go when the next scene starts.
+set -e
+
+top=$PWD
+
+# new_shoot DESCRIPTION
+# Starts a scene, in an empty shoot.
+new_shoot() {
+  rm -rf "$top/scene"
+  mkdir -p "$top/scene/shoot"
+  cd "$top/scene/shoot"
+  : > ../output
+  : > ../errors
+  remember "$1"
+}
+
+# Adds a line to what `fail` will show of this scene.
+remember() { printf '%s\n' "$*" >> ../history; }
+
+fail() {
+  cat ../history ../output ../errors >&2
+  printf 'failed: %s\n' "$1" >&2
+  exit 1
+}
+
+# run COMMAND...
+# Leaves what the command printed in ../output and ../errors.
+run() {
+  remember "$@"
+  "$@" > ../output 2> ../errors
+}
+
+# expect_stop MESSAGE COMMAND...
+# The command exits with 1, has the message among its errors, and has no other output. The message
+# is matched whole, even if it has a line break.
+expect_stop() {
+  message=$1 code=0
+  shift
+  run "$@" || code=$?
+  [ $code = 1 ] || fail "it exited with $code"
+  case $(cat ../errors) in *"$message"*) ;; *) fail "it should have said: $message" ;; esac
+  [ ! -s ../output ] || fail "it stopped, but has output"
+}
+
+# Sets `advice` to the command that the last script showed for going on.
+take_advice() {
+  advice=$(sed -n 's/^go on with: //p' ../errors)
+  [ -n "$advice" ] || fail "it doesn't say how to go on"
+}
