@@ -108,13 +108,6 @@ expect_stop_with_no_move "isn't an option" sh "../Zoë's \\new plan/undo.sh" --d
 # folder, so a script that runs out of turn finds every file that it expects. Whatever was done
 # before, a script has to stop for each later plan that's in effect, until I vouch for that pair.
 
-# Sets `drawn` to one of the arguments.
-draw() {
-  random=$(((random * 1103515245 + 12345) % 2147483648))
-  shift $((random / 65536 % $#))
-  drawn=$1
-}
-
 # A plan's name is its folder, and then a number.
 stack_a_plan() {
   draw a b c
@@ -167,7 +160,8 @@ try_to_undo() {
 
 for seed in $(seq 12); do
   new_shoot "Drawn advice, with the seed $seed."
-  random=$((seed * 7919)) stack= count=0
+  use_seed $seed
+  stack= count=0
   for folder in a b c; do
     mkdir $folder
     for number in 1 2 3; do echo $number > $folder/s-$number.jpg; done

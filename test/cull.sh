@@ -111,13 +111,6 @@ exit 1
 END
 chmod +x "$top/bin/mv"
 
-# Sets `drawn` to one of the arguments.
-draw() {
-  random=$(((random * 1103515245 + 12345) % 2147483648))
-  shift $((random / 65536 % $#))
-  drawn=$1
-}
-
 # interrupt SCRIPT OPTION... It may also finish, or stop at a missing file.
 interrupt() {
   draw 1 2 3 4 5
@@ -139,8 +132,8 @@ cull() {
 # the renaming, and between interrupted runs, even while they have temporary names.
 for seed in $(seq 100); do
   new_shoot "Seed $seed"
-  random=$((seed * 7919)) shell=sh names=
-  if [ $((seed % 2)) = 0 ] && command -v bash > /dev/null; then shell=bash; fi
+  use_seed $seed
+  names=
   for number in 1 2 3 4 5 6; do
     draw s s s s S x
     name=$drawn-$number.jpg

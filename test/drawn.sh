@@ -19,16 +19,10 @@ kill -KILL \$PPID
 END
 chmod +x bin/mv
 
-# Sets `drawn` to a number below $1. The same seed gives the same numbers in every shell.
-draw() {
-  random=$(((random * 1103515245 + 12345) % 2147483648))
-  drawn=$((random / 65536 % $1))
-}
-
 # Sets `folder` and `stem` to a place that isn't in $1, in one of two spellings, and `place` to its
 # number. There are few, so that names often swap, or change only in case.
 draw_place() {
-  draw $places
+  draw_below $places
   place=$drawn
   while case $1 in *$place*) true ;; *) false ;; esac; do place=$(((place + 1) % places)); done
   case $place in
@@ -42,8 +36,8 @@ draw_place() {
     7) set -- 'a.tmp.d/写真' '#a & b' '#A & B' ;;
   esac
   folder=$1
-  draw 2
-  if [ $drawn = 0 ]; then stem=$2; else stem=$3; fi
+  draw "$2" "$3"
+  stem=$drawn
 }
 
 # The suffix is that of the temporary names, so that a file can have the first of those.
@@ -54,7 +48,7 @@ draw_shoot() {
   mkdir ../original ../renamed
   echo path,album,title > ../listing.csv
   old_places= new_places=
-  draw $places
+  draw_below $places
   count=$((drawn + 1))
   for file in $(seq $count); do
     draw_place "$old_places"
@@ -87,27 +81,23 @@ run_and_check() {
 }
 
 for seed in $(seq 60); do
-  random=$((seed * 7919))
   new_shoot "Seed $seed"
+  use_seed $seed
   draw_shoot
   remember "$(cat ../listing.csv)"
   run "$PROGRAM" "$top/script" ../listing.csv --out ../plan || fail "there's no plan"
   cp -R ../original/. .
 
-  # On some machines, sh is bash.
-  shell=sh
-  if [ $((seed % 2)) = 0 ] && command -v bash > /dev/null; then shell=bash; fi
-
   script=rename.sh
   for _ in 1 2 3 4 5; do
-    draw $count
+    draw_below $count
     call=$((drawn + 1))
-    draw 2
+    draw_below 2
     run_and_check $shell $script $call $drawn
-    draw 3
-    if [ $drawn = 0 ] && [ -e .shootname-* ]; then rm ../plan/progress; fi
-    draw 2
-    if [ $drawn = 0 ]; then script=rename.sh; else script=undo.sh; fi
+    draw lose keep keep
+    if [ $drawn = lose ] && [ -e .shootname-* ]; then rm ../plan/progress; fi
+    draw rename.sh undo.sh
+    script=$drawn
   done
 
   run_and_check $shell rename.sh 0 0

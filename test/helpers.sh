@@ -50,3 +50,25 @@ take_advice() {
   advice=$(sed -n 's/^go on with: //p' ../errors)
   [ -n "$advice" ] || fail "it doesn't say how to go on"
 }
+
+# use_seed NUMBER
+# Starts the draws, which are the same in every shell. It also sets `shell`, to bash for every other
+# seed, since on some machines sh is bash.
+use_seed() {
+  random=$(($1 * 7919))
+  shell=sh
+  if [ $(($1 % 2)) = 0 ] && command -v bash > /dev/null; then shell=bash; fi
+}
+
+# Sets `drawn` to a number from 0 to just below $1.
+draw_below() {
+  random=$(((random * 1103515245 + 12345) % 2147483648))
+  drawn=$((random / 65536 % $1))
+}
+
+# Sets `drawn` to one of the arguments.
+draw() {
+  draw_below $#
+  shift $drawn
+  drawn=$1
+}

@@ -34,13 +34,6 @@ order_after() {
   echo "$1$2$3"
 }
 
-# Sets `drawn` to one of the arguments.
-draw() {
-  random=$(((random * 1103515245 + 12345) % 2147483648))
-  shift $((random / 65536 % $#))
-  drawn=$1
-}
-
 snapshot() { ls -A; find . "../$1" -type f -exec cksum {} + | sort; }
 
 # The message has to name a journal that's only in plan $1's listing, or only in the shoot.
@@ -86,8 +79,8 @@ run_any() {
 }
 
 for seed in $(seq 12); do
-  random=$((seed * 7919))
   scene "Seed $seed"
+  use_seed $seed
   for _ in $(seq 6); do
     draw a b c idle
     make_plan $drawn
