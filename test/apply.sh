@@ -2,7 +2,7 @@
 # Runs the saved shell scripts on real files, each of which holds its own first name.
 . "$(dirname "$0")/helpers.sh"
 
-mkdir original bin
+mkdir original
 newline='
 '
 for name in 1.jpg 1.xmp 2.jpg 2.xmp '-n $(exit) "it'\''s" *\.jpg' "é${newline}.jpg" case.jpg; do
@@ -23,7 +23,6 @@ END
 echo 'into album ?? folder  name title' > script
 "$PROGRAM" script listing.csv --out fresh
 moves=$(grep -c '^move [0-9]' fresh/rename.sh)
-real_mv=$(command -v mv)
 
 # scene DESCRIPTION
 scene() {
@@ -69,23 +68,9 @@ rm ./-é.jpg
 sh ../plan/undo.sh
 expect_original
 
-# This mv fails on one chosen call, either before or after it has moved the file. Meanwhile it tries
-# a second run, which has to be turned away.
-cat > "$top/bin/mv" <<END
-#!/bin/sh
-read -r calls moment < ../fault
-echo "\$((calls - 1)) \$moment" > ../fault
-if [ "\$calls" != 1 ]; then exec $real_mv "\$@"; fi
-if [ "\$moment" = after ]; then $real_mv "\$@"; fi
-sh ../plan/undo.sh
-exit 1
-END
-chmod +x "$top/bin/mv"
-PATH="$top/bin:$PATH"
-
+# The second run that's tried meanwhile has to be turned away.
 interrupt() {
-  echo "$call $moment" > ../fault
-  expect_stop 'if no other script is running' sh "../plan/$1"
+  expect_stop 'if no other script is running' with_fault $call $moment race sh "../plan/$1"
 }
 
 # Wherever either script stops, each of them can finish.
@@ -99,21 +84,9 @@ for call in $(seq "$moves"); do
   done
 done
 
-# This mv leaves half a copy on one chosen call, as one between two disks can.
-cat > "$top/bin/mv" <<END
-#!/bin/sh
-read -r calls moment < ../fault
-echo "\$((calls - 1)) \$moment" > ../fault
-if [ "\$calls" != 1 ]; then exec $real_mv "\$@"; fi
-head -c 2 "\$2" > "\$3"
-printf %s "\$3" > ../half
-exit 1
-END
-
 # Both scripts point to the half and not the whole, and $2 finishes once the half is gone.
 finish_after_half_a_move() {
-  echo "$call during" > ../fault
-  if run sh "../plan/$1"; then fail "it should have stopped"; fi
+  if run with_fault $call during fail sh "../plan/$1"; then fail "it should have stopped"; fi
   for script in rename.sh undo.sh; do
     expect_stop "stopped: $(cat ../half) may be an unfinished copy" sh ../plan/$script
   done

@@ -99,25 +99,12 @@ take_advice
 expect_done_without 1 eval "$advice"
 [ "$(echo *.jpg day2/*)" = 'a.jpg day2/s-1.jpg' ] || fail "the names are wrong"
 
-# This mv fails on one chosen call, either before or after it has moved the file.
-mkdir "$top/bin"
-cat > "$top/bin/mv" <<END
-#!/bin/sh
-read -r calls moment < ../fault
-echo "\$((calls - 1)) \$moment" > ../fault
-if [ "\$calls" != 1 ]; then exec $(command -v mv) "\$@"; fi
-if [ "\$moment" = after ]; then $(command -v mv) "\$@"; fi
-exit 1
-END
-chmod +x "$top/bin/mv"
-
-# interrupt SCRIPT OPTION... It may also finish, or stop at a missing file.
-interrupt() {
+# interrupt_by_chance SCRIPT OPTION... It may also finish, or stop at a missing file.
+interrupt_by_chance() {
   draw 1 2 3 4 5
   call=$drawn
   draw before after
-  echo "$call $drawn" > ../fault
-  run env PATH="$top/bin:$PATH" $shell "$@" || true
+  run with_fault $call $drawn fail $shell "$@" || true
 }
 
 # Deletes each photo by chance, whatever it's called by now.
@@ -147,7 +134,7 @@ for seed in $(seq 100); do
   for _ in 1 2 3; do
     draw 'undo.sh --skip-missing' 'undo.sh --skip-missing' undo.sh rename.sh
     photos=$(find . -type f ! -name '.*' -exec cat {} + | LC_ALL=C sort)
-    interrupt ../plan/$drawn
+    interrupt_by_chance ../plan/$drawn
     [ "$(find . -type f ! -name '.*' -exec cat {} + | LC_ALL=C sort)" = "$photos" ] ||
       fail "a file is lost, or was added"
     [ -e .shootname-* ] || break

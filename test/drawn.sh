@@ -6,19 +6,6 @@
 places=8
 echo 'companions by path  into album  name title' > script
 
-# This mv kills the script on one chosen call, either before or after it has moved the file.
-mkdir bin
-cat > bin/mv <<END
-#!/bin/sh
-read -r calls is_after < ../fault
-echo "\$((calls - 1)) \$is_after" > ../fault
-if [ "\$calls" != 1 ]; then exec $(command -v mv) "\$@"; fi
-if [ "\$is_after" = 1 ]; then $(command -v mv) "\$@"; fi
-: > ../killed
-kill -KILL \$PPID
-END
-chmod +x bin/mv
-
 # Sets `folder` and `stem` to a place that isn't in $1, in one of two spellings, and `place` to its
 # number. There are few, so that names often swap, or change only in case.
 draw_place() {
@@ -62,17 +49,17 @@ draw_shoot() {
   done
 }
 
-# run_and_check SHELL SCRIPT CALL IS_AFTER
+# run_and_check SCRIPT CALL MOMENT
+# The script is killed at that call of mv, if it gets so far.
 run_and_check() {
-  echo "$3 $4" > ../fault
-  if run env PATH="$top/bin:$PATH" "$1" "../plan/$2"; then
+  if run with_fault $2 $3 kill $shell "../plan/$1"; then
     find . -mindepth 1 -type d -empty -delete
-    case $2 in
+    case $1 in
       rename.sh) diff -r -x '.shootname-*' . ../renamed || fail "the new names are wrong" ;;
       undo.sh) diff -r . ../original || fail "the old names aren't restored" ;;
     esac
   else
-    [ -e ../killed ] || fail "$2 stopped by itself"
+    [ -e ../killed ] || fail "$1 stopped by itself"
     rm ../killed
     rmdir .shootname.running
     [ "$(find . -name '*.tmp' -type f -exec cat {} + | sort -n)" = "$(seq $count)" ] ||
@@ -92,14 +79,14 @@ for seed in $(seq 60); do
   for _ in 1 2 3 4 5; do
     draw_below $count
     call=$((drawn + 1))
-    draw_below 2
-    run_and_check $shell $script $call $drawn
+    draw before after
+    run_and_check $script $call $drawn
     draw lose keep keep
     if [ $drawn = lose ] && [ -e .shootname-* ]; then rm ../plan/progress; fi
     draw rename.sh undo.sh
     script=$drawn
   done
 
-  run_and_check $shell rename.sh 0 0
-  run_and_check $shell undo.sh 0 0
+  run_and_check rename.sh 0 before
+  run_and_check undo.sh 0 before
 done

@@ -5,6 +5,8 @@
 set -e
 
 top=$PWD
+tests=$(cd "$(dirname "$0")" && pwd)
+export real_mv="$(command -v mv)"
 
 # new_shoot DESCRIPTION
 # Starts a scene, in an empty shoot.
@@ -49,6 +51,22 @@ expect_stop() {
 take_advice() {
   advice=$(sed -n 's/^go on with: //p' ../errors)
   [ -n "$advice" ] || fail "it doesn't say how to go on"
+}
+
+# with_fault CALL MOMENT ENDING COMMAND...
+# Runs the command with an mv that goes wrong on that call, counting from 1, or on none if it's 0.
+# The moment is one of:
+#   before  the file isn't moved
+#   during  half a copy is left, as between two disks, and its path is written to ../half
+#   after   the file is moved
+# The ending is one of:
+#   fail    mv fails
+#   race    mv starts ../plan/undo.sh, while the first script is still running, and then fails
+#   kill    mv makes the file ../killed, and kills the script
+with_fault() {
+  echo "$1 $2 $3" > ../fault
+  shift 3
+  env PATH="$tests/faulty:$PATH" "$@"
 }
 
 # use_seed NUMBER

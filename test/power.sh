@@ -3,7 +3,6 @@
 # names between two folders, so the names can't show whether it has been applied.
 . "$(dirname "$0")/helpers.sh"
 
-real_mv=$(command -v mv)
 mkdir -p original/a original/b bin
 printf 1 > original/a/x.jpg
 printf 2 > original/b/x.jpg
@@ -25,11 +24,11 @@ done
 END
 
 # This mv notes the move, so that it can be lost unless both of its folders are synced afterward.
-cat > bin/mv <<END
+cat > bin/mv <<'END'
 #!/bin/sh
 . ../../bin/tick
-$real_mv "\$@"
-echo "\$2 \$3" > ../disk/last_move
+"$real_mv" "$@"
+echo "$2 $3" > ../disk/last_move
 : > ../disk/synced
 END
 
