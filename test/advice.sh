@@ -4,20 +4,14 @@
 
 echo 'group all name "s-{all.index}"' > script
 
-# apply PLAN PATH... The files were taken in that order. PLAN.copy is made before it's applied.
-apply() {
-  new=$1 minute=10
-  shift
-  {
-    echo path,time
-    ls -A | sed -n 's/^\.shootname-.*/&,/p'
-    for path; do echo "$path,2026-06-20 12:$((minute += 1)):00"; done
-  } | run "$PROGRAM" "$top/script" - --out "../$new" || fail "there's no plan"
-  cp -R "../$new" "../$new.copy"
-  run sh "../$new/rename.sh" || fail "$new wasn't applied"
+# copy_unused PLAN COPY
+# The copy has no record of any run, as if it had been made before the plan was applied.
+copy_unused() {
+  rm -rf "../$2"
+  mkdir "../$2"
+  cp "../$1"/*.sh "../$2"
 }
 
-journal_of() { awk '/^begin [^(]/ { print "./.shootname-" $2 }' "../$1/undo.sh"; }
 photos() { grep -r '' */ | LC_ALL=C sort | tr '\n' ' '; }
 
 # expect_stop_with_no_move MESSAGE COMMAND...
@@ -44,7 +38,7 @@ lose_journal() {
 
 stack_three_plans() {
   mkdir day1 day2
-  for path in day1/x.jpg day2/a.jpg day2/b.jpg; do echo "${path#*/}" > $path; done
+  add_photos day1/x.jpg day2/a.jpg day2/b.jpg
   apply p1 day1/x.jpg
   apply p2 day2/a.jpg day2/b.jpg
   apply p3 day2/s-2.jpg day2/s-1.jpg
@@ -54,7 +48,7 @@ expect_p2_to_wait() {
   expect_stop_with_no_move "Its journal is $(journal_of p3)" sh ../p2/undo.sh
   run sh ../p3/undo.sh || fail "p3 wasn't undone"
   run sh ../p2/undo.sh || fail "p2 wasn't undone"
-  [ "$(cat day2/a.jpg day2/b.jpg | tr '\n' ' ')" = 'a.jpg b.jpg ' ] || fail "the names are wrong"
+  [ "$(echo $(cat day2/a.jpg day2/b.jpg))" = 'day2/a.jpg day2/b.jpg' ] || fail "the names are wrong"
 }
 
 new_shoot 'Vouching for the first of three plans leaves the second waiting.'
@@ -69,14 +63,15 @@ expect_p2_to_wait
 
 new_shoot 'A journal that was restored with no record at all is still waited for.'
 stack_three_plans
+copy_unused p3 spare
 lose_journal p3
-expect_stop_with_no_move 'no record' sh ../p3.copy/undo.sh
+expect_stop_with_no_move 'no record' sh ../spare/undo.sh
 restore
 expect_p2_to_wait
 
 new_shoot "So is a plan that was made while the earlier one's journal was lost."
 mkdir day2
-for name in a.jpg b.jpg; do echo $name > day2/$name; done
+add_photos day2/a.jpg day2/b.jpg
 apply p2 day2/a.jpg day2/b.jpg
 lose_journal p2
 apply p3 day2/s-2.jpg day2/s-1.jpg
@@ -89,7 +84,7 @@ expect_stop_with_no_move 'really applied first' sh ../p3/undo.sh
 take_advice
 run eval "$advice" || fail "p3 wasn't undone"
 run sh ../p2/undo.sh || fail "p2 wasn't undone"
-[ "$(photos)" = 'day2/a.jpg:a.jpg day2/b.jpg:b.jpg ' ] || fail "the names are wrong"
+[ "$(photos)" = 'day2/a.jpg:day2/a.jpg day2/b.jpg:day2/b.jpg ' ] || fail "the names are wrong"
 
 new_shoot 'A later journal is waited for whatever is left in it, and the advice quotes odd names.'
 stack_three_plans
@@ -119,8 +114,7 @@ stack_a_plan() {
 
 # The advice depends on what the copy of the plan has recorded: all, nothing, or only the end.
 lose_and_restore() {
-  rm -rf ../spare
-  cp -R "../$1.copy" ../spare
+  copy_unused "$1" spare
   draw all nothing end
   case $drawn in
     all) cp "../$1/progress" ../spare ;;

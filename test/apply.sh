@@ -24,13 +24,6 @@ echo 'into album ?? folder  name title' > script
 "$PROGRAM" script listing.csv --out fresh
 moves=$(grep -c '^move [0-9]' fresh/rename.sh)
 
-# scene DESCRIPTION
-scene() {
-  new_shoot "$1"
-  cp -R "$top/original/." .
-  cp -R "$top/fresh" ../plan
-}
-
 expect_original() {
   if [ -d new ]; then rmdir 'new/deep folder' new; fi
   diff -r . "$top/original"
@@ -43,13 +36,13 @@ expect_renamed() {
   [ "$(ls | wc -l)" -eq 7 ]
 }
 
-scene "Running a script twice, or the reverse first, does no harm."
+new_shoot_with_plan "Running a script twice, or the reverse first, does no harm."
 expect_stop "no record" sh ../plan/undo.sh
 expect_original
 for _ in 1 2; do sh ../plan/rename.sh; expect_renamed; done
 for _ in 1 2; do sh ../plan/undo.sh; expect_original; done
 
-scene "Neither says that it's done if the files aren't where its records say."
+new_shoot_with_plan "Neither says that it's done if the files aren't where its records say."
 sh ../plan/rename.sh
 mv CASE.jpg case.jpg
 expect_stop './CASE.jpg is missing' sh ../plan/rename.sh
@@ -60,7 +53,7 @@ expect_stop './case.jpg is missing' sh ../plan/undo.sh
 mv CASE.jpg case.jpg
 expect_original
 
-scene "A file that wasn't listed is not overwritten."
+new_shoot_with_plan "A file that wasn't listed is not overwritten."
 echo unlisted > ./-é.jpg
 expect_stop 'is in the way' sh ../plan/rename.sh
 [ "$(cat ./-é.jpg)" = unlisted ]
@@ -76,7 +69,7 @@ interrupt() {
 # Wherever either script stops, each of them can finish.
 for call in $(seq "$moves"); do
   for moment in before after; do
-    scene "mv fails $moment move $call."
+    new_shoot_with_plan "mv fails $moment move $call."
     interrupt rename.sh; sh ../plan/undo.sh; expect_original
     interrupt rename.sh; sh ../plan/rename.sh; expect_renamed
     interrupt undo.sh; sh ../plan/rename.sh; expect_renamed
@@ -96,7 +89,7 @@ finish_after_half_a_move() {
 }
 
 for call in $(seq "$moves"); do
-  scene "mv fails during move $call."
+  new_shoot_with_plan "mv fails during move $call."
   finish_after_half_a_move rename.sh undo.sh; expect_original
   finish_after_half_a_move rename.sh rename.sh; expect_renamed
   finish_after_half_a_move undo.sh rename.sh; expect_renamed

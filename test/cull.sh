@@ -4,22 +4,6 @@
 
 echo 'group all name "s-{all.index}"' > script
 
-# make_plan PLAN PATH... The files were taken in that order. Any that aren't there yet are made.
-make_plan() {
-  new=$1 minute=10
-  shift
-  {
-    echo path,time
-    ls -A | sed -n 's/^\.shootname-.*/&,/p'
-    for path; do
-      [ -e "$path" ] || echo "$path" > "$path"
-      echo "$path,2026-06-20 12:$((minute += 1)):00"
-    done
-  } | run "$PROGRAM" "$top/script" - --out "../$new" || fail "there's no plan"
-}
-
-apply() { make_plan "$@"; run sh "../$1/rename.sh" || fail "$1 wasn't applied"; }
-
 # expect_done_without MISSING COMMAND...
 expect_done_without() {
   count=$1
@@ -35,6 +19,7 @@ expect_only() {
 }
 
 new_shoot 'One of four photos is deleted'
+add_photos a.jpg b.jpg c.jpg d.jpg
 apply plan a.jpg b.jpg c.jpg d.jpg
 rm s-3.jpg
 expect_stop './s-3.jpg is missing' sh ../plan/undo.sh
@@ -48,7 +33,8 @@ expect_stop './c.jpg is missing' sh ../plan/undo.sh
 eval "$advice" | grep -q '^Nothing was moved' || fail "it should have found no journal"
 
 new_shoot 'rename.sh still stops, and undo.sh can go on from there'
-make_plan plan a.jpg b.jpg c.jpg
+add_photos a.jpg b.jpg c.jpg
+list_in_order a.jpg b.jpg c.jpg | make_plan plan
 rm b.jpg
 expect_stop './b.jpg is missing' sh ../plan/rename.sh
 ! grep -q 'go on with' ../errors || fail "rename.sh offers to go on"
@@ -59,6 +45,7 @@ expect_done_without 1 eval "$advice"
 expect_only a.jpg c.jpg
 
 new_shoot "A new file is never overwritten, and one with a deleted photo's name is left alone"
+add_photos a.jpg b.jpg c.jpg
 apply plan a.jpg b.jpg c.jpg
 rm s-3.jpg
 echo new > b.jpg
@@ -70,6 +57,7 @@ expect_done_without 1 sh ../plan/undo.sh --skip-missing
 expect_only a.jpg b.jpg c.jpg
 
 new_shoot "A new file with a temporary name isn't taken for the deleted photo"
+add_photos s-2.jpg s-1.jpg
 apply plan s-2.jpg s-1.jpg
 rm s-1.jpg s-2.jpg
 echo new > shootname-1.tmp
@@ -79,6 +67,7 @@ expect_done_without 2 sh ../plan/undo.sh --skip-missing
 expect_only
 
 new_shoot 'Going on waits for a later plan, and each plan can go on in its turn'
+add_photos a.jpg b.jpg c.jpg
 apply first a.jpg b.jpg c.jpg
 apply second s-3.jpg s-2.jpg s-1.jpg
 rm s-1.jpg
@@ -88,8 +77,10 @@ expect_done_without 1 sh ../first/undo.sh --skip-missing
 expect_only a.jpg b.jpg
 
 new_shoot 'Each piece of advice keeps the one before'
+add_photos a.jpg b.jpg
 apply first a.jpg b.jpg
 mkdir day2
+add_photos day2/x.jpg
 apply second day2/x.jpg
 rm s-2.jpg
 expect_stop 'a later plan' sh ../first/undo.sh
@@ -106,6 +97,8 @@ interrupt_by_chance() {
   draw before after
   run with_fault $call $drawn fail $shell "$@" || true
 }
+
+first_names() { find . -type f ! -name '.*' -exec cat {} + | LC_ALL=C sort; }
 
 # Deletes each photo by chance, whatever it's called by now.
 cull() {
@@ -128,20 +121,20 @@ for seed in $(seq 100); do
     names=$drawn
   done
 
+  add_photos $names
   apply plan $names
   moved=$(sed '1d; s/,.*//' ../plan/rename.csv | grep -v '\.tmp$' || true)
   cull
   for _ in 1 2 3; do
     draw 'undo.sh --skip-missing' 'undo.sh --skip-missing' undo.sh rename.sh
-    photos=$(find . -type f ! -name '.*' -exec cat {} + | LC_ALL=C sort)
+    photos=$(first_names)
     interrupt_by_chance ../plan/$drawn
-    [ "$(find . -type f ! -name '.*' -exec cat {} + | LC_ALL=C sort)" = "$photos" ] ||
-      fail "a file is lost, or was added"
+    [ "$(first_names)" = "$photos" ] || fail "a file is lost, or was added"
     [ -e .shootname-* ] || break
     cull
   done
 
-  photos=$(find . -type f ! -name '.*' -exec cat {} + | LC_ALL=C sort)
+  photos=$(first_names)
   missing=$(echo "$moved" | grep -cvxF "$photos" || true)
   if [ -e .shootname-* ]; then
     expect_done_without $missing $shell ../plan/undo.sh --skip-missing
@@ -150,12 +143,11 @@ for seed in $(seq 100); do
 done
 
 new_shoot 'Thousands are deleted, and one step goes on without them'
-{ echo path; seq -f %g.jpg 3000; } > ../listing.csv
-run "$PROGRAM" "$top/script" ../listing.csv --out ../plan
+{ echo path; seq -f %g.jpg 3000; } | make_plan plan
 
 # This is how rename.sh would have left the shoot, but for the cull.
 for number in 1 1500 3000; do echo $number.jpg > s-$number.jpg; done
-echo 3000 > "$(awk '/^begin [^(]/ { print ".shootname-" $2 }' ../plan/undo.sh)"
+echo 3000 > "$(journal_of plan)"
 expect_stop './s-2999.jpg is missing' sh ../plan/undo.sh
 take_advice
 expect_done_without 2997 eval "$advice"

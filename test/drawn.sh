@@ -72,7 +72,7 @@ for seed in $(seq 60); do
   use_seed $seed
   draw_shoot
   remember "$(cat ../listing.csv)"
-  run "$PROGRAM" "$top/script" ../listing.csv --out ../plan || fail "there's no plan"
+  make_plan plan < ../listing.csv
   cp -R ../original/. .
 
   script=rename.sh

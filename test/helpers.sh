@@ -19,6 +19,14 @@ new_shoot() {
   remember "$1"
 }
 
+# new_shoot_with_plan DESCRIPTION
+# Starts a scene with copies of $top/original, as the shoot, and of $top/fresh, as ../plan.
+new_shoot_with_plan() {
+  new_shoot "$1"
+  cp -R "$top/original/." .
+  cp -R "$top/fresh" ../plan
+}
+
 # Adds a line to what `fail` will show of this scene.
 remember() { printf '%s\n' "$*" >> ../history; }
 
@@ -52,6 +60,35 @@ take_advice() {
   advice=$(sed -n 's/^go on with: //p' ../errors)
   [ -n "$advice" ] || fail "it doesn't say how to go on"
 }
+
+# Makes each file, which holds its own first path.
+add_photos() { for path; do echo "$path" > "$path"; done; }
+
+# Prints a listing of the files in the top folder, including hidden ones, with no times.
+list_top_folder() { echo path; ls -Ap | grep -v /; }
+
+# Prints a listing of the journals and of these paths, as if they were taken in this order.
+list_in_order() {
+  echo path,time
+  ls -A | sed -n 's/^\.shootname-.*/&,/p'
+  minute=10
+  for path; do echo "$path,2026-06-20 12:$((minute += 1)):00"; done
+}
+
+# make_plan PLAN [SCRIPT]
+# Saves ../PLAN, for the listing on standard input. The script is $top/script unless one is given.
+make_plan() { run "$PROGRAM" "${2-$top/script}" - --out "../$1" || fail "there's no plan"; }
+
+# apply PLAN PATH...
+# Makes a plan for the files, as if they were taken in this order, and renames them.
+apply() {
+  new_plan=$1
+  shift
+  list_in_order "$@" | make_plan "$new_plan"
+  run sh "../$new_plan/rename.sh" || fail "$new_plan wasn't applied"
+}
+
+journal_of() { awk '/^begin [^(]/ { print "./.shootname-" $2 }' "../$1/undo.sh"; }
 
 # with_fault CALL MOMENT ENDING COMMAND...
 # Runs the command with an mv that goes wrong on that call, counting from 1, or on none if it's 0.

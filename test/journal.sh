@@ -11,14 +11,9 @@ echo 'group all name "{4 - all.index}"' > script
 
 # scene DESCRIPTION
 scene() {
-  new_shoot "$1"
-  cp -R "$top/original/." .
-  cp -R "$top/fresh" ../plan
+  new_shoot_with_plan "$1"
   cp -R "$top/fresh" ../copy
 }
-
-# plan_again SCRIPT FOLDER. The new listing has the photos and any journals.
-plan_again() { { echo path; ls -Ap | grep -v /; } | "$PROGRAM" "$1" - --out "../$2"; }
 
 expect_order() { [ "$(cat 1.jpg 2.jpg 3.jpg)" = "$1" ] || fail "the order isn't $1"; }
 
@@ -85,7 +80,7 @@ expect_done plan/rename.sh 3 321
 
 scene 'A later plan with the same moves has a journal of its own.'
 expect_done plan/rename.sh 3 321
-plan_again "$top/script" later
+list_top_folder | make_plan later
 expect_done later/rename.sh 3 123
 expect_done later/undo.sh 3 321
 expect_done plan/undo.sh 3 123
@@ -93,7 +88,7 @@ expect_done plan/undo.sh 3 123
 scene "A plan isn't undone while a later one is in effect."
 echo 'group all name "{all.index % 3 + 1}"' > ../rotate
 expect_done plan/rename.sh 3 321
-plan_again ../rotate rotation
+list_top_folder | make_plan rotation ../rotate
 expect_done rotation/rename.sh 4 132
 expect_stop 'a later plan' sh ../plan/undo.sh
 expect_order 132
@@ -103,10 +98,10 @@ expect_done plan/undo.sh 3 123
 scene 'A later plan for other files is waited for too, and the advice for that works.'
 mkdir video
 touch video/clip.mov
-printf 'path\nvideo/clip.mov\n' | "$PROGRAM" "$top/script" - --out ../unrelated
+printf 'path\nvideo/clip.mov\n' | make_plan unrelated
 expect_done unrelated/rename.sh 1 123
 earlier=$(echo .shootname-*)
-plan_again "$top/script" on_top
+list_top_folder | make_plan on_top
 expect_done on_top/rename.sh 3 321
 later=$(grep -lF "$earlier" .shootname-*)
 expect_stop "sh ../unrelated/undo.sh --despite ./$later" sh ../unrelated/undo.sh
@@ -124,7 +119,7 @@ path,time,camera
 END
 for hours in 1h 2h; do
   echo "shift $hours if camera == \"Nikon\"  group all  name \"{all.index}\"" > ../shift
-  "$PROGRAM" ../shift ../times.csv --out ../$hours
+  make_plan $hours ../shift < ../times.csv
 done
 expect_done 1h/rename.sh 3 213
 expect_stop "$(echo .shootname-*)" sh ../2h/rename.sh
@@ -137,7 +132,7 @@ odd='.shootname-1 (it'\''s a * copy)'
 mkdir card .shootname-folder
 touch "$odd" card/.shootname-2 .shootname-folder/.a .DS_Store
 printf '%s\n' path 1.jpg 2.jpg 3.jpg "./$odd" gone/.shootname-3 .shootname-folder/.a .gone |
-  "$PROGRAM" "$top/script" - --out ../odd
+  make_plan odd
 mv "$odd" .shootname-1
 expect_stop "./$odd was listed, but has gone" sh ../odd/rename.sh
 expect_order 123

@@ -12,7 +12,7 @@ into session.home ?? all.home ?? "{session.number:2}"
 name all.slot ?? "smith-{all.index:4}"
 END
 
-add_photo() { mkdir -p "${1%/*}"; echo "2026-06-20 $2:00,$3" > "$1"; }
+take_photo() { mkdir -p "${1%/*}"; echo "2026-06-20 $2:00,$3" > "$1"; }
 
 list_files() {
   echo path,time,camera
@@ -33,15 +33,15 @@ deliver() {
 
 mkdir shoot
 cd shoot
-add_photo canon/IMG_1.CR3 12:00 Canon
-add_photo nikon/DSC_1.NEF 11:10 Nikon
-add_photo canon/IMG_2.CR3 15:00 Canon
+take_photo canon/IMG_1.CR3 12:00 Canon
+take_photo nikon/DSC_1.NEF 11:10 Nikon
+take_photo canon/IMG_2.CR3 15:00 Canon
 deliver day1 0
 
-add_photo fuji/F1.RAF 09:00 Fuji
-add_photo fuji/F2.RAF 12:05 Fuji
-add_photo fuji/F3.RAF 12:06 Fuji
-add_photo fuji/F4.RAF 14:50 Fuji
+take_photo fuji/F1.RAF 09:00 Fuji
+take_photo fuji/F2.RAF 12:05 Fuji
+take_photo fuji/F3.RAF 12:06 Fuji
+take_photo fuji/F4.RAF 14:50 Fuji
 list_files > ../before
 deliver day2 3
 

@@ -43,9 +43,7 @@ PATH="$top/bin:$PATH"
 
 # scene DESCRIPTION
 scene() {
-  new_shoot "$1"
-  cp -R "$top/original/." .
-  cp -R "$top/fresh" ../plan
+  new_shoot_with_plan "$1"
   mkdir ../disk
   touch ../disk/lines ../disk/name ../disk/last_move
   echo 0 > ../disk/calls

@@ -11,13 +11,13 @@ echo 'group all name "{if all.index == 3 then 3 else 3 - all.index}"' > c
 echo 'name stem' > idle
 
 # Sets `plan` to a new one, from the script $1 and a listing of the shoot as it is now.
-make_plan() {
+add_plan() {
   count=$((count + 1))
   plan=$count$1
   plans="$plans $plan"
-  { echo path; ls -A; } > "../$plan.csv"
+  list_top_folder > "../$plan.csv"
   echo "$stack" > "../$plan.stack"
-  run "$PROGRAM" "$top/$1" "../$plan.csv" --out "../$plan" || fail "there's no plan"
+  make_plan $plan "$top/$1" < "../$plan.csv"
 }
 
 # Prints the files' contents, in order of their names, once the plans in $1 have been applied.
@@ -83,7 +83,7 @@ for seed in $(seq 12); do
   use_seed $seed
   for _ in $(seq 6); do
     draw a b c idle
-    make_plan $drawn
+    add_plan $drawn
     draw now now later
     if [ $drawn = now ]; then run_and_check $plan rename; fi
     run_any
@@ -101,9 +101,9 @@ done
 # Nor can a plan start in the middle of another, even if its listing has the other's journal. This
 # mv tries that before each move.
 scene 'Two plans at once'
-make_plan a
+add_plan a
 run_and_check 1a rename
-make_plan b
+add_plan b
 run_and_check 1a undo
 mkdir ../bin
 cat > ../bin/mv <<END
