@@ -5,7 +5,6 @@
 set -e
 
 top=$PWD
-tests=$(cd "$(dirname "$0")" && pwd)
 export real_mv="$(command -v mv)"
 
 # new_shoot DESCRIPTION
@@ -103,8 +102,31 @@ journal_of() { awk '/^begin [^(]/ { print "./.shootname-" $2 }' "../$1/undo.sh";
 with_fault() {
   echo "$1 $2 $3" > ../fault
   shift 3
-  env PATH="$tests/faulty:$PATH" "$@"
+  env PATH="$top/faulty:$PATH" "$@"
 }
+
+# It stands in for `mv -n FROM TO`.
+mkdir faulty
+cat > faulty/mv <<'END'
+#!/bin/sh
+read -r calls moment ending < ../fault
+echo "$((calls - 1)) $moment $ending" > ../fault
+if [ "$calls" != 1 ]; then exec "$real_mv" "$@"; fi
+
+case $moment in
+  before) ;;
+  during) head -c 2 "$2" > "$3"; printf %s "$3" > ../half ;;
+  after) "$real_mv" "$@" ;;
+esac
+
+case $ending in
+  fail) ;;
+  race) sh ../plan/undo.sh ;;
+  kill) : > ../killed; kill -KILL $PPID ;;
+esac
+exit 1
+END
+chmod +x faulty/mv
 
 # use_seed NUMBER
 # Starts the draws, which are the same in every shell. It also sets `shell`, to bash for every other
