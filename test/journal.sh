@@ -169,6 +169,25 @@ for line in 4 '0 to 3' words ''; do
   expect_order 321
 done
 
+scene 'A plan with no moves is done either way, and needs no record for that.'
+echo 'name stem' > ../same_names
+list_top_folder | make_plan idle ../same_names
+expect_done idle/undo.sh 0 123
+expect_done idle/rename.sh 0 123
+diff -r . "$top/original"
+
+scene "The records keep the form that saved plans rely on."
+expect_done plan/rename.sh 3 321
+echo 'name "x"' > ../one_name
+list_in_order 1.jpg | make_plan next ../one_name
+run sh ../next/rename.sh || fail "it stopped"
+printf '%s\n' "after ./$journal" 0 '0 to 1' 1 1 > ../expected
+diff ../expected "$(journal_of next)"
+rm x.jpg
+echo new > 1.jpg
+run sh ../next/undo.sh --skip-missing || fail "it stopped"
+printf '%s\n' '0 replaced' 0 | cat ../expected - | diff - ../next/progress
+
 scene 'Of several copies that run at once, only one makes the moves.'
 for number in 1 2 3 4 5 6; do cp -R "$top/fresh" ../racer$number; done
 for number in 1 2 3 4 5 6; do sh ../racer$number/rename.sh > ../racer$number/output 2>&1 & done
