@@ -10,18 +10,16 @@ const preamble: Str = embed "preamble.sh"
 // Returns each file's name and contents. The scripts name their journal by `id`, so it has to be
 // new for each plan, even one with the same moves as an earlier one.
 pub fn files_for(plan: Plan, listed: [FilePath], id: Size) -> List<(Text, Text)> {
-  journals = journal_words(listed)
-  rename = opening(id, "rename") + "expect_journals{journals}\ncome_after{journals}\n"
-  undo = opening(id, "undo") + "come_after{journals}\n"
+  begin = "begin {id.hex(14)} {plan.moves.size}{journal_words(listed)}\n"
   [
-    ("rename.sh", rename + shell_moves(plan.moves, start: 0, step: 1)),
-    ("undo.sh", undo + shell_moves(plan.undo, start: plan.moves.size, step: -1)),
+    ("rename.sh", opening("rename") + begin + shell_moves(plan.moves, start: 0, step: 1)),
+    ("undo.sh", opening("undo") + begin + shell_moves(plan.undo, start: plan.moves.size, step: -1)),
     ("rename.csv", csv_table(plan.moves)),
     ("undo.csv", csv_table(plan.undo)),
   ]
 }
 
-fn opening(id: Size, script: Str) -> Text { "{preamble}begin {id.hex(14)} {script} \"$@\"\n" }
+fn opening(script: Str) -> Text { "{preamble}read_command {script} \"$@\"\n" }
 
 // The journals are the paths that the preamble's `./.shootname-*` can match.
 fn journal_words(listed: [FilePath]) -> Text {
@@ -31,7 +29,7 @@ fn journal_words(listed: [FilePath]) -> Text {
 
 // The scripts' state is how many of the plan's moves are in effect, so the reverse counts down.
 fn shell_moves(moves: [Move], start: Int, step: Int) -> Text {
-  var script = "find_state {start}\n", state = start
+  var script = "", state = start
   for move in moves {
     script += "move {state} {state + step} {shell_word(move.from)} {shell_word(move.to)}\n"
     state += step
