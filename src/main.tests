@@ -4,82 +4,83 @@ import server/scenarios {
   write_file,
 }
 
-const wedding_script: [u8] = embed "../example/wedding.shoot"
-const wedding_listing: [u8] = embed "../example/wedding.csv"
+const wedding_script: Str = embed "../example/wedding.shoot"
+const wedding_listing: Str = embed "../example/wedding.csv"
+const numbering = `group all  name "{all.index}"`
 
 fn with_inputs(script: Str, listing: Str, scene: fn()) {
   scenarios.run(main, autostart: false, files: [("script", script), ("list", listing)], scene)
 }
 
-// The later photo has the lower number, so numbering them by time swaps their names.
-fn with_swap(scene: fn()) {
-  script = `group all  name "{all.index}"`
-  listing = "path,time\n1.jpg,2026-06-20 11:00:00\n2.jpg,2026-06-20 10:00:00\n"
-  with_inputs(script, listing, scene)
-}
-
-test "the plan is printed with its reverse" with scenarios {
-  with_swap(() => {
-    stdout = """
-      Plan:
-      1  2.jpg            ->  shootname-1.tmp
-      2  1.jpg            ->  2.jpg
-      3  shootname-1.tmp  ->  1.jpg
-
-      Reverse:
-      1  1.jpg            ->  shootname-1.tmp
-      2  2.jpg            ->  1.jpg
-      3  shootname-1.tmp  ->  2.jpg
-
-      """
-    expect run_command("script list")
-      == CommandResult { stdout, stderr: "The plan renames 2 of 2 files in 3 moves.\n" }
-  })
-}
-
-test "the example wedding" with scenarios {
-  with_swap(() => {
-    write_file("script", wedding_script)
-    expect run_command("script - --names", input: wedding_listing).stdout == """
-      Time                     Old name                New name                                  Rule
-      2026-06-20 13:58:10      canon/IMG_0412.CR3      2026-06-20/ceremony/ceremony-001.CR3      line 15
-      2026-06-20 13:58:10      canon/IMG_0412.CR3.xmp  2026-06-20/ceremony/ceremony-001.CR3.xmp  line 15
-      2026-06-20 13:58:10      canon/IMG_0412.JPG      2026-06-20/ceremony/ceremony-001.JPG      line 15
-      2026-06-20 14:05:30      nikon/DSC_7001.NEF      2026-06-20/ceremony/ceremony-002.NEF      line 15
-      2026-06-20 14:10:00.100  canon/IMG_0413.CR3      2026-06-20/ceremony/ceremony-003a.CR3     line 15
-      2026-06-20 14:10:00.200  fuji/DSCF0088.RAF       2026-06-20/ceremony/ceremony-004.RAF      line 15
-      2026-06-20 14:10:00.400  canon/IMG_0414.CR3      2026-06-20/ceremony/ceremony-003b.CR3     line 15
-      2026-06-20 18:28:47      fuji/DSCF0089.RAF       2026-06-20/party/party-001.RAF            line 15
-      2026-06-20 18:30:00      nikon/DSC_7002.NEF      2026-06-20/party/party-002.NEF            line 15
-      -                        shot list.txt           shot list.txt                             kept
-
-      """
-  })
-}
-
-test "an empty shoot has an empty plan" with scenarios {
-  with_swap(() => {
-    expect run_command("script -", input: "path\n") == CommandResult {
-      stdout: "Plan:\n\nReverse:\n",
-      stderr: "The plan renames 0 of 0 files in 0 moves.\n",
-    }
-  })
-}
-
-test "there's a warning if the script parts files with one stem" with scenarios {
-  with_swap(() => {
-    write_file("script", `companions by path  name ext`)
-    expect run_command("script -", input: "path\na.jpg\na.nef").stderr
-      .starts_with("warning: \"a.jpg\" and \"a.nef\" will no longer share a base name\n")
-  })
+// The command succeeds, and prints exactly this.
+fn expect_output(command: Str, stdout: Str, stderr: Str, input: [u8] = []) {
+  expect run_command(command, input: input) == CommandResult { stdout, stderr }
 }
 
 fn refused(exit_code: u8, message: Str) -> CommandResult {
   CommandResult { exit_code, stderr: "shootname: {message}\n" }
 }
 
+// The later photo has the lower number, so numbering them by time swaps their names.
+fn with_swap(scene: fn()) {
+  listing = "path,time\n1.jpg,2026-06-20 11:00:00\n2.jpg,2026-06-20 10:00:00\n"
+  with_inputs(numbering, listing, scene)
+}
+
+test "the plan is printed with its reverse" with scenarios {
+  stdout = """
+    Plan:
+    1  2.jpg            ->  shootname-1.tmp
+    2  1.jpg            ->  2.jpg
+    3  shootname-1.tmp  ->  1.jpg
+
+    Reverse:
+    1  1.jpg            ->  shootname-1.tmp
+    2  2.jpg            ->  1.jpg
+    3  shootname-1.tmp  ->  2.jpg
+
+    """
+  stderr = "The plan renames 2 of 2 files in 3 moves.\n"
+  with_swap(() => expect_output("script list", stdout, stderr))
+}
+
+test "the example wedding" with scenarios {
+  stdout = """
+    Time                     Old name                New name                                  Rule
+    2026-06-20 13:58:10      canon/IMG_0412.CR3      2026-06-20/ceremony/ceremony-001.CR3      line 15
+    2026-06-20 13:58:10      canon/IMG_0412.CR3.xmp  2026-06-20/ceremony/ceremony-001.CR3.xmp  line 15
+    2026-06-20 13:58:10      canon/IMG_0412.JPG      2026-06-20/ceremony/ceremony-001.JPG      line 15
+    2026-06-20 14:05:30      nikon/DSC_7001.NEF      2026-06-20/ceremony/ceremony-002.NEF      line 15
+    2026-06-20 14:10:00.100  canon/IMG_0413.CR3      2026-06-20/ceremony/ceremony-003a.CR3     line 15
+    2026-06-20 14:10:00.200  fuji/DSCF0088.RAF       2026-06-20/ceremony/ceremony-004.RAF      line 15
+    2026-06-20 14:10:00.400  canon/IMG_0414.CR3      2026-06-20/ceremony/ceremony-003b.CR3     line 15
+    2026-06-20 18:28:47      fuji/DSCF0089.RAF       2026-06-20/party/party-001.RAF            line 15
+    2026-06-20 18:30:00      nikon/DSC_7002.NEF      2026-06-20/party/party-002.NEF            line 15
+    -                        shot list.txt           shot list.txt                             kept
+
+    """
+  stderr = "The plan renames 9 of 10 files in 9 moves.\n"
+  with_inputs(wedding_script, "", () => {
+    expect_output("script - --names", stdout, stderr, input: wedding_listing)
+  })
+}
+
+test "an empty shoot has an empty plan" with scenarios {
+  stdout = "Plan:\n\nReverse:\n"
+  stderr = "The plan renames 0 of 0 files in 0 moves.\n"
+  with_inputs(numbering, "path\n", () => expect_output("script list", stdout, stderr))
+}
+
+test "there's a warning if the script parts files with one stem" with scenarios {
+  with_inputs(`companions by path  name ext`, "path\na.jpg\na.nef", () => {
+    expect run_command("script list").stderr
+      .starts_with("warning: \"a.jpg\" and \"a.nef\" will no longer share a base name\n")
+  })
+}
+
 test "a failure says where it is, and prints no plan" with scenarios {
-  with_swap(() => {
+  listing = "path,time\n1.jpg,2026-06-20 11:00:00\n2.jpg,2026-06-20 10:00:00\n"
+  with_inputs(numbering, listing, () => {
     expect run_command("script nothing") == refused(2, `"nothing": no such file or folder`)
     expect run_command("script -", input: [0xff]) == refused(2, "-: this isn't UTF-8 text")
     expect run_command("script -", input: "file\na") == refused(1, "-:1: no column is called path")
@@ -114,13 +115,12 @@ test "hidden files need no time, aren't counted, and are shown as kept" with sce
     group s split after 20m
     name "x\{s.index}-of-\{s.size}"
     """
-  with_inputs(script, listing, () => {
-    expect run_command("script list --names")
-      == CommandResult { stdout, stderr: "The plan renames 2 of 5 files in 2 moves.\n" }
-  })
+  stderr = "The plan renames 2 of 5 files in 2 moves.\n"
+  with_inputs(script, listing, () => expect_output("script list --names", stdout, stderr))
 }
 
 test "a hidden file is never joined, but a file in a hidden folder is renamed" with scenarios {
+  script = `companions by time  group all  into "out"  name "x{all.index}"`
   listing = """
     path,time
     ._a.CR3,2026-06-20 12:00:00
@@ -128,20 +128,20 @@ test "a hidden file is never joined, but a file in a hidden folder is renamed" w
     jpeg/a.JPG,2026-06-20 12:00:00
     .thumbs/b.JPG,2026-06-20 12:01:00
     """
-  with_inputs(`companions by time  group all  into "out"  name "x{all.index}"`, listing, () => {
-    expect run_command("script list").stdout == """
-      Plan:
-      1  .thumbs/b.JPG  ->  out/x2.JPG
-      2  a.CR3          ->  out/x1.CR3
-      3  jpeg/a.JPG     ->  out/x1.JPG
+  stdout = """
+    Plan:
+    1  .thumbs/b.JPG  ->  out/x2.JPG
+    2  a.CR3          ->  out/x1.CR3
+    3  jpeg/a.JPG     ->  out/x1.JPG
 
-      Reverse:
-      1  out/x1.JPG  ->  jpeg/a.JPG
-      2  out/x1.CR3  ->  a.CR3
-      3  out/x2.JPG  ->  .thumbs/b.JPG
+    Reverse:
+    1  out/x1.JPG  ->  jpeg/a.JPG
+    2  out/x1.CR3  ->  a.CR3
+    3  out/x2.JPG  ->  .thumbs/b.JPG
 
-      """
-  })
+    """
+  stderr = "The plan renames 3 of 4 files in 3 moves.\n"
+  with_inputs(script, listing, () => expect_output("script list", stdout, stderr))
 }
 
 test "a name that would hide a photo is refused, from a fallback too" with scenarios {
@@ -171,18 +171,18 @@ test "`keep` sees a sidecar's own rating, and other statements see the shot's" w
     b.xmp,,,3
     c.NEF,2026-06-20 12:02:00,Nikon,1
     """
-  with_inputs(script, listing, () => {
-    expect run_command("script list").stdout == """
-      Plan:
-      1  b.CR3  ->  r0/0-1.CR3
-      2  b.xmp  ->  r0/0-1.xmp
+  stdout = """
+    Plan:
+    1  b.CR3  ->  r0/0-1.CR3
+    2  b.xmp  ->  r0/0-1.xmp
 
-      Reverse:
-      1  r0/0-1.xmp  ->  b.xmp
-      2  r0/0-1.CR3  ->  b.CR3
+    Reverse:
+    1  r0/0-1.xmp  ->  b.xmp
+    2  r0/0-1.CR3  ->  b.CR3
 
-      """
-  })
+    """
+  stderr = "The plan renames 2 of 5 files in 2 moves.\n"
+  with_inputs(script, listing, () => expect_output("script list", stdout, stderr))
 }
 
 test "in `keep`, the time, a `let` and a blank cell have the shot's values" with scenarios {
@@ -201,18 +201,18 @@ test "in `keep`, the time, a `let` and a blank cell have the shot's values" with
     b.CR3,2026-06-20 12:01:00,Canon,0
     b.xmp,,,3
     """
-  with_inputs(script, listing, () => {
-    expect run_command("script list").stdout == """
-      Plan:
-      1  a.CR3  ->  x1.CR3
-      2  a.xmp  ->  x1.xmp
+  stdout = """
+    Plan:
+    1  a.CR3  ->  x1.CR3
+    2  a.xmp  ->  x1.xmp
 
-      Reverse:
-      1  x1.xmp  ->  a.xmp
-      2  x1.CR3  ->  a.CR3
+    Reverse:
+    1  x1.xmp  ->  a.xmp
+    2  x1.CR3  ->  a.CR3
 
-      """
-  })
+    """
+  stderr = "The plan renames 2 of 4 files in 2 moves.\n"
+  with_inputs(script, listing, () => expect_output("script list", stdout, stderr))
 }
 
 test "== and != ignore how an accent is encoded, but not case or the accent itself" with scenarios {
@@ -228,20 +228,20 @@ test "== and != ignore how an accent is encoded, but not case or the accent itse
     c.CR3,2026-06-20 12:02:00,zo\u{eb}
     d.CR3,2026-06-20 12:03:00,Zoe
     """
-  with_inputs(script, listing, () => {
-    expect run_command("script list").stdout == """
-      Plan:
-      1  b.CR3  ->  bride1.CR3
-      2  c.CR3  ->  guest2.CR3
-      3  d.CR3  ->  guest3.CR3
+  stdout = """
+    Plan:
+    1  b.CR3  ->  bride1.CR3
+    2  c.CR3  ->  guest2.CR3
+    3  d.CR3  ->  guest3.CR3
 
-      Reverse:
-      1  guest3.CR3  ->  d.CR3
-      2  guest2.CR3  ->  c.CR3
-      3  bride1.CR3  ->  b.CR3
+    Reverse:
+    1  guest3.CR3  ->  d.CR3
+    2  guest2.CR3  ->  c.CR3
+    3  bride1.CR3  ->  b.CR3
 
-      """
-  })
+    """
+  stderr = "The plan renames 3 of 4 files in 3 moves.\n"
+  with_inputs(script, listing, () => expect_output("script list", stdout, stderr))
 }
 
 test "replace finds whole letters in any encoding, and leaves the rest as it is" with scenarios {
@@ -251,18 +251,18 @@ test "replace finds whole letters in any encoding, and leaves the rest as it is"
     1-Zoe\u{308}-cafe\u{301}.CR3,2026-06-20 12:00:00
     2-Zo\u{eb}-caf\u{e9}.CR3,2026-06-20 12:01:00
     """
-  with_inputs(script, listing, () => {
-    expect run_command("script list").stdout == """
-      Plan:
-      1  1-Zoe\u{308}-cafe\u{301}.CR3  ->  1-brid3-cafe\u{301}.CR3
-      2  2-Zo\u{eb}-caf\u{e9}.CR3  ->  2-brid3-caf\u{e9}.CR3
+  stdout = """
+    Plan:
+    1  1-Zoe\u{308}-cafe\u{301}.CR3  ->  1-brid3-cafe\u{301}.CR3
+    2  2-Zo\u{eb}-caf\u{e9}.CR3  ->  2-brid3-caf\u{e9}.CR3
 
-      Reverse:
-      1  2-brid3-caf\u{e9}.CR3  ->  2-Zo\u{eb}-caf\u{e9}.CR3
-      2  1-brid3-cafe\u{301}.CR3  ->  1-Zoe\u{308}-cafe\u{301}.CR3
+    Reverse:
+    1  2-brid3-caf\u{e9}.CR3  ->  2-Zo\u{eb}-caf\u{e9}.CR3
+    2  1-brid3-cafe\u{301}.CR3  ->  1-Zoe\u{308}-cafe\u{301}.CR3
 
-      """
-  })
+    """
+  stderr = "The plan renames 2 of 2 files in 2 moves.\n"
+  with_inputs(script, listing, () => expect_output("script list", stdout, stderr))
 }
 
 test "pinned files are shown by their corrected times, and counted even if none is" with scenarios {
@@ -294,8 +294,8 @@ test "pinned files are shown by their corrected times, and counted even if none 
     """
   with_inputs(script, listing, () => {
     stderr = "Pinned files: 3.\nThe plan renames 2 of 6 files in 2 moves.\n"
-    expect run_command("script list --names") == CommandResult { stdout, stderr }
-    expect run_command("script list --out plan") == CommandResult { stderr }
+    expect_output("script list --names", stdout, stderr)
+    expect_output("script list --out plan", "", stderr)
     write_file("script", script.replace(`"out"`, `"oot"`))
     expect run_command("script list").stderr
       == "Pinned files: 0.\nThe plan renames 5 of 6 files in 5 moves.\n"
@@ -317,15 +317,15 @@ test "a late shot goes to its home, and can't have a pinned shot's name" with sc
     out/x-000.CR3,2026-06-20 12:00:00,,
     new/b.jpg,2026-06-20 13:00:00,,kiss
     """
-  with_inputs(script, listing, () => {
-    expect run_command("script list --names").stdout == """
-      Time                 Old name       New name            Rule
-      2026-06-20 11:00:00  new/a.jpg      out/x-000-1of3.jpg  line 6
-      2026-06-20 12:00:00  out/x-000.CR3  out/x-000.CR3       pinned
-      2026-06-20 13:00:00  new/b.jpg      out/kiss.jpg        line 5
+  stdout = """
+    Time                 Old name       New name            Rule
+    2026-06-20 11:00:00  new/a.jpg      out/x-000-1of3.jpg  line 6
+    2026-06-20 12:00:00  out/x-000.CR3  out/x-000.CR3       pinned
+    2026-06-20 13:00:00  new/b.jpg      out/kiss.jpg        line 5
 
-      """
-  })
+    """
+  stderr = "Pinned files: 1.\nThe plan renames 2 of 3 files in 2 moves.\n"
+  with_inputs(script, listing, () => expect_output("script list --names", stdout, stderr))
 }
 
 const late_script = """
@@ -360,9 +360,7 @@ test "on the first day nothing is pinned, and the shots are numbered" with scena
 
     """
   stderr = "Pinned files: 0.\nThe plan renames 4 of 4 files in 4 moves.\n"
-  with_inputs(late_script, listing, () => {
-    expect run_command("script list") == CommandResult { stdout, stderr }
-  })
+  with_inputs(late_script, listing, () => expect_output("script list", stdout, stderr))
 }
 
 test "on the second day the same script fits a late card in" with scenarios {
@@ -398,9 +396,7 @@ test "on the second day the same script fits a late card in" with scenarios {
 
     """
   stderr = "Pinned files: 4.\nThe plan renames 7 of 12 files in 7 moves.\n"
-  with_inputs(late_script, listing, () => {
-    expect run_command("script list --names") == CommandResult { stdout, stderr }
-  })
+  with_inputs(late_script, listing, () => expect_output("script list --names", stdout, stderr))
 }
 
 test "a third card fits in among the second's slots" with scenarios {
@@ -442,9 +438,7 @@ test "a third card fits in among the second's slots" with scenarios {
 
     """
   stderr = "Pinned files: 7.\nThe plan renames 5 of 12 files in 5 moves.\n"
-  with_inputs(script, listing, () => {
-    expect run_command("script list --names") == CommandResult { stdout, stderr }
-  })
+  with_inputs(script, listing, () => expect_output("script list --names", stdout, stderr))
 }
 
 test "slots go by session, and the numbering may start again" with scenarios {
@@ -478,9 +472,7 @@ test "slots go by session, and the numbering may start again" with scenarios {
 
     """
   stderr = "Pinned files: 4.\nThe plan renames 4 of 8 files in 4 moves.\n"
-  with_inputs(script, listing, () => {
-    expect run_command("script list --names") == CommandResult { stdout, stderr }
-  })
+  with_inputs(script, listing, () => expect_output("script list --names", stdout, stderr))
 }
 
 test "a slot that can't fit refuses the script, in spite of ??" with scenarios {
@@ -531,14 +523,7 @@ test "a slot follows the file that met the condition, and falls back" with scena
 
     """
   stderr = "Pinned files: 2.\nThe plan renames 2 of 5 files in 2 moves.\n"
-  with_inputs(script, listing, () => {
-    expect run_command("script list --names") == CommandResult { stdout, stderr }
-  })
-}
-
-fn expect_output(command: Str, stdout: Str) {
-  outcome = run_command(command)
-  expect (outcome.exit_code, outcome.stdout) == (0, stdout)
+  with_inputs(script, listing, () => expect_output("script list --names", stdout, stderr))
 }
 
 test "on the first day, shots with the same time are numbered by path" with scenarios {
@@ -563,7 +548,8 @@ test "on the first day, shots with the same time are numbered by path" with scen
     2  Nikon/smith-0001.NEF  ->  card1/z.NEF
 
     """
-  with_inputs(script, listing, () => expect_output("script list", stdout))
+  stderr = "Pinned files: 0.\nThe plan renames 2 of 2 files in 2 moves.\n"
+  with_inputs(script, listing, () => expect_output("script list", stdout, stderr))
 }
 
 test "late shots go around delivered ones that have the same time" with scenarios {
@@ -590,7 +576,8 @@ test "late shots go around delivered ones that have the same time" with scenario
     2  Fuji/smith-0000_001.RAF  ->  card3/F1.RAF
 
     """
-  with_inputs(script, listing, () => expect_output("script list", stdout))
+  stderr = "Pinned files: 2.\nThe plan renames 2 of 4 files in 2 moves.\n"
+  with_inputs(script, listing, () => expect_output("script list", stdout, stderr))
 }
 
 test "in a tie, pinned shots come first by name, though --names goes by path" with scenarios {
@@ -619,7 +606,8 @@ test "in a tie, pinned shots come first by name, though --names goes by path" wi
     2026-06-20 12:10:00  d/smith-11.CR3  d/smith-11.CR3      pinned
 
     """
-  with_inputs(script, listing, () => expect_output("script list --names", stdout))
+  stderr = "Pinned files: 3.\nThe plan renames 3 of 6 files in 3 moves.\n"
+  with_inputs(script, listing, () => expect_output("script list --names", stdout, stderr))
 }
 
 test "the same holds among shots with no time" with scenarios {
@@ -646,12 +634,13 @@ test "the same holds among shots with no time" with scenarios {
     2  b/smith-2_001.tif  ->  a/scan.tif
 
     """
-  with_inputs(script, listing, () => expect_output("script list", stdout))
+  stderr = "Pinned files: 2.\nThe plan renames 2 of 4 files in 2 moves.\n"
+  with_inputs(script, listing, () => expect_output("script list", stdout, stderr))
 }
 
 test "a `pin` after a group is refused" with scenarios {
-  with_swap(() => {
-    write_file("script", "group all\npin if folder != \"new\"\nname \"x\{all.index}\"\n")
+  script = "group all\npin if folder != \"new\"\nname \"x\{all.index}\"\n"
+  with_inputs(script, "path\na.jpg\n", () => {
     expect run_command("script list") == refused(1, "script:2:1: `pin` has to come before `group`")
   })
 }
@@ -688,9 +677,7 @@ test "extensions are spelled as the script says, and others stay as they are" wi
 
     """
   stderr = "The plan renames 5 of 5 files in 5 moves.\n"
-  with_inputs(script, listing, () => {
-    expect run_command("script list") == CommandResult { stdout, stderr }
-  })
+  with_inputs(script, listing, () => expect_output("script list", stdout, stderr))
 }
 
 test "every extension in a suffix is respelled" with scenarios {
@@ -721,9 +708,7 @@ test "every extension in a suffix is respelled" with scenarios {
 
     """
   stderr = "The plan renames 6 of 6 files in 6 moves.\n"
-  with_inputs(script, listing, () => {
-    expect run_command("script list --names") == CommandResult { stdout, stderr }
-  })
+  with_inputs(script, listing, () => expect_output("script list --names", stdout, stderr))
 }
 
 test "a file is renamed even if only its extension changes" with scenarios {
@@ -748,9 +733,7 @@ test "a file is renamed even if only its extension changes" with scenarios {
 
     """
   stderr = "The plan renames 1 of 3 files in 2 moves.\n"
-  with_inputs(script, listing, () => {
-    expect run_command("script list") == CommandResult { stdout, stderr }
-  })
+  with_inputs(script, listing, () => expect_output("script list", stdout, stderr))
 }
 
 test "nothing in a base name or a folder is respelled" with scenarios {
@@ -776,9 +759,7 @@ test "nothing in a base name or a folder is respelled" with scenarios {
 
     """
   stderr = "The plan renames 2 of 5 files in 3 moves.\n"
-  with_inputs(script, listing, () => {
-    expect run_command("script list --names") == CommandResult { stdout, stderr }
-  })
+  with_inputs(script, listing, () => expect_output("script list --names", stdout, stderr))
 }
 
 test "`ext` is still the listed extension, and files that stay aren't respelled" with scenarios {
@@ -808,9 +789,7 @@ test "`ext` is still the listed extension, and files that stay aren't respelled"
 
     """
   stderr = "Pinned files: 1.\nThe plan renames 2 of 5 files in 2 moves.\n"
-  with_inputs(script, listing, () => {
-    expect run_command("script list --names") == CommandResult { stdout, stderr }
-  })
+  with_inputs(script, listing, () => expect_output("script list --names", stdout, stderr))
 }
 
 test "an extension that's repeated, has a dot or comes after `name` is refused" with scenarios {
@@ -857,7 +836,8 @@ test "a slug has no part of an emoji" with scenarios {
     -     f.jpg     शादी.jpg      line 1
 
     """
-  with_inputs(script, listing, () => expect_output("script list --names", stdout))
+  stderr = "The plan renames 6 of 6 files in 6 moves.\n"
+  with_inputs(script, listing, () => expect_output("script list --names", stdout, stderr))
 }
 
 test "a title that's only an emoji is refused as an empty name" with scenarios {
@@ -890,7 +870,7 @@ test "Exif's blank time is no time, but a partly blank one is refused" with scen
 
     """
   with_inputs(`group all  name "s-{all.index}"`, listing, () => {
-    expect_output("script list", stdout)
+    expect_output("script list", stdout, "The plan renames 4 of 4 files in 4 moves.\n")
     write_file("list", "SourceFile,DateTimeOriginal\na.jpg,{blank}\nb.jpg,2026:06:20   :  :  \n")
     expect run_command("script list")
       == refused(1, `list:3: "2026:06:20   :  :" isn't a time such as 2026-06-20 14:03:22`)
@@ -899,8 +879,7 @@ test "Exif's blank time is no time, but a partly blank one is refused" with scen
 
 test "both plans are saved, and an earlier plan is never replaced" with scenarios {
   with_swap(() => {
-    expect run_command("script list --out plan")
-      == CommandResult { stderr: "The plan renames 2 of 2 files in 3 moves.\n" }
+    expect_output("script list --out plan", "", "The plan renames 2 of 2 files in 3 moves.\n")
     expect run_command("script - --out plan", input: "path\nother").exit_code == 3
     expect read_file("plan/rename.csv")
       == "from,to\n2.jpg,shootname-1.tmp\n1.jpg,2.jpg\nshootname-1.tmp,1.jpg\n"
@@ -921,7 +900,7 @@ test "two runs that save to one folder don't mix their plans" with scenarios {
 }
 
 test "a reader that goes away ends the tool with 141" with scenarios {
-  with_swap(() => {
+  with_inputs(numbering, "path\na.jpg\n", () => {
     process = start_command("script list")
     process.close_output()
     expect process.wait_for_exit(1m) == 141
@@ -930,7 +909,7 @@ test "a reader that goes away ends the tool with 141" with scenarios {
 
 // Changes one byte of the script or the listing, or truncates it there.
 test "damaged input causes no panic" (is_script: Bool, position: u16, new_byte: u8?) {
-  var source = copy wedding_script, rows = copy wedding_listing
+  var source = copy wedding_script.bytes, rows = copy wedding_listing.bytes
   edit damaged = if is_script { source } else { rows }
   index = Int(position) % damaged.size
   if new_byte is some(byte) { damaged[index] = byte } else { damaged.truncate(index) }
