@@ -46,6 +46,37 @@ test "the plan is printed with its reverse" with scenarios {
   with_swap(() => expect_output("script list", stdout, stderr))
 }
 
+test "a temporary name passes over one that a kept file has" with scenarios {
+  script = """
+    keep if ext == "tmp"
+    group all
+    name "\{all.index}"
+    """
+  listing = """
+    path,time
+    1.jpg,2026-06-20 12:02:00
+    2.jpg,2026-06-20 12:00:00
+    3.jpg,2026-06-20 12:01:00
+    shootname-1.tmp,
+    """
+  stdout = """
+    Plan:
+    1  3.jpg            ->  shootname-2.tmp
+    2  1.jpg            ->  3.jpg
+    3  2.jpg            ->  1.jpg
+    4  shootname-2.tmp  ->  2.jpg
+
+    Reverse:
+    1  2.jpg            ->  shootname-2.tmp
+    2  1.jpg            ->  2.jpg
+    3  3.jpg            ->  1.jpg
+    4  shootname-2.tmp  ->  3.jpg
+
+    """
+  stderr = "The plan renames 3 of 4 files in 4 moves.\n"
+  with_inputs(script, listing, () => expect_output("script list", stdout, stderr))
+}
+
 test "the example wedding" with scenarios {
   stdout = """
     Time                     Old name                New name                                  Rule
@@ -114,6 +145,25 @@ test "both plans are saved, and an earlier plan is never replaced" with scenario
       == "from,to\n2.jpg,shootname-1.tmp\n1.jpg,2.jpg\nshootname-1.tmp,1.jpg\n"
     expect read_file("plan/undo.csv")
       == "from,to\n1.jpg,shootname-1.tmp\n2.jpg,1.jpg\nshootname-1.tmp,2.jpg\n"
+  })
+}
+
+fn saved_plan() -> List<Text?> {
+  ["rename.sh", "undo.sh", "rename.csv", "undo.csv"].map(name => read_file("plan/{name}"))
+}
+
+test "a plan has four files, which another script's plan leaves unchanged" with scenarios {
+  listing = "path,time\na.jpg,2026-06-20 12:01:00\nb.jpg,2026-06-20 12:00:00\n"
+  with_inputs(`group all  name "s-{all.index}"`, listing, () => {
+    expect_output("script list --out plan", "", "The plan renames 2 of 2 files in 2 moves.\n")
+    first = saved_plan()
+    expect first.all(text => text is not none)
+
+    write_file("script", `group all  name "t-{all.index}"`)
+    second = run_command("script list --out plan")
+    expect (second.exit_code, second.stdout) == (3, "")
+    expect second.stderr.starts_with("shootname: can't save plan: ")
+    expect saved_plan() == first
   })
 }
 

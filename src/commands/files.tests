@@ -92,6 +92,35 @@ test "there's a warning if the script parts files with one stem" with scenarios 
   })
 }
 
+test "a sidecar that lacks a key is parted from its photo, with a warning" with scenarios {
+  script = """
+    companions by camera, stem
+    group all
+    name "s-\{all.index}"
+    """
+  listing = """
+    path,time,camera
+    a.CR3,2026-06-20 12:00:00,Canon
+    a.xmp,,
+    """
+  stdout = """
+    Plan:
+    1  a.CR3  ->  s-1.CR3
+    2  a.xmp  ->  s-2.xmp
+
+    Reverse:
+    1  s-2.xmp  ->  a.xmp
+    2  s-1.CR3  ->  a.CR3
+
+    """
+  stderr = """
+    warning: "a.CR3" and "a.xmp" will no longer share a base name
+    The plan renames 2 of 2 files in 2 moves.
+
+    """
+  with_inputs(script, listing, () => expect_output("script list", stdout, stderr))
+}
+
 test "`keep` sees a sidecar's own rating, and other statements see the shot's" with scenarios {
   script = """
     keep if rating == "5"

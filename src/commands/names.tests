@@ -2,6 +2,50 @@
 import server/scenarios { run_command, write_file }
 import ../main { expect_output, refused, with_inputs }
 
+test "a shot in two folders gets one name, and collisions try each fallback in turn"
+    with scenarios {
+  script = """
+    companions by folder, stem
+    companions by camera, stem split after 2s
+    into if ext == "jpg" then "jpeg" else "raw"
+    name "\{time:%H%M%S}"
+    fallback "\{name}-\{slug(camera)}"
+    fallback "\{name}-\{attempt}"
+    """
+  listing = """
+    path,time,camera
+    a/IMG_1.CR3,2026-06-20 12:00:00,Canon R5
+    a/IMG_1.xmp,,
+    b/IMG_1.JPG,2026-06-20 12:00:01,Canon R5
+    a/IMG_2.CR3,2026-06-20 12:00:00.2,Canon R5
+    a/IMG_3.CR3,2026-06-20 12:00:00.4,Canon R5
+    c/IMG_1.JPG,2026-06-20 15:00:00,Canon R5
+    """
+  stdout = """
+    Time                     Old name     New name                 Rule
+    2026-06-20 12:00:00      a/IMG_1.CR3  raw/120000.CR3           line 4
+    2026-06-20 12:00:00      a/IMG_1.xmp  raw/120000.xmp           line 4
+    2026-06-20 12:00:00      b/IMG_1.JPG  jpeg/120000.JPG          line 4
+    2026-06-20 12:00:00.200  a/IMG_2.CR3  raw/120000-canon-r5.CR3  line 5
+    2026-06-20 12:00:00.400  a/IMG_3.CR3  raw/120000-2.CR3         line 6
+    2026-06-20 15:00:00      c/IMG_1.JPG  jpeg/150000.JPG          line 4
+
+    """
+  stderr = "The plan renames 6 of 6 files in 6 moves.\n"
+  with_inputs(script, listing, () => expect_output("script list --names", stdout, stderr))
+}
+
+test "names that differ only by case and suffix collide" with scenarios {
+  listing = "path,time,title\na.jpg,2026-06-20 12:00:00,Kiss\nb.CR3,2026-06-20 12:01:00,kiss\n"
+  message = """
+    script:1: 1 shot has no free name; try adding `fallback "\{name}-\{attempt}"`
+      for "b.CR3", "kiss.CR3" collides with the name given to "a.jpg"
+    """
+  with_inputs("name title", listing, () => {
+    expect run_command("script list") == refused(1, message)
+  })
+}
+
 test "a name that would hide a photo is refused, from a fallback too" with scenarios {
   listing = "path,time\ncard/a.CR3,2026-06-20 12:00:00\nb.CR3,2026-06-20 12:01:00\n"
   flaw = "begins with a dot, which would hide the file"
