@@ -5,8 +5,8 @@ import ./model { Companions, Into, Job, Name, Outcome, Pin, Respelling }
 import ./script { parse_script }
 import ./shoot { RunError }
 
-fn renaming_for(source: Str, rows: [Text]) -> Renaming {
-  listing = read_listing("path,time\n{rows.join("\n")}")
+fn renaming_for(source: Str, rows: [Text], headings: Str = "path,time") -> Renaming {
+  listing = read_listing("{headings}\n{rows.join("\n")}")
   work_out(parse_script(source, listing.columns), listing)
 }
 
@@ -70,21 +70,17 @@ test "any shoot is renamed safely and restored, with companions together and oth
   }
 }
 
-fn renaming_for_job(job: Job, rows: [Text]) -> Renaming {
-  listing = read_listing("path,time,camera\n{rows.join("\n")}")
-  work_out(parse_script(job.source(), listing.columns), listing)
-}
-
 // Plays the job's plan both ways, and returns what became of the files.
 fn outcome_of(job: Job) -> Outcome {
   rows = job.photos().map(photo => photo.row())
-  renaming = renaming_for_job(job, rows) catch RunError(e) {
+  headings = "path,time,camera"
+  renaming = renaming_for(job.source(), rows, headings) catch RunError(e) {
     if e.message.ends_with("would get the same path") { return :twins }
     expect e.message.ends_with("is a file, so it can't be a folder")
     return :file_as_folder
   }
 
-  expect renaming_for_job(job, rows.reversed()) == renaming
+  expect renaming_for(job.source(), rows.reversed(), headings) == renaming
   before = job.photos().map(photo => photo.path())
   after = played(before, renaming.plan.moves)
   expect played(before, renaming.plan.moves + renaming.plan.undo) == before
@@ -98,7 +94,7 @@ test "any job gives each file the path that the model does, or is refused for th
 }
 
 // Generated lists are mostly short, and their numbers small.
-fn crowded_job(edit rng: random.Rng, companions: Companions, into: Into, name: Name) -> Job {
+fn crowded_samples(edit rng: random.Rng) -> List<model.Sample> {
   var samples = List<model.Sample>()
   (folder, stem) = (rng.below(250), rng.below(250))
   for _ in 0..rng.below(10) {
@@ -112,49 +108,54 @@ fn crowded_job(edit rng: random.Rng, companions: Companions, into: Into, name: N
     })
   }
 
-  Job { samples, companions, pin: :nothing, into, respelling: :as_listed, name }
+  samples
 }
 
-test "so does every script on crowded shoots, and many of them get a plan" {
+// Returns 100 jobs that go through the `into` and `name` rules, with no `pin` or `extension`. Each
+// `variant` has its own shoots.
+fn crowded_jobs(companions: Companions, variant: Int) -> List<Job> {
+  var rng = random.new(10 * Int(companions) + variant)
+  List.filled_by(100, round => Job {
+    samples: crowded_samples(edit rng),
+    companions,
+    pin: :nothing,
+    into: Into.all[round / 20],
+    respelling: :as_listed,
+    name: Name.all[round % Name.all.size],
+  })
+}
+
+// Many of the jobs have to get a plan, since agreeing on refusals alone would show little.
+fn expect_to_match_model(jobs: [Job]) {
+  var planned = 0
+  for job in jobs {
+    outcome = job.outcome()
+    expect (job, outcome_of(job)) == (job, outcome)
+    if outcome is :renamed(_) { planned += 1 }
+  }
+
+  expect planned >= 30
+}
+
+test "crowded shoots match the model, with each `into`" {
   (companions, into) = (each(Companions.all), each(Into.all))
-  var rng = random.new(10 * Int(companions) + Int(into)), planned = 0
-  for round in 0..100 {
-    job = crowded_job(edit rng, companions, into, Name.all[round % Name.all.size])
-    outcome = job.outcome()
-    expect (job, outcome_of(job)) == (job, outcome)
-    if outcome is :renamed(_) { planned += 1 }
-  }
-
-  expect planned >= 30
+  expect_to_match_model(crowded_jobs(companions, Int(into)).map(job => Job { ..job, into }))
 }
 
-test "and so does every script with a `pin`" {
+test "crowded shoots match the model, with each `pin`" {
   (companions, pin) = (each(Companions.all), each(Pin.raw, Pin.sidecar, Pin.top))
-  var rng = random.new(10 * Int(companions) + Int(pin)), planned = 0
-  for round in 0..100 {
-    (into, name) = (Into.all[round / 20], Name.all[round % Name.all.size])
-    job = Job { ..crowded_job(edit rng, companions, into, name), pin }
-    outcome = job.outcome()
-    expect (job, outcome_of(job)) == (job, outcome)
-    if outcome is :renamed(_) { planned += 1 }
-  }
-
-  expect planned >= 30
+  expect_to_match_model(crowded_jobs(companions, Int(pin)).map(job => Job { ..job, pin }))
 }
 
-test "and every script with an `extension`, pinned or not" {
+test "crowded shoots match the model, with each `extension`, pinned or not" {
   (companions, respelling) = (each(Companions.all), each(Respelling.all[1..]))
-  var rng = random.new(10 * Int(companions) + Int(respelling)), planned = 0
-  for round in 0..100 {
-    (into, name) = (Into.all[round / 20], Name.all[round % Name.all.size])
-    pin = Pin.all[round % Pin.all.size]
-    job = Job { ..crowded_job(edit rng, companions, into, name), pin, respelling }
-    outcome = job.outcome()
-    expect (job, outcome_of(job)) == (job, outcome)
-    if outcome is :renamed(_) { planned += 1 }
+  var jobs = crowded_jobs(companions, Int(respelling))
+  for round, edit job in jobs {
+    job.pin = Pin.all[round % Pin.all.size]
+    job.respelling = respelling
   }
 
-  expect planned >= 30
+  expect_to_match_model(jobs)
 }
 
 // Each name is an earlier one and one more extension, so there are sidecars of sidecars. Some of
