@@ -1,4 +1,6 @@
 // Runs a script's steps. Each one finishes with the whole collection before the next starts.
+part lemmas/shoot
+
 import ./companions {
   are_joined_by_stem, is_by_folder_and_stem, join_companions, share_folder_and_stem,
 }
@@ -17,60 +19,6 @@ pub data RunError { line: Int, message: Text }
 // A pinned shot is among the `shots` until the last step is done. Then it's moved to `pinned`, and
 // its files are kept too.
 pub data Shoot { shots: List<Shot>, kept: List<File>, pinned: List<Shot> = [] }
-
-pub spec fn Shoot.count_of(self, file: File) -> Int {
-  count_in(@shots, file) + @kept.count_of(file)
-}
-
-pub spec fn Shoot.has(self, file: File) -> Bool { @count_of(file) > 0 }
-
-pub spec fn Shoot.are_both_kept_or_together(self, a: File, b: File) -> Bool {
-  are_together(@shots, a, b) or (@kept.has(a) and @kept.has(b))
-}
-
-// The first step that does more than work out values is `companions by folder, stem`.
-pub spec fn joins_by_folder_and_stem(steps: [Step]) -> Bool {
-  any at, step in steps {
-    step.action is :join_companions(division)
-      and is_by_folder_and_stem(division)
-      and only_set_values(steps[..at])
-  }
-}
-
-spec fn only_set_values(steps: [Step]) -> Bool {
-  every step in steps { step.action is :define(_) | :shift(_, _) }
-}
-
-spec fn Shoot.has_each_alone(self, files: [File]) -> Bool {
-  @shots.size == files.size and every i in 0..files.size { @shots[i].is_only(files[i]) }
-}
-
-pub spec fn Shoot.has_stems_together(self, files: [File]) -> Bool {
-  every a in files {
-    every b in files {
-      if share_folder_and_stem(a, b) and not a.path.is_hidden() and not b.path.is_hidden() {
-        @are_both_kept_or_together(a, b)
-      }
-    }
-  }
-}
-
-pub spec fn Shoot.keeps_hidden(self, files: [File]) -> Bool {
-  every file in files {
-    if file.path.is_hidden() { @kept.has(file) }
-  }
-}
-
-// The file is kept, or will be once the steps are done.
-spec fn Shoot.leaves(self, file: File) -> Bool {
-  @kept.has(file) or any shot in @shots { shot.pin is not none and shot.files.has(file) }
-}
-
-pub spec fn Shoot.keeps_pinned(self) -> Bool {
-  (every shot in @shots { shot.pin is none }) and every shot in @pinned {
-    every file in shot.files { @kept.has(file) }
-  }
-}
 
 pub fn run_steps(steps: [Step], listing: Listing) -> Shoot {
   // No file is lost, or ends up in two places.
@@ -101,16 +49,6 @@ pub fn run_steps(steps: [Step], listing: Listing) -> Shoot {
 
   shoot.set_pinned_aside()
   shoot
-}
-
-proof fn one_file_each(shots: [Shot], files: [File], file: File) {
-  require shots.size == files.size,
-    every i in 0..files.size { identical(shots[i].files, [files[i]]) }
-  claim count_in(shots, file) == files.count_of(file)
-
-  if files.size > 0 {
-    one_file_each(shots[..files.size - 1], files[..files.size - 1], file)
-  }
 }
 
 pub fn on_line<T>(line: Int, work: fn() -> T fails EvaluationError) -> T {
@@ -157,22 +95,6 @@ fn Shoot.perform(edit self, action: Action) {
   }
 }
 
-spec fn Shoot.keeps_companions_of(self, before: Shoot) -> Bool {
-  every a: File {
-    every b: File {
-      if before.are_both_kept_or_together(a, b) { @are_both_kept_or_together(a, b) }
-    }
-  }
-}
-
-spec fn stay_alone(before: [Shot], after: [Shot]) -> Bool {
-  before.size == after.size and every i in 0..before.size {
-    every file: File {
-      if before[i].is_only(file) { after[i].is_only(file) }
-    }
-  }
-}
-
 fn define(edit shots: List<Shot>, expression: Expression) {
   claim have_same_files(shots, old shots) and stay_alone(old shots, shots)
   claim have_same_pins(shots, old shots)
@@ -186,6 +108,15 @@ fn shift_where(edit shots: List<Shot>, amount: Expression, condition: Expression
 
   for edit shot in shots {
     if shot.evaluate(condition) is :condition(true) { shift(edit shot, amount) }
+  }
+}
+
+fn shift(edit shot: Shot, amount: Expression) {
+  moment = shot.time() else return
+  length = shot.evaluate(amount)
+  if length is :missing(name) { fail shot.missing_error(name) }
+  shot.slots[time_slot] = Operator.plus.apply(:time(moment), length) catch e {
+    fail shot.error(e.message)
   }
 }
 
@@ -269,22 +200,5 @@ fn Shoot.set_pinned_aside(edit self) {
     }
 
     @kept.extend(shot.files)
-  }
-}
-
-proof fn pinned_or_not(shots: [Shot], file: File) {
-  claim count_in(shots, file)
-    == count_in(shots.filter(shot => shot.pin is none), file)
-      + count_in(shots.filter(shot => shot.pin is not none), file)
-
-  if shots.size > 0 { pinned_or_not(shots[..shots.size - 1], file) }
-}
-
-fn shift(edit shot: Shot, amount: Expression) {
-  moment = shot.time() else return
-  length = shot.evaluate(amount)
-  if length is :missing(name) { fail shot.missing_error(name) }
-  shot.slots[time_slot] = Operator.plus.apply(:time(moment), length) catch e {
-    fail shot.error(e.message)
   }
 }
