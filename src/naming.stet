@@ -13,13 +13,7 @@ import ./spellings { Spellings }
 
 // `base` is the new name without the file's suffix. `time` is the corrected one, which a file whose
 // rule is `kept` doesn't have.
-pub data Rename {
-  from: FilePath,
-  to: FilePath,
-  base: Text,
-  time: Moment? = none,
-  rule: RuleUsed = :kept,
-}
+pub data Rename { from: FilePath, to: FilePath, base: Text, time: Moment?, rule: RuleUsed }
 
 pub type RuleUsed = kept | pinned | line(Int)
 
@@ -46,10 +40,10 @@ pub spec fn is_well_formed(shoot: Shoot) -> Bool {
   }
 }
 
-// A kept file keeps its whole path. Any other has its own suffix, respelled, and isn't hidden.
+// A file that stays has its old path. Any other has its own suffix, respelled, and isn't hidden.
 pub spec fn Rename.suits(self, file: File, shoot: Shoot, spellings: Spellings) -> Bool {
   @from == file.path
-    and if shoot.kept.has(file) {
+    and if shoot.stays(file) {
       @to == file.path and @base == file.stem and @to.has_name(@base, file.suffix)
     } else {
       spellings.respelled(file.suffix) returns _
@@ -59,7 +53,7 @@ pub spec fn Rename.suits(self, file: File, shoot: Shoot, spellings: Spellings) -
 }
 
 // Two files have different new paths. Companions have one base name, and other files that end up in
-// one folder don't, unless both are kept.
+// one folder don't, unless both stay.
 pub spec fn go_with_each_other(
   shoot: Shoot,
   a: File,
@@ -71,7 +65,7 @@ pub spec fn go_with_each_other(
     and if are_together(shoot.shots, a, b) {
       first.base == second.base
     } else {
-      (shoot.kept.has(a) and shoot.kept.has(b))
+      (shoot.stays(a) and shoot.stays(b))
         or not look_like_companions(first.to, first.base, second.to, second.base)
     }
 }
@@ -108,26 +102,23 @@ pub fn name_files(script: Script, shoot: Shoot) -> List<Rename> {
   claim if succeeds { are_sound(result, shoot, script.spellings) }
 
   applicants = settle_names(script, shoot)
-  renames = renames_of(applicants, shoot.kept, shoot.pinned)
+  renames = renames_of(applicants, shoot)
   proof settled_are_sound(shoot, applicants, renames, script.spellings)
   renames
 }
 
-fn renames_of(applicants: [Applicant], kept: [File], pinned: [Shot]) -> List<Rename> {
+fn renames_of(applicants: [Applicant], shoot: Shoot) -> List<Rename> {
   claim every rename in result {
-    any file: File { is_settled(applicants, kept, file, rename) }
+    any file: File { is_settled(applicants, shoot, file, rename) }
   }
 
-  var pinned_times = Map<Text, Moment?>()
-  for shot in pinned {
-    for file in shot.files { pinned_times[file.path.key] = shot.time() }
-  }
+  applicants.flat_map(applicant => applicant.renames())
+    + shoot.kept.map(file => in_place(file, none, :kept))
+    + shoot.pinned.flat_map(shot => shot.files.map(file => in_place(file, shot.time(), :pinned)))
+}
 
-  applicants.flat_map(applicant => applicant.renames()) + kept.map(file => {
-    rename = Rename { from: file.path, to: file.path, base: file.stem }
-    time = pinned_times.get(file.path.key) else return rename
-    Rename { ..rename, time, rule: :pinned }
-  })
+fn in_place(file: File, time: Moment?, rule: RuleUsed) -> Rename {
+  Rename { from: file.path, to: file.path, base: file.stem, time, rule }
 }
 
 fn settle_names(script: Script, shoot: Shoot) -> List<Applicant> {
@@ -138,7 +129,7 @@ fn settle_names(script: Script, shoot: Shoot) -> List<Applicant> {
     }
   }
 
-  claim if succeeds { are_all_apart(result) and avoid(result, shoot.kept) }
+  claim if succeeds { are_all_apart(result) and avoid_staying_files(result, shoot) }
   claim if succeeds { stand_for(result, shoot.shots) }
   claim if succeeds { follow_spellings(result, script.spellings) }
 
@@ -147,21 +138,23 @@ fn settle_names(script: Script, shoot: Shoot) -> List<Applicant> {
   spec waiting = applicants
   proof reordered_shots(applicants, shoot.shots, order)
   prove if script.into is none { stay_in_their_folders(applicants) }
-  var registry = Registry(shoot.kept, all_folder_keys(shoot, applicants, script))
+  var registry = Registry(shoot, all_folder_keys(shoot, applicants, script))
   spec folders = registry.folder_keys
 
   // Every shot tries a rule before any tries the next, so that a fallback never takes a name that
   // an earlier rule would give to another shot.
   for rule in [script.name] + script.fallbacks {
     invariant are_registered(applicants, registry) and are_all_apart(applicants)
-    invariant avoid(applicants, shoot.kept)
+    invariant avoid_staying_files(applicants, shoot)
     invariant identical(registry.folder_keys, folders)
     invariant are_the_folders(folders, shoot, applicants) and avoid_folders(applicants, folders)
     invariant applicants.size == waiting.size and every i, applicant in applicants {
       identical(applicant.shot.files, waiting[i].shot.files)
     }
 
-    invariant every file in shoot.kept { registry.holds(file.path, file.stem) }
+    invariant every file: File {
+      if shoot.stays(file) { registry.holds(file.path, file.stem) }
+    }
 
     on_line(rule.line, () => try_rule_on_all(rule, edit applicants, edit registry))
   }
@@ -222,7 +215,7 @@ fn all_folder_keys(shoot: Shoot, applicants: [Applicant], script: Script) -> Set
   proved require script.into is not none or stay_in_their_folders(applicants)
   claim if succeeds { are_the_folders(result, shoot, applicants) }
 
-  files = shoot.shots.flat_map(shot => shot.files) + shoot.kept
+  files = shoot.files()
   prove every file in files { shoot.has(file) }
   prove every shot in shoot.shots {
     every file in shot.files { files.has(file) }

@@ -2,7 +2,7 @@ import ./listing { read_listing }
 import ./script { parse_script }
 import ./shoot { run_steps }
 
-// Returns the new paths in time order, with kept files last. Spaces separate the rows' paths.
+// Returns the new paths in time order, with files that stay last. Spaces separate the rows' paths.
 fn names(source: Str, paths: Str) -> Text { names_for(source, "path\n{paths.replace(" ", "\n")}") }
 
 fn names_for(source: Str, rows: Str) -> Text {

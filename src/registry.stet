@@ -2,6 +2,7 @@
 import ./file_path { FilePath, join, key_of }
 import ./listing { File }
 import ./placement { NamedShot }
+import ./shoot { Shoot }
 
 // `owners` has the key of each path that's taken, with the old path of the file that took it. It
 // also has the same path without its suffix, so that unrelated files never look like companions.
@@ -33,13 +34,24 @@ pub spec fn Registry.extends(self, earlier: Registry) -> Bool {
     and every key, _ in earlier.owners { @owners.has(key) }
 }
 
-pub fn Registry.new(kept: [File], take folder_keys: Set<Text>) -> Registry {
-  claim every file in kept { result.holds(file.path, file.stem) }
+// The files that stay have their names from the start.
+pub fn Registry.new(shoot: Shoot, take folder_keys: Set<Text>) -> Registry {
+  claim every file: File {
+    if shoot.stays(file) { result.holds(file.path, file.stem) }
+  }
+
   claim identical(result.folder_keys, old folder_keys)
 
   var registry = Registry { owners: Map(), folder_keys }
-  for file in kept { registry.reserve(file.path, file.stem, file) }
+  registry.reserve_in_place(shoot.kept)
+  for shot in shoot.pinned { registry.reserve_in_place(shot.files) }
   registry
+}
+
+fn Registry.reserve_in_place(edit self, files: [File]) {
+  claim @extends(old self) and every file in files { @holds(file.path, file.stem) }
+
+  for file in files { @reserve(file.path, file.stem, file) }
 }
 
 fn Registry.reserve(edit self, path: FilePath, base: Str, owner: File) {

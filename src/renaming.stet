@@ -30,7 +30,7 @@ pub fn work_out(script: Script, listing: Listing) -> Renaming {
     keep_clear_of_folders(listed, result.plan.moves + result.plan.undo)
   }
 
-  // A file that ends where it started, as a kept one does, is never moved in between.
+  // A file that ends where it started, as one that stays does, is never moved in between.
   claim if succeeds {
     leave_alone(result.plan.moves, listed, result.renames.map(rename => rename.to))
       and leave_alone(result.plan.undo, listed, result.renames.map(rename => rename.to))
@@ -62,7 +62,8 @@ pub fn work_out(script: Script, listing: Listing) -> Renaming {
     sidecars_follow_photos(result.renames, listing.files, shoot)
   }
 
-  // Kept files stay, companions get one base name, and other files in a folder don't share one.
+  // Kept and pinned files stay where they are, companions get one base name, and other files in a
+  // folder don't share one.
   claim if succeeds and run_steps(script.steps, listing) returns shoot {
     follow_the_rules(result.renames, listing.files, shoot, script.spellings)
   }
@@ -79,7 +80,7 @@ pub fn work_out(script: Script, listing: Listing) -> Renaming {
   }
 
   // With the usual companions, whatever else the script does, a sidecar isn't parted from its
-  // photo. Kept files may differ in case, as they did before.
+  // photo. Files that stay may differ in case, as they did before.
   claim if succeeds and joins_by_folder_and_stem(script.steps) {
     every i, a in listing.files {
       every j, b in listing.files {
@@ -135,7 +136,7 @@ proof fn the_rules_keep_sidecars(
     }
   } by {
     if are_together(shoot.shots, photo, sidecar) and spells_out(sidecar.suffix, photo.suffix) {
-      prove not shoot.kept.has(photo) and not shoot.kept.has(sidecar)
+      prove not shoot.stays(photo) and not shoot.stays(sidecar)
       sidecar_follows(spellings, photo.suffix, sidecar.suffix)
     }
   }

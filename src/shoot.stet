@@ -15,10 +15,16 @@ import ./values { EvaluationError }
 // A script that's well formed, but doesn't suit the listing.
 pub data RunError { line: Int, message: Text }
 
-// `kept` has the hidden files, and those that the script leaves alone. No later step sees them.
-// A pinned shot is among the `shots` until the last step is done. Then it's moved to `pinned`, and
-// its files are kept too.
+// Each file is in one of the three lists. `kept` has the hidden files and those that a `keep` held
+// for, and no later step sees them. A pinned shot is among the `shots` until the last step is done,
+// and then moves to `pinned`. A file *stays* if it's kept or pinned.
 pub data Shoot { shots: List<Shot>, kept: List<File>, pinned: List<Shot> = [] }
+
+pub fn Shoot.files(self) -> List<File> {
+  claim every file: File { result.has(file) == @has(file) }
+
+  @shots.flat_map(shot => shot.files) + @kept + @pinned.flat_map(shot => shot.files)
+}
 
 pub fn run_steps(steps: [Step], listing: Listing) -> Shoot {
   // No file is lost, or ends up in two places.
@@ -28,7 +34,7 @@ pub fn run_steps(steps: [Step], listing: Listing) -> Shoot {
 
   claim if succeeds and joins_by_folder_and_stem(steps) { result.has_stems_together(listing.files) }
   claim if succeeds { result.keeps_hidden(listing.files) }
-  claim if succeeds { result.keeps_pinned() }
+  claim if succeeds { result.has_pinned_set_aside() }
 
   visible = listing.files.filter(file => not file.path.is_hidden())
   var shoot = Shoot {
@@ -60,7 +66,7 @@ fn Shoot.perform(edit self, action: Action) {
     every file: File { @count_of(file) == (old self).count_of(file) }
   }
 
-  claim if succeeds { @keeps_companions_of(old self) }
+  claim if succeeds { @parts_no_companions_of(old self) }
   claim every file in old @kept { @kept.has(file) }
   claim if action is :define(_) | :shift(_, _) { stay_alone(old @shots, @shots) }
   claim if succeeds and action is :join_companions(division) and is_by_folder_and_stem(division) {
@@ -72,7 +78,7 @@ fn Shoot.perform(edit self, action: Action) {
     every shot in old @shots {
       every file in shot.files {
         if shot.holds_for(file, condition) returns true {
-          every companion in shot.files { @leaves(companion) }
+          every companion in shot.files { @will_stay(companion) }
         }
       }
     }
@@ -81,7 +87,7 @@ fn Shoot.perform(edit self, action: Action) {
   // Nothing that may follow a `pin` undoes it.
   claim if succeeds and action is not :join_companions(_) | :pin(_) {
     every file: File {
-      if (old self).leaves(file) { @leaves(file) }
+      if (old self).will_stay(file) { @will_stay(file) }
     }
   }
 
@@ -125,12 +131,12 @@ fn Shoot.keep_where(edit self, condition: Expression) {
     every file: File { @count_of(file) == (old self).count_of(file) }
   }
 
-  claim if succeeds { @keeps_companions_of(old self) }
+  claim if succeeds { @parts_no_companions_of(old self) }
   claim every file in old @kept { @kept.has(file) }
 
   claim if succeeds {
     every file: File {
-      if (old self).leaves(file) { @leaves(file) }
+      if (old self).will_stay(file) { @will_stay(file) }
     }
   }
 
@@ -147,7 +153,7 @@ fn Shoot.keep_where(edit self, condition: Expression) {
 
   for done, shot in replace(edit @shots, []) {
     invariant every file: File {
-      @count_of(file) == count_in((old @shots)[..done], file) + (old @kept).count_of(file)
+      @count_of(file) == count_in((old @shots)[..done], file) + (old self).staying_count_of(file)
     }
 
     is_kept = shot.files.any(file => shot.holds_for(file, condition))
@@ -177,9 +183,10 @@ fn pin_where(edit shots: List<Shot>, condition: Expression) {
 }
 
 fn Shoot.set_pinned_aside(edit self) {
+  proved require @pinned.is_empty()
   claim every file: File { @count_of(file) == (old self).count_of(file) }
-  claim @keeps_companions_of(old self) and @keeps_pinned()
-  claim every file: File { @kept.has(file) == (old self).leaves(file) }
+  claim @parts_no_companions_of(old self) and @has_pinned_set_aside()
+  claim every file: File { @stays(file) == (old self).will_stay(file) }
   claim every shot in old @shots {
     if shot.pin is not none { @pinned.has(shot) }
   }
@@ -194,11 +201,4 @@ fn Shoot.set_pinned_aside(edit self) {
 
   @pinned = @shots.filter(shot => shot.pin is not none)
   @shots.retain(shot => shot.pin is none)
-  for done, shot in @pinned {
-    invariant every file: File {
-      @kept.count_of(file) == (old @kept).count_of(file) + count_in(@pinned[..done], file)
-    }
-
-    @kept.extend(shot.files)
-  }
 }

@@ -28,6 +28,13 @@ test "a kept file is left out of later steps" {
   expect shoot.shots.size == 2
 }
 
+test "a file is kept or pinned, and never both" {
+  shoot = run(`pin if camera != "R5"  keep if missing(time)`)
+  expect shoot.kept.map(file => file.path.text) == ["notes.txt"]
+  expect shoot.pinned.map(shot => shot.files[0].path.text) == ["b.nef"]
+  expect shoot.files().map(file => file.path.text) == ["a.cr3", "notes.txt", "b.nef"]
+}
+
 test "a step that fails gives its line and the file" {
   expect run("\nshift 9000y") fails RunError {
     line: 2,
@@ -66,19 +73,21 @@ fn Condition.holds(self, seen: Seen) -> Bool {
   }
 }
 
-test "a whole shot is kept just if the condition holds for one of its files, whatever their cells" {
+test "a whole shot stays just if the condition holds for one of its files, whatever their cells" {
   condition = each(Condition.all)
   source = condition.source.replace("keep", each("keep", "pin"))  // `pin` sees files the same way.
   for choice in 0..ratings.size.pow(3) {
     cells = [0, 1, 2].map(place => copy ratings[choice / ratings.size.pow(place) % ratings.size])
     rows = "rating,path\n{cells[0]},a.cr3\n{cells[1]},a.jpg\n{cells[2]},a.xmp"
     shots = cells.first_where(cell => not cell.is_blank())?.trim() else ""
-    is_kept = [0, 1, 2].any(at => condition.holds(Seen {
+    stays = [0, 1, 2].any(at => condition.holds(Seen {
       own: cells[at].trim(),
       shots,
       is_sidecar: at == 2,
     }))
 
-    expect (rows, shoot_after(source, rows).kept.size) == (rows, if is_kept { 3 } else { 0 })
+    shoot = shoot_after(source, rows)
+    staying = shoot.kept.size + shoot.pinned.sum(shot => shot.files.size)
+    expect (rows, staying) == (rows, if stays { 3 } else { 0 })
   }
 }

@@ -39,9 +39,11 @@ spec fn are_all_apart(applicants: [Applicant]) -> Bool {
   }
 }
 
-spec fn avoid(applicants: [Applicant], kept: [File]) -> Bool {
+spec fn avoid_staying_files(applicants: [Applicant], shoot: Shoot) -> Bool {
   every applicant in applicants {
-    every file in kept { applicant.is_apart_from(file.path, file.stem) }
+    every file: File {
+      if shoot.stays(file) { applicant.is_apart_from(file.path, file.stem) }
+    }
   }
 }
 
@@ -89,21 +91,23 @@ spec fn Applicant.gives(self, file: File, rename: Rename) -> Bool {
     }
 }
 
-spec fn is_settled(applicants: [Applicant], kept: [File], file: File, rename: Rename) -> Bool {
-  (kept.has(file)
+spec fn is_settled(applicants: [Applicant], shoot: Shoot, file: File, rename: Rename) -> Bool {
+  (shoot.stays(file)
       and rename.from == file.path
       and rename.to == file.path
       and rename.base == file.stem)
     or any applicant in applicants { applicant.gives(file, rename) }
 }
 
-proof fn shots_are_not_kept(shoot: Shoot) {
+proof fn shots_do_not_stay(shoot: Shoot) {
   require is_well_formed(shoot)
   claim every shot in shoot.shots {
-    every file in shot.files { shoot.has(file) and not shoot.kept.has(file) }
+    every file in shot.files { shoot.has(file) and not shoot.stays(file) }
   }
 
-  claim every file in shoot.kept { shoot.has(file) }
+  claim every file: File {
+    if shoot.stays(file) { shoot.has(file) }
+  }
 }
 
 spec fn follow_spellings(applicants: [Applicant], spellings: Spellings) -> Bool {
@@ -118,7 +122,7 @@ proof fn settled_suits(
   spellings: Spellings,
 ) {
   require is_well_formed(shoot), stand_for(applicants, shoot.shots)
-  require is_settled(applicants, shoot.kept, file, rename)
+  require is_settled(applicants, shoot, file, rename)
   require follow_spellings(applicants, spellings)
   claim rename.suits(file, shoot, spellings)
 }
@@ -132,12 +136,11 @@ proof fn settled_go_together(
   second: Rename,
 ) {
   require is_well_formed(shoot), stand_for(applicants, shoot.shots)
-  require are_all_apart(applicants), avoid(applicants, shoot.kept)
-  require is_settled(applicants, shoot.kept, a, first),
-    is_settled(applicants, shoot.kept, b, second)
+  require are_all_apart(applicants), avoid_staying_files(applicants, shoot)
+  require is_settled(applicants, shoot, a, first), is_settled(applicants, shoot, b, second)
   claim go_with_each_other(shoot, a, first, b, second)
 
-  shots_are_not_kept(shoot)
+  shots_do_not_stay(shoot)
 }
 
 spec fn Applicant.stays_in_its_folders(self) -> Bool {
@@ -155,11 +158,14 @@ spec fn fits(keys: Set<Text>, path: FilePath) -> Bool {
 }
 
 spec fn are_the_folders(keys: Set<Text>, shoot: Shoot, applicants: [Applicant]) -> Bool {
-  (every file in shoot.kept { fits(keys, file.path) }) and every applicant in applicants {
-    every placement in applicant.placements {
-      fits(keys, placement.file.path) and covers(keys, placement.folder)
+  (every file: File {
+    if shoot.stays(file) { fits(keys, file.path) }
+  })
+    and every applicant in applicants {
+      every placement in applicant.placements {
+        fits(keys, placement.file.path) and covers(keys, placement.folder)
+      }
     }
-  }
 }
 
 spec fn avoid_folders(applicants: [Applicant], keys: Set<Text>) -> Bool {
@@ -175,8 +181,8 @@ proof fn settled_are_outside(shoot: Shoot, applicants: [Applicant], first: Renam
     are_the_folders(keys, shoot, applicants) and avoid_folders(applicants, keys)
   }
 
-  require any file: File { is_settled(applicants, shoot.kept, file, first) }
-  require any file: File { is_settled(applicants, shoot.kept, file, second) }
+  require any file: File { is_settled(applicants, shoot, file, first) }
+  require any file: File { is_settled(applicants, shoot, file, second) }
   claim is_outside(first, second)
 }
 
@@ -187,14 +193,14 @@ proof fn settled_are_sound(
   spellings: Spellings,
 ) {
   require is_well_formed(shoot), stand_for(applicants, shoot.shots)
-  require are_all_apart(applicants), avoid(applicants, shoot.kept)
+  require are_all_apart(applicants), avoid_staying_files(applicants, shoot)
   require follow_spellings(applicants, spellings)
   require any keys: Set<Text> {
     are_the_folders(keys, shoot, applicants) and avoid_folders(applicants, keys)
   }
 
   require every rename in renames {
-    any file: File { is_settled(applicants, shoot.kept, file, rename) }
+    any file: File { is_settled(applicants, shoot, file, rename) }
   }
 
   claim are_sound(renames, shoot, spellings)
@@ -208,14 +214,14 @@ proof fn settled_are_sound(
   prove every rename in renames {
     every file: File {
       if shoot.has(file) and file.path.key == rename.from.key {
-        is_settled(applicants, shoot.kept, file, rename)
+        is_settled(applicants, shoot, file, rename)
       }
     }
   }
 
   prove every rename in renames {
     every file: File {
-      if is_settled(applicants, shoot.kept, file, rename) { rename.suits(file, shoot, spellings) }
+      if is_settled(applicants, shoot, file, rename) { rename.suits(file, shoot, spellings) }
     }
   } by {
     settled_suits(shoot, applicants, file, rename, spellings)
@@ -225,8 +231,7 @@ proof fn settled_are_sound(
     every second in renames {
       every a: File {
         every b: File {
-          if is_settled(applicants, shoot.kept, a, first)
-              and is_settled(applicants, shoot.kept, b, second) {
+          if is_settled(applicants, shoot, a, first) and is_settled(applicants, shoot, b, second) {
             go_with_each_other(shoot, a, first, b, second)
           }
         }

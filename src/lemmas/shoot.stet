@@ -2,13 +2,21 @@
 part of shoot
 
 pub spec fn Shoot.count_of(self, file: File) -> Int {
-  count_in(@shots, file) + @kept.count_of(file)
+  count_in(@shots, file) + @staying_count_of(file)
+}
+
+pub spec fn Shoot.staying_count_of(self, file: File) -> Int {
+  @kept.count_of(file) + count_in(@pinned, file)
 }
 
 pub spec fn Shoot.has(self, file: File) -> Bool { @count_of(file) > 0 }
 
-pub spec fn Shoot.are_both_kept_or_together(self, a: File, b: File) -> Bool {
-  are_together(@shots, a, b) or (@kept.has(a) and @kept.has(b))
+pub spec fn Shoot.stays(self, file: File) -> Bool {
+  @kept.has(file) or any shot in @pinned { shot.files.has(file) }
+}
+
+pub spec fn Shoot.are_together_or_both_stay(self, a: File, b: File) -> Bool {
+  are_together(@shots, a, b) or (@stays(a) and @stays(b))
 }
 
 // The first step that does more than work out values is `companions by folder, stem`.
@@ -32,7 +40,7 @@ pub spec fn Shoot.has_stems_together(self, files: [File]) -> Bool {
   every a in files {
     every b in files {
       if share_folder_and_stem(a, b) and not a.path.is_hidden() and not b.path.is_hidden() {
-        @are_both_kept_or_together(a, b)
+        @are_together_or_both_stay(a, b)
       }
     }
   }
@@ -44,21 +52,19 @@ pub spec fn Shoot.keeps_hidden(self, files: [File]) -> Bool {
   }
 }
 
-// The file is kept, or will be once the steps are done.
-spec fn Shoot.leaves(self, file: File) -> Bool {
-  @kept.has(file) or any shot in @shots { shot.pin is not none and shot.files.has(file) }
+// The file stays, or will once the steps are done.
+spec fn Shoot.will_stay(self, file: File) -> Bool {
+  @stays(file) or any shot in @shots { shot.pin is not none and shot.files.has(file) }
 }
 
-pub spec fn Shoot.keeps_pinned(self) -> Bool {
-  (every shot in @shots { shot.pin is none }) and every shot in @pinned {
-    every file in shot.files { @kept.has(file) }
-  }
+pub spec fn Shoot.has_pinned_set_aside(self) -> Bool {
+  every shot in @shots { shot.pin is none }
 }
 
-spec fn Shoot.keeps_companions_of(self, before: Shoot) -> Bool {
+spec fn Shoot.parts_no_companions_of(self, before: Shoot) -> Bool {
   every a: File {
     every b: File {
-      if before.are_both_kept_or_together(a, b) { @are_both_kept_or_together(a, b) }
+      if before.are_together_or_both_stay(a, b) { @are_together_or_both_stay(a, b) }
     }
   }
 }
