@@ -26,6 +26,34 @@ test "statements come in stages" {
   expect mistake("group a\ncompanions by stem") == "2:1: `companions` has to come before `group`"
 }
 
+// A sample of each statement, and the statements that can't come after it.
+const statement_samples = [
+  ("let a = 1", ""),
+  ("shift 1h", ""),
+  ("companions by stem", ""),
+  ("keep if missing(time)", "shift companions"),
+  ("pin if missing(time)", "shift companions pin"),
+  ("group b", "shift companions pin"),
+  ("into ext", "let shift companions keep pin group into"),
+  (`extension "jpg"`, "let shift companions keep pin group into"),
+  ("name stem", "let shift companions keep pin group into extension name"),
+  ("fallback ext", "let shift companions keep pin group into extension name"),
+]
+
+test "of any two statements, the second is refused just if it's out of order or one too many" {
+  (first, barred) = each(statement_samples)
+  (second, _) = each(statement_samples)
+  (earlier, later) = (first.cut(' ').0, second.cut(' ').0)
+  message = mistake("{first}\n{second.replace("jpg", "png")}")
+  if not barred.words().has(later) {
+    expect message == "none" or message.ends_with("the script needs a `name` statement")
+  } else if first == second {
+    expect message == "2:1: a script has only one `{later}`"
+  } else {
+    expect message == "2:1: `{later}` has to come before `{earlier}`"
+  }
+}
+
 test "a script has one `pin`, in the second stage and before any group" {
   pin = "pin if missing(time)"
   keep = "keep if missing(time)"
