@@ -74,9 +74,8 @@ pub fn Scope.declare(edit self, name: Str, kind: Kind) {
   @slot_count += 1
 }
 
-// For a value that no shot can have. It takes no slot, and doesn't hide a column of that name.
-pub fn Scope.add_missing(edit self, name: Str, kind: Kind) {
-  if @column(name) is not none { return }
+// For a value that no shot can have. It takes no slot.
+pub fn Scope.declare_missing(edit self, name: Str, kind: Kind) {
   @variables[unicode.name_key(name)] = Variable { expression: :constant(:missing(name)), kind }
 }
 

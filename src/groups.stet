@@ -5,18 +5,18 @@ import ./shots { Shot, have_same_files, have_same_pins, time_slot }
 import ./values { Kind, Value }
 
 // What `group burst` tells each shot, as `burst.number` and so on.
-pub table GroupField | kind: Kind {
-  number             | :number  // which group it is, among those in the same outer group
-  serial             | :number  // which group it is in the whole shoot
-  index              | :number  // which shot of the group this is
-  size               | :number
-  start              | :time
-  home               | :text  // the folder of the pinned shot that it's next to
-  slot               | :text  // a name that sorts between those of the pinned shots around it
+pub table GroupField | kind: Kind | needs_pin: Bool {
+  number             | :number    | false  // which group it is, among those in the same outer group
+  serial             | :number    | false  // which group it is in the whole shoot
+  index              | :number    | false  // which shot of the group this is
+  size               | :number    | false
+  start              | :time      | false
+  home               | :text      | true  // the folder of the pinned shot that it's next to
+  slot               | :text      | true  // a name that sorts between the pinned ones around it
 }
 
 // If the groups are inside others, the division's first key is the outer group's serial. `fields`
-// are those that have slots, which `home` and `slot` need only if the script has a `pin`.
+// are those that each shot stores.
 pub data Grouping { name: Text, fields: List<GroupField>, division: Division, is_nested: Bool }
 
 pub fn add_group_fields(edit shots: List<Shot>, grouping: Grouping) {

@@ -32,19 +32,34 @@ pub type Action =
   | pin(condition: Expression)
   | group(Grouping)
 
-// A script goes through stages, so that nothing changes what was already counted. A statement takes
-// it to at least the stage that it `reaches`, and is allowed up to its `last_stage`.
-table Statement | reaches: Int | last_stage: Int {
-  let           | 1            | 4
-  shift         | 1            | 1
-  companions    | 1            | 1
-  keep          | 2            | 4
-  pin           | 3            | 2
-  group         | 4            | 4
-  into          | 5            | 4
-  extension     | 6            | 6
-  name          | 7            | 6
-  fallback      | 8            | 8
+// A script goes through these in order, so that nothing changes what was already counted.
+type Stage = correcting | choosing | naming
+
+// The statements of the naming stage have to come in the order of these rows.
+table Statement | stage: Stage | may_repeat: Bool {
+  let           | :correcting  | true
+  shift         | :correcting  | true
+  companions    | :correcting  | true
+  keep          | :choosing    | true
+  pin           | :choosing    | false
+  group         | :choosing    | true
+  into          | :naming      | false
+  extension     | :naming      | true
+  name          | :naming      | false
+  fallback      | :naming      | true
+}
+
+fn Statement.may_follow(self, earlier: Statement) -> Bool {
+  if self == earlier { return @may_repeat }
+  match (self, earlier) {
+    // It only works out a value, so it can go in either of the first two stages.
+    (:let, _) => earlier.stage != :naming
+
+    // A group's order, `home` and `slot` all depend on which shots are pinned.
+    (:pin, :group) => false
+    _ if @stage == :naming => Int(earlier) < Int(self)
+    else => Int(earlier.stage) <= Int(@stage)
+  }
 }
 
 type Parser {
@@ -108,7 +123,7 @@ fn Parser.parse_first_word(edit self) -> Statement {
     fail @input.error_at(start, "expected a statement, which starts with one of: {words}")
   }
 
-  if @seen.first_where(earlier => earlier.reaches > statement.last_stage) is some(earlier) {
+  if @seen.first_where(earlier => not statement.may_follow(earlier)) is some(earlier) {
     if earlier == statement {
       fail @input.error_at(start, "a script has only one `{statement.name}`")
     }
@@ -156,17 +171,28 @@ fn Parser.parse_grouping(edit self) -> Grouping {
   outer: Expression? = if @eat("in") { @parse_outer_serial() } else { none }
   var division = @parse_division()
   if outer is some(serial) { division.keys.insert(0, serial) }
-  var fields = List<GroupField>()
+  Grouping { name, fields: @declare_fields_of(name), division, is_nested: outer is not none }
+}
+
+// Returns the fields that each shot has to store.
+//
+// A `pin` has to come before any group, so if there's none yet, no shot will be pinned. `home` and
+// `slot` are then always missing, and can be constants that take no room in each shot. They also
+// give way to a column such as `card.slot`, so that a script from before they existed still reads
+// that column after `group card`.
+fn Parser.declare_fields_of(edit self, group: Str) -> List<GroupField> {
+  var stored = List<GroupField>()
   for field in GroupField.all {
-    if field is :home | :slot and not @seen.has(:pin) {
-      @scope.add_missing("{name}.{field.name}", field.kind)
+    name = "{group}.{field.name}"
+    if field.needs_pin and not @seen.has(:pin) {
+      if @scope.column(name) is none { @scope.declare_missing(name, field.kind) }
     } else {
-      @scope.declare("{name}.{field.name}", field.kind)
-      fields.push(field)
+      @scope.declare(name, field.kind)
+      stored.push(field)
     }
   }
 
-  Grouping { name, fields, division, is_nested: outer is not none }
+  stored
 }
 
 fn Parser.parse_outer_serial(edit self) -> Expression {
