@@ -3,11 +3,11 @@ part lemmas/naming
 
 import ./file_path { FilePath, covers, folder_keys_of, key_of }
 import ./listing { File }
-import ./partition { in_time_order }
 import ./placement { NamedShot, Placement, are_respelled, place }
 import ./registry { Registry, are_apart, look_like_companions }
 import ./script { Rule, Script }
 import ./shoot { RunError, Shoot, on_line }
+import ./shot_order { in_time_order }
 import ./shots { Shot, are_together, count_in }
 import ./spellings { Spellings }
 
