@@ -1,18 +1,136 @@
 # shootname
 
-Plans how to rename a whole photo shoot. You give it a script and a listing of the files. It corrects the cameras' clocks, keeps companion files together, finds sessions and bursts, and builds names from their counters. Out comes an ordered list of moves, and another that reverses it. It never touches the photos itself.
+shootname plans how to rename all the photos of a shoot, such as a wedding that was taken with three cameras. You give it a listing of the files and a short script. It corrects the cameras' clocks, keeps each photo with its companion files, finds sessions and bursts, and builds names from their counters.
 
-## Running it
+It never touches the photos itself. It writes one shell script that renames them without overwriting anything, and another that restores their old names.
 
-Build it with `stet build -o tmp/shootname`. Then:
+## Building it
 
-    tmp/shootname example/wedding.shoot example/wedding.csv --names         # each file's corrected time and new name
-    tmp/shootname example/wedding.shoot example/wedding.csv                 # the moves, and their reverse
-    tmp/shootname example/wedding.shoot example/wedding.csv --out tmp/plan  # saves both in a new folder
+Run these in the project's folder. They build the program, and let you call it `shootname` in that terminal.
 
-That folder has `rename.sh` and `undo.sh`, and the same moves as CSV. From the shoot's top folder, run `sh PLAN/rename.sh` to rename the files, and `sh PLAN/undo.sh` to restore them. If one is interrupted, either can carry on from there. They stop if a file is missing, or one that wasn't listed is in the way.
+    stet build -o tmp/shootname
+    export PATH="$PWD/tmp:$PATH"
 
-While any of a plan's moves is in effect, the shoot's top folder has a hidden journal, `.shootname-ID`, which every copy of the plan follows. Keep it with the photos for as long as you may want the old names back. `undo.sh` removes it. If it's lost, the scripts that did the renaming stop and say how to restore it, but another copy's `rename.sh` would start again.
+## A first example
+
+Make a small shoot of empty files in a temporary folder. Beside it, save a listing that says when each photo was taken, and a script that says how to name them.
+
+```sh
+cd "$(mktemp -d)"
+mkdir shoot
+cd shoot
+touch DSC_7.NEF IMG_1.CR3 IMG_1.xmp IMG_2.CR3 .DS_Store
+
+cat > ../listing.csv <<'END'
+path,time,camera
+IMG_1.CR3,2026-06-20 12:00:00,Canon
+IMG_1.xmp,,
+IMG_2.CR3,2026-06-20 12:20:00,Canon
+DSC_7.NEF,2026-06-20 11:10:00,Nikon
+.DS_Store,,
+END
+
+cat > ../first.shoot <<'END'
+shift 1h if camera == "Nikon"   # Its clock was an hour behind.
+group all
+name "smith-{all.index:3}"
+END
+```
+
+Look at the new names first. The Nikon's photo falls between the Canon's two, the sidecar follows its photo, and the hidden file is left alone.
+
+```sh
+shootname ../first.shoot ../listing.csv --names
+```
+```text
+Time                 Old name   New name       Rule
+2026-06-20 12:00:00  IMG_1.CR3  smith-001.CR3  line 3
+2026-06-20 12:00:00  IMG_1.xmp  smith-001.xmp  line 3
+2026-06-20 12:10:00  DSC_7.NEF  smith-002.NEF  line 3
+2026-06-20 12:20:00  IMG_2.CR3  smith-003.CR3  line 3
+-                    .DS_Store  .DS_Store      kept
+The plan renames 4 of 5 files in 4 moves.
+```
+
+Save the plan in a new folder, and run its `rename.sh` from the shoot's top folder.
+
+```sh
+shootname ../first.shoot ../listing.csv --out ../plan
+sh ../plan/rename.sh
+ls -1
+```
+```text
+The plan renames 4 of 5 files in 4 moves.
+Done. Moves made: 4.
+smith-001.CR3
+smith-001.xmp
+smith-002.NEF
+smith-003.CR3
+```
+
+To get the old names back, run its `undo.sh` from the same place.
+
+```sh
+sh ../plan/undo.sh
+ls -1
+```
+```text
+Done. Moves made: 4.
+DSC_7.NEF
+IMG_1.CR3
+IMG_1.xmp
+IMG_2.CR3
+```
+
+With neither `--names` nor `--out`, shootname prints the moves and their reverse. It exits with 1 for a mistake in the script or the listing, with 2 for a wrong option or unreadable input, and with 3 if the output couldn't be written.
+
+Before you rename a real shoot, read the [limits](#limits), and [what's proved and what's tested](#whats-proved-and-whats-tested).
+
+## The listing
+
+The listing is a CSV file, or `-` for standard input. Only the column `path` is required, and each path starts from the shoot's top folder. A `time` may have a fraction of a second. ExifTool's headings `SourceFile`, `SubSecDateTimeOriginal` and `DateTimeOriginal` are understood too, and so are dates such as `2026:06:20`. The script can use any other column.
+
+List every file in the folders concerned, including those that stay and those that are hidden, since the journals of earlier renamings are hidden files. Many tools leave those out unless they're asked. From the shoot's top folder, this lists them all, so long as no name has a line break:
+
+```sh
+{ echo path; find . -type f | sed 's/"/""/g; s/.*/"&"/'; } > ../paths.csv
+```
+
+That listing has no times, so its shots would be numbered by path. ExifTool should be able to list the times too, with each camera in a column called `model`. **This command is untried,** since ExifTool wasn't at hand:
+
+    exiftool -csv -r -ext '*' -SubSecDateTimeOriginal -DateTimeOriginal -Model . > ../listing.csv
+
+Compare its rows with those in `paths.csv`. If a file such as a journal is left out, add a row that has its path and otherwise empty cells.
+
+## The script
+
+A script is a list of statements, each of which is applied to the whole shoot. This one corrects a clock, leaves alone the files that have no time, and numbers the shots in each session. If two would get one name, the later one gets a number after it.
+
+    shift 1h if camera == "Nikon Z6"   # It was still on winter time.
+    keep if missing(time)
+    group session split after 20m
+    name "{time:%Y%m%d}-{session.number}-{session.index:3}"
+    fallback "{name}-{attempt}"
+
+[LANGUAGE.md](LANGUAGE.md) describes the language, and [example/wedding.shoot](example/wedding.shoot) uses most of it. To try that, run `shootname example/wedding.shoot example/wedding.csv --names` in the project's folder.
+
+## Renaming and undoing
+
+A plan's folder has `rename.sh` and `undo.sh`, and the same moves as `rename.csv` and `undo.csv`. If one of the scripts is interrupted, either can carry on from there. They stop if a file is missing, or if one that wasn't listed is in the way.
+
+While any of a plan's moves is in effect, the shoot's top folder has a hidden *journal*, `.shootname-ID`, which every copy of the plan follows. Keep it with the photos for as long as you may want the old names back. `undo.sh` removes it. If it's lost, the scripts that did the renaming stop and say how to restore it. Do that before you run any other plan or copy.
+
+### Undoing after a cull
+
+If you've deleted photos since the renaming, `undo.sh` stops with 1 at the first that it misses. One command goes on without all of them:
+
+    sh PLAN/undo.sh --skip-missing      # Done. Moves made: 3. Files missing: 1.
+
+Every other file gets its original name, and the journal is removed. It still overwrites nothing and waits for later plans. If it's interrupted, run the same command again. The count is of the plan's files that are gone, over all those runs.
+
+Any file that isn't where the plan left it is taken as deleted. So first put back those that you only moved or renamed, and connect any disk that has part of the shoot. `rename.sh` has no such option, and nor do plans that an older version saved.
+
+### Several plans for one shoot
 
 You can apply a second plan on top of the first, if it was made from a new listing. The first one's scripts then stop until the second has been undone. If the two have no file or name in common, you can vouch for that, by the command that the script shows:
 
@@ -25,38 +143,6 @@ A listing shows which renamings it follows by listing their journals. Unless it'
 - a renaming whose journal was lost before the listing was made, or whose scripts were run from another folder
 - a listed plan that was only partly applied or undone, either when the listing was made or now, and has moved files in between. So finish or undo an interrupted plan before you make a listing or start another plan.
 - a journal's row that was added to an old listing
-
-The exit code is 1 for a mistake in the script or the listing, 2 for a wrong option or unreadable input, and 3 if the output couldn't be written.
-
-## Undoing after a cull
-
-If you've deleted photos since the renaming, `undo.sh` stops with 1 at the first that it misses. One command goes on without all of them:
-
-    sh PLAN/undo.sh --skip-missing      # Done. Moves made: 3. Files missing: 1.
-
-Every other file gets its original name, and the journal is removed. It still overwrites nothing and waits for later plans. If it's interrupted, run the same command again. The count is of the plan's files that are gone, over all those runs.
-
-Any file that isn't where the plan left it is taken as deleted. So first put back those that you only moved or renamed, and connect any disk that has part of the shoot. `rename.sh` has no such option, and nor do plans that an older version saved.
-
-## The listing
-
-It's a CSV file, or `-` for standard input. List every file in the folders concerned, including those that stay, and the hidden journals in the top folder. Many tools leave hidden files out unless they're asked.
-
-    path,time,camera
-    canon/IMG_0412.CR3,2026-06-20 13:58:10,Canon R5
-    canon/IMG_0412.CR3.xmp,,
-
-Only `path` is required, and it starts from the shoot's top folder. A time may have a fraction of a second. ExifTool's headings `SourceFile`, `SubSecDateTimeOriginal` and `DateTimeOriginal` are understood too, and so are dates such as `2026:06:20`. The script can use any other column.
-
-## The script
-
-    shift 1h if camera == "Nikon Z6"   # It was still on winter time.
-    keep if missing(time)
-    group session split after 20m
-    name "{time:%Y%m%d}-{session.number}-{session.index:3}"
-    fallback "{name}-{attempt}"
-
-[LANGUAGE.md](LANGUAGE.md) describes the language, and [example/wedding.shoot](example/wedding.shoot) uses most of it.
 
 ## Spelling extensions
 
