@@ -128,7 +128,7 @@ If you've deleted photos since the renaming, `undo.sh` stops with 1 at the first
 
 Every other file gets its original name, and the journal is removed. It still overwrites nothing and waits for later plans. If it's interrupted, run the same command again. The count is of the plan's files that are gone, over all those runs.
 
-Any file that isn't where the plan left it is taken as deleted. So first put back those that you only moved or renamed, and connect any disk that has part of the shoot. `rename.sh` has no such option, and nor do plans that an older version saved.
+Any file that isn't where the plan left it is taken as deleted. So first put back those that you only moved or renamed, and connect any disk that has part of the shoot. `rename.sh` has no such option.
 
 ### Several plans for one shoot
 
@@ -136,13 +136,9 @@ You can apply a second plan on top of the first, if it was made from a new listi
 
     sh PLAN/undo.sh --despite ./.shootname-ID
 
-That lets just this run go past just that journal, and every other plan still waits. **A journal that's lost and not restored can't be waited for.** An earlier plan's `undo.sh` would then go ahead, and could give photos each other's names, so restore the journal first.
+That lets just this run go past just that journal, and every other plan still waits.
 
-A listing shows which renamings it follows by listing their journals. Unless it's carrying on from its own journal, `rename.sh` first checks that the top folder's `.shootname-*` files are exactly those in its listing. If they aren't, it names the ones that differ, changes nothing and exits with 1. That goes by the journals' names alone, so it can't notice:
-- files that you or another program renamed, even by following `rename.csv`
-- a renaming whose journal was lost before the listing was made, or whose scripts were run from another folder
-- a listed plan that was only partly applied or undone, either when the listing was made or now, and has moved files in between. So finish or undo an interrupted plan before you make a listing or start another plan.
-- a journal's row that was added to an old listing
+A listing shows which renamings it follows by listing their journals. Unless it's carrying on from its own journal, `rename.sh` first checks that the top folder's `.shootname-*` files are exactly those in its listing. If they aren't, it names the ones that differ, changes nothing and exits with 1.
 
 ## Spelling extensions
 
@@ -154,8 +150,6 @@ If your lab takes only `.jpg`, say so in the script, after any `into` and before
     name "smith-{all.index:4}"
 
 `.JPG`, `.jpeg` and `.JPE` become `.jpg`, `.CR3` becomes `.cr3`, and `.NEF` stays as it is. Sidecars follow, so `a.JPEG` and `a.JPEG.xmp` become `smith-0001.jpg` and `smith-0001.jpg.xmp`. Kept, pinned and hidden files aren't respelled, and `undo.sh` restores the old spellings. If two files of a shot would get one path, as `a.jpeg` and `a.jpg` would, the script is refused.
-
-**It only changes names, and doesn't convert a photo.** With `extension "jpg" for "heic"`, you'd have a HEIC file that's called `.jpg`.
 
 ## A late card
 
@@ -198,10 +192,49 @@ Each new shot is named after the delivered one before it, and goes to its sessio
 
 A third card works the same way. To restore the old names, run `day2/undo.sh` and then `day1/undo.sh`.
 
-There are some limits:
-- A slot may reuse the name of a file that you've deleted, since only the listed files are known. If you delete `smith-0001_001.RAF`, the next card may have a different photo of that name.
-- The delivered files' clocks are corrected again on each run. So choose the shots to `shift` by something that renaming doesn't change, such as the camera, and not by their folder.
-- Start your numbers from 1. Nothing fits before `smith-0000`, so an earlier shot would get the script refused.
+## Limits
+
+Most of these give no warning, so read what `--names` shows before you rename.
+
+### Times
+- A `shift` that selects nothing, as with a mistyped camera, gives no warning.
+- If the times' heading isn't known, as `EXIF:DateTimeOriginal` isn't, no shot has a time. Shots are then numbered by path, and every `shift` does nothing.
+- Zones are ignored, since names use what the clock showed. On the night that the clocks go back, `02:10:00+01:00` is numbered before the earlier `02:50:00+02:00`.
+- A companion that has a time but no camera can cancel a `shift` by camera that comes before `companions`, since the shot may take that file's time.
+
+### Companions
+- An edit such as `a-Edit.tif` is a shot of its own, and so is a second sidecar such as `b_01.CR3.xmp`.
+- A sidecar that adds several extensions, such as `a.JPEG.out.pp3`, is a shot of its own too. If `companions` joins it to its photo, it keeps only `.pp3`.
+- A sidecar whose raw file was culled doesn't follow the JPEG. `a.CR3.xmp` goes with `a.JPG` only if some `a.CR3` is listed.
+- A sidecar that's made after a renaming isn't in the plan, so the undo can leave it beside another photo.
+
+### Names
+- A new name may hold `:` or `?`, which some disks refuse.
+- `extension` changes only names, and doesn't convert a photo. `extension "jpg" for "heic"` gives a HEIC file that's called `.jpg`.
+- Photos in hidden folders are renamed like any others. If `.Trashes/501/a.jpg` is listed, `into "all"` brings that deleted photo back.
+- Running a script again can shuffle shots that have the same time, since ties go by path and `x-2.jpg` is before `x.jpg`.
+
+### Late cards
+- A slot may reuse the name of a file that you've deleted, since only the listed files are known.
+- The delivered files' clocks are corrected again on each run. So `shift` by something that renaming doesn't change, such as the camera, and not by folder.
+- Nothing fits before `smith-0000`, so an earlier shot gets the script refused. Start your numbers from 1.
+- A copy of a delivered photo, such as `web/smith-0001.jpg`, is pinned too, and can draw late shots to its folder.
+
+### The shell scripts
+- They know files only by name. If you or another program have swapped two, even by following `rename.csv`, they still say "Done".
+- A lost journal can't be waited for, or shown in a listing. Until it's restored, an earlier plan's `undo.sh` can give photos each other's names, and another copy's `rename.sh` would start again.
+- Only the top folder's journals count. A plan that's run from another folder, such as the one above, isn't noticed, and the undo can then give photos each other's names.
+- `rename.sh` checks only the journals' names, so it can't tell that a journal's row was added to an old listing.
+- Nor can it tell that a listed plan was only partly applied or undone, then or now. Finish or undo an interrupted plan before you make a listing or start another.
+- Links are treated as plain files. A link to a renamed photo dangles until the undo, and a folder that's also listed through a link can have a swap made twice.
+- A `rename.sh` that was cut short, as by a bad copy, runs as far as it goes and exits with 0. If it's cut inside a name, the photo gets that part of the name.
+- They never remove a folder, so emptied ones stay. On a disk that ignores case, a folder that exists keeps its spelling, whatever `into` gives.
+- A saved plan keeps the scripts that it was saved with, so one from an older version may have no `--skip-missing`.
+
+### Speed
+- Planning takes time by the square if thousands of shots want one name, and share one of their folders but not another. That's some 13 s for 5,000 shots, and minutes for 20,000.
+- It does so too if thousands of fallbacks start from different names and pass over the same taken ones, as `number(name) + attempt` can. That's up to 15 s for 6,000 shots.
+- The shell scripts call `sync` before and after each move, to survive a power cut. That takes a few seconds for each thousand moves on Linux, and may take much more on a hard disk or on macOS.
 
 ## What's proved, and what's tested
 
@@ -251,4 +284,4 @@ Each slot is also checked against the pinned names on either side, though nothin
 - That planning finishes, with one temporary name for each cycle, and the printed and saved forms of the plan.
 - The shell scripts, including the check of the listed journals. They're run on real files, for the extensions and the late card above, for one fixed plan with a failure at each move, for 60 drawn plans with kills at drawn moments, with their records lost, copied and damaged, for plans that are made at drawn moments and run on one shoot in drawn orders, with their advice followed in drawn orders, for 100 drawn plans with photos deleted between interrupted runs, and with a pretend power cut at each step.
 
-**Neither proved nor in the tests:** the shell scripts on a disk that ignores case, or after a real power cut, which depends on the disk honoring `sync`, and on `mv` if a move is between two disks. They know files only by name, so they can't tell if something else has swapped two since the listing was made.
+**Neither proved nor in the tests:** the shell scripts on a disk that ignores case, or after a real power cut, which depends on the disk honoring `sync`, and on `mv` if a move is between two disks.
