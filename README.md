@@ -238,9 +238,11 @@ Most of these give no warning, so read what `--names` shows before you rename.
 
 ## What's proved, and what's tested
 
+In short, it's proved that the plan overwrites none of the listed files, that companions keep a common base name, and that the reverse restores every name. It's only tested that the names are those that your script asks for, and that the shell scripts carry the plan out.
+
 The proofs begin once the listing and the script have been read, and end at the two lists of moves. Here, a file *stays* if it's kept or pinned. Its *suffix* is what follows its base name, such as `.JPG` or `.CR3.xmp`.
 
-**Proved of every plan:**
+### Proved of every plan
 - No move overwrites a listed file, and no two files get the same new path.
 - The moves leave each file at the path that was chosen for it. The reverse restores every original path, with its exact spelling, and overwrites nothing either.
 - No move, in either direction, takes a folder for a file or a file for a folder. That includes temporary names, and folders that have been emptied.
@@ -252,7 +254,7 @@ The proofs begin once the listing and the script have been read, and end at the 
 - Within such a shot, a sidecar's new name spells out its photo's, if its suffix extends the photo's, as `.JPEG.xmp` does `.JPEG`.
 - If the first `companions` statement is `companions by folder, stem`, files with the same folder and stem get one base name, or all stay. That leaves out a hidden file with the stem of a visible one, which is only tested never to occur.
 
-**Proved of single steps:**
+### Proved of single steps
 - `companions` without `split after` joins the shots whose keys are equal and not missing. No step parts a shot.
 - `keep` keeps a whole shot if its condition holds for any one of the files, and no later step undoes that.
 - `pin` pins a whole shot in the same way, and no later `let`, `keep` or `group` undoes that.
@@ -261,27 +263,43 @@ The proofs begin once the listing and the script have been read, and end at the 
 
 It's only tested that a script runs these steps as it's written, that its keys and conditions get the right values, and that no other shots are joined, kept or pinned.
 
-**Where the proofs stop:**
+### Where the proofs stop
 - They don't say that the chosen name and folder are those that the script asks for.
 - Where a file's suffix begins is only tested, and the rules on companions, extensions and sidecars all rest on that. `a.JPEG.xmp` has the suffix `.JPEG.xmp` only if `a.JPEG` is listed. `a.JPEG.out.pp3` has just `.pp3`, so it doesn't follow that photo.
 - They know only the listed files, and say nothing of a run that's refused or never ends.
 - Comparing ASCII paths is proved to ignore case and nothing else. That it also ignores other letters' case, and how accents are encoded, is only tested. Real disks have their own tables.
 
-**Checked on every run,** which gives no plan if a check fails. The proofs rely on these:
+### Checked on every run
+
+The proofs rely on these checks, and there's no plan if one fails.
 - The listed paths all differ, and none is a folder of another or of an `into`.
 - The new paths within a shot differ, and no new name begins with a dot.
 - No listed file is left out when the names are gathered.
 
 Each slot is also checked against the pinned names on either side, though nothing is proved of that.
 
-**Only tested:**
-- Reading the listing and the script. That includes which spellings the `extension` statements list, that the default companions are by folder and stem, and that no `companions` or second `pin` can follow a `pin`.
-- Operators, functions, clock corrections, pauses, groups and counters.
-- That `==`, `!=` and `replace` ignore how accents are encoded, on drawn words.
-- Which name and folder each file gets, when a script is refused, and that the order of the rows doesn't matter. Drawn shoots are compared with a separate model, src/model.tests. They have sidecars such as `a.CR3.xmp`, companions in other folders, hidden files, accents, respelled extensions, and names that are also folders'.
-- `home` and `slot`, which are compared with another model in src/runs.tests, and that pinned names and slots sort in the order that the shots were taken, over several drawn cards in a row, with tied times and in any folders.
-- That scripts from before `pin` give the same plans, even with a column or a variable called `pin` or `extension`. The exception is that `slug` leaves out invisible characters and keycaps' frames, which is tried on every emoji.
-- That planning finishes, with one temporary name for each cycle, and the printed and saved forms of the plan.
-- The shell scripts, including the check of the listed journals. They're run on real files, for the extensions and the late card above, for one fixed plan with a failure at each move, for 60 drawn plans with kills at drawn moments, with their records lost, copied and damaged, for plans that are made at drawn moments and run on one shoot in drawn orders, with their advice followed in drawn orders, for 100 drawn plans with photos deleted between interrupted runs, and with a pretend power cut at each step.
+### Only tested
+- The tests cover reading the listing and the script. That includes which spellings the `extension` statements list, that the default companions are by folder and stem, and the order that statements may come in.
+- They cover operators, functions, clock corrections, pauses, groups and counters.
+- Drawn words show that `==`, `!=` and `replace` ignore how accents are encoded. `slug` is tried on every emoji.
+- Drawn shoots are compared with a separate model, src/model.tests. That checks which name and folder each file gets, when a script is refused, and that the order of the rows doesn't matter. The shoots have sidecars such as `a.CR3.xmp`, companions in other folders, hidden files, accents, respelled extensions, and names that are also folders'.
+- `home` and `slot` are compared with another model, in src/runs.tests. Several drawn cards in a row, with tied times and in any folders, show that pinned names and slots sort in the order that the shots were taken.
+- The tests check that a column or a variable can be called `pin` or `extension`.
+- They check that planning finishes, with one temporary name for each cycle, and how the plan is printed and saved.
 
-**Neither proved nor in the tests:** the shell scripts on a disk that ignores case, or after a real power cut, which depends on the disk honoring `sync`, and on `mv` if a move is between two disks.
+The shell scripts are only tested too, on real files, by these scripts in test/:
+
+| Script | What it does |
+|-|-|
+| readme.sh, extensions.sh, late.sh | They follow this page's first example, its extensions and its late card. |
+| apply.sh | It makes each move of one plan fail, and has either script finish. |
+| drawn.sh | It kills the scripts of 60 drawn plans at drawn moments. |
+| journal.sh | It loses, copies and damages the journal, and tries the check of the listed journals. |
+| stacked.sh | It makes plans for one shoot at drawn moments, and runs them in drawn orders. |
+| advice.sh | It follows the advice that the scripts give when they stop, in drawn orders. |
+| cull.sh | It deletes photos between interrupted runs of 100 drawn plans. |
+| power.sh | It cuts the power to a pretend disk at each step. |
+
+### Neither proved nor tested
+
+The shell scripts haven't been tried on a disk that ignores case, or after a real power cut. Surviving one depends on the disk honoring `sync`, and on `mv` if a move is between two disks.
