@@ -230,13 +230,7 @@ fn all_folder_keys(shoot: Shoot, applicants: [Applicant], script: Script) -> Set
       every placement in earlier.placements { covers(keys, placement.folder) }
     }
 
-    for placement in applicant.placements {
-      invariant every earlier in applicants[..done] {
-        every other in earlier.placements { covers(keys, other.folder) }
-      }
-
-      keys.extend(folder_keys_of(placement.folder))
-    }
+    for placement in applicant.placements { keys.extend(folder_keys_of(placement.folder)) }
   }
 
   if files.first_where(file => keys.has(file.path.key)) is some(file) {

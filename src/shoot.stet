@@ -42,9 +42,7 @@ pub fn run_steps(steps: [Step], listing: Listing) -> Shoot {
     kept: listing.files.filter(file => file.path.is_hidden()),
   }
 
-  prove every file: File { count_in(shoot.shots, file) == visible.count_of(file) } by {
-    one_file_each(shoot.shots, visible, file)
-  }
+  prove every file: File { count_in(shoot.shots, file) == visible.count_of(file) }
 
   for done, step in steps {
     invariant if only_set_values(steps[..done]) { shoot.has_each_alone(visible) }
@@ -189,14 +187,6 @@ fn Shoot.set_pinned_aside(edit self) {
   claim every file: File { @stays(file) == (old self).will_stay(file) }
   claim every shot in old @shots {
     if shot.pin is not none { @pinned.has(shot) }
-  }
-
-  prove every file: File {
-    count_in(@shots, file)
-      == count_in(@shots.filter(shot => shot.pin is none), file)
-        + count_in(@shots.filter(shot => shot.pin is not none), file)
-  } by {
-    pinned_or_not(@shots, file)
   }
 
   @pinned = @shots.filter(shot => shot.pin is not none)

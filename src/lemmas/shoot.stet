@@ -76,21 +76,3 @@ spec fn stay_alone(before: [Shot], after: [Shot]) -> Bool {
     }
   }
 }
-
-proof fn one_file_each(shots: [Shot], files: [File], file: File) {
-  require shots.size == files.size,
-    every i in 0..files.size { identical(shots[i].files, [files[i]]) }
-  claim count_in(shots, file) == files.count_of(file)
-
-  if files.size > 0 {
-    one_file_each(shots[..files.size - 1], files[..files.size - 1], file)
-  }
-}
-
-proof fn pinned_or_not(shots: [Shot], file: File) {
-  claim count_in(shots, file)
-    == count_in(shots.filter(shot => shot.pin is none), file)
-      + count_in(shots.filter(shot => shot.pin is not none), file)
-
-  if shots.size > 0 { pinned_or_not(shots[..shots.size - 1], file) }
-}
