@@ -62,9 +62,9 @@ These aren't in SPEC.md, README.md or LANGUAGE.md.
 - With no journal, the scripts go by the plan's file `progress`, since names alone can't show whether a swap was made:
   - If it says that moves are in effect, both stop.
   - If it says that the plan was undone, `undo.sh` exits with 0, but says "Nothing was moved" and not "Done".
-  - If it's missing too, `undo.sh` stops, and `rename.sh` starts from the beginning.
+  - If it's missing too, `undo.sh` stops with 1, and `rename.sh` starts from the beginning.
 - A script only says "Done" if every path that its moves end at exists, even if it had none left to make. `--skip-missing` counts those that don't, and a second `undo.sh` without it stops at one of them.
 - With `--skip-missing`, a new file that has a deleted photo's original name is left alone, and the photo counts as missing. One that has its temporary name is in the way.
 - If a move was interrupted and both of its paths exist, the scripts stop and say which may be the unfinished copy. They never remove it.
 - Only one script runs in a shoot at a time, whichever plan it's from.
-- A script that stops exits with 1, as it does at an option that it doesn't know.
+- The scripts stop with 1 at an option that they don't know.
